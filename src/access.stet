@@ -1,0 +1,15 @@
+// Who may do what. A handler's first parameter is one of these callers.
+import json { Json }
+import server/verbs
+
+// A role includes the rights of those with a lower rank. The ranks are saved with the accounts.
+pub table Role | rank: Int {
+  laboratory   | 0
+  geologist    | 1
+  senior       | 2
+  admin        | 3
+}
+
+pub Role is Json
+
+pub type Geologist = verbs.HasRole<Text, 1>

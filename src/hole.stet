@@ -1,0 +1,3 @@
+// A drill hole's log.
+
+pub data Hole {}

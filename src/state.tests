@@ -1,0 +1,16 @@
+// These tests break each rule in `State.rules` on purpose. The routes never do, so nothing else
+// would notice if a rule were weakened or removed.
+
+// Returns the name of the rule that the edit breaks, if any. Each user's id is their role's name.
+fn broken_rule(before: State, role: Role, make_edit: fn(edit State)) -> Text? {
+  var after = copy before, tx = saved_state.fake_tx(role.name, Moment.epoch(), role.rank)
+  make_edit(edit after)
+  saved_state.run_rules(before, after, edit tx)
+  tx.broken_rule.map(rule => "{rule.text()}")
+}
+
+test "only a geologist changes a log" {
+  expect broken_rule(State {}, :geologist, state => state.holes.put("H", Hole {})) is none
+  expect broken_rule(State {}, :laboratory, state => state.holes.put("H", Hole {}))
+    == "only a geologist changes a log"
+}
