@@ -1,5 +1,6 @@
 // Who may do what. A handler's first parameter is one of these callers.
 import json { Json }
+import server/http
 import server/verbs
 
 // A role includes the rights of those with a lower rank. The ranks are saved with the accounts.
@@ -13,3 +14,8 @@ pub table Role | rank: Int {
 pub Role is Json
 
 pub type Geologist = verbs.HasRole<Text, 1>
+pub type Admin = http.Staff<Text>
+
+pub fn Role.of_rank(rank: Int) -> Role {
+  Role.all.first_where(role => role.rank == rank) else panic("every account is given a Role")
+}
