@@ -1,3 +1,73 @@
-// A drill hole's log.
+// A drill hole's log: the intervals of rock that a geologist has described.
+import server/store
+import ./units { Depth }
 
-pub data Hole {}
+pub const max_intervals = 1_000
+
+// It includes `from_cm` and stops short of `to_cm`, so 0 to 50 and 50 to 100 don't overlap.
+pub data Span { from_cm: Depth, to_cm: Depth } where from_cm < to_cm
+
+pub spec fn Span.covers(self, cm: Int) -> Bool { @from_cm <= cm < @to_cm }
+
+pub type Rock = Text where not it.is_blank() and it.size <= 200, "must have 1 to 200 bytes"
+
+pub data Interval { span: Span, rock: Rock }
+
+pub type Hole { pub readonly intervals: List<Interval> = [] }
+  // Each interval ends before the next begins.
+  claim every i in 1..@intervals.size { @intervals[i - 1].span.to_cm <= @intervals[i].span.from_cm }
+
+pub Hole is store.Row
+
+pub fn Hole.new() -> Hole { Hole {} }
+
+// No centimeter of a hole is counted twice.
+pub proof fn no_depth_is_logged_twice(hole: Hole, upper: Int, lower: Int, cm: Int) {
+  require 0 <= upper < lower < hole.intervals.size
+
+  claim not (hole.intervals[upper].span.covers(cm) and hole.intervals[lower].span.covers(cm))
+
+  lies_above(hole, upper, lower)
+}
+
+proof fn lies_above(hole: Hole, upper: Int, lower: Int) {
+  require 0 <= upper < lower < hole.intervals.size
+
+  claim hole.intervals[upper].span.to_cm <= hole.intervals[lower].span.from_cm
+
+  if upper < lower - 1 { lies_above(hole, upper, lower - 1) }
+}
+
+pub type LogError = overlaps(Span, Span) | too_long | not_logged
+
+// Adds all of these intervals, which may be in any order, or none of them.
+pub fn Hole.log(edit self, new: [Interval]) {
+  claim if succeeds { is_permutation(@intervals, old @intervals + new) }
+  claim if fails { @intervals == old @intervals }
+
+  if @intervals.size + new.size > max_intervals { fail LogError.too_long }
+
+  merged = (@intervals + new).sorted_by(interval => interval.span.from_cm)
+  for i in 1..merged.size {
+    (upper, lower) = (merged[i - 1].span, merged[i].span)
+    if upper.to_cm > lower.from_cm { fail LogError.overlaps(upper, lower) }
+  }
+
+  @intervals = merged
+}
+
+// Returns the index of the interval that begins at this depth.
+pub fn Hole.find(self, from_cm: Int) -> Size? {
+  claim if result is some(at) {
+    at < @intervals.size and @intervals[at].span.from_cm == from_cm
+  }
+
+  at = @intervals.partition_point(interval => interval.span.from_cm < from_cm)
+  if @intervals.get(at)?.span.from_cm == from_cm { at } else { none }
+}
+
+// Takes out an interval that was logged by mistake.
+pub fn Hole.remove(edit self, from_cm: Int) {
+  at = @find(from_cm) else fail LogError.not_logged
+  _ = @intervals.remove(at)
+}

@@ -4,18 +4,89 @@ import json { Json }
 import server/http { Created, Reply, Request, Response }
 import server/verbs { Verbs }
 import ./access { Geologist }
-import ./hole { Hole }
+import ./hole { Hole, Interval, LogError, Rock, Span, max_intervals }
 import ./names { Name }
+import ./paging { Listing, Wanted, listing }
 import ./state { database }
+import ./units { Depth }
 
-pub fn add_routes(edit router: http.Router<Text>) { router.write("POST /holes", add_hole) }
+pub fn add_routes(edit router: http.Router<Text>) {
+  router.write("POST /holes", add_hole)
+  router.read("GET /holes", list_holes)
+  router.read("GET /holes/:name", show_hole)
+  router.write("POST /holes/:name/intervals", log_intervals)
+  router.write("DELETE /holes/:name/intervals/:from_cm", remove_interval)
+}
 
-data NewHole is Json { name: Name }
+data HoleName is Json { name: Name }
 
-fn add_hole(by: Geologist, request: Request, new: NewHole) -> Response {
+fn add_hole(by: Geologist, request: Request, new: HoleName) -> Response {
   database.write(request, by.caller, (state, _) => {
     if state.holes.has(new.name) { fail error.conflict("A hole has that name.", code: "taken") }
-    state.holes.insert(new.name, Hole {})
+    state.holes.insert(new.name, Hole())
     Created(new).respond()
   })
+}
+
+data HoleSummary is Json { name: Text, interval_count: Int }
+
+fn list_holes(_: Geologist, request: Request, wanted: Wanted) -> Listing<HoleSummary> {
+  database.read(request, state => {
+    listing(state.holes.all().page(wanted.from, wanted.limit, (name, hole) => {
+      HoleSummary { name, interval_count: hole.intervals.size }
+    }))
+  })
+}
+
+data IntervalView is Json { from_cm: Depth, to_cm: Depth, rock: Text }
+data HoleView is Json { name: Text, intervals: List<IntervalView> }
+
+fn interval_view(interval: Interval) -> IntervalView {
+  IntervalView { from_cm: interval.span.from_cm, to_cm: interval.span.to_cm, rock: interval.rock }
+}
+
+fn hole_view(name: Str, hole: Hole) -> HoleView {
+  HoleView { name, intervals: hole.intervals.map(interval => interval_view(interval)) }
+}
+
+fn show_hole(_: Geologist, request: Request, name: Str) -> HoleView {
+  database.read(request, state => hole_view(name, error.found(state.holes.get(name))))
+}
+
+data NewInterval is Json { from_cm: Depth, to_cm: Depth, rock: Rock }
+  where from_cm < to_cm, "to_cm must be deeper than from_cm"
+
+data NewIntervals is Json { intervals: List<NewInterval> }
+
+fn log_intervals(by: Geologist, request: Request, name: Str, new: NewIntervals) -> Response {
+  intervals = new.intervals.map(given => {
+    Interval { span: Span { from_cm: given.from_cm, to_cm: given.to_cm }, rock: given.rock }
+  })
+
+  database.write(request, by.caller, (state, _) => {
+    var hole = error.found(state.holes.get(name))
+    hole.log(intervals) catch e { fail refusal(e) }
+    state.holes.put(name, hole)
+    Created(hole_view(name, hole)).respond()
+  })
+}
+
+fn remove_interval(by: Geologist, request: Request, name: Str, from_cm: Depth) -> Response {
+  database.write(request, by.caller, (state, _) => {
+    var hole = error.found(state.holes.get(name))
+    hole.remove(from_cm) catch e { fail refusal(e) }
+    state.holes.put(name, hole)
+    http.empty(204)
+  })
+}
+
+fn refusal(reason: LogError) -> error.Error {
+  match reason {
+    :overlaps(upper, lower) => error.conflict(
+      "{upper.from_cm} to {upper.to_cm} cm overlaps {lower.from_cm} to {lower.to_cm} cm.",
+      code: "overlap",
+    )
+    :too_long => error.conflict("A hole has at most {max_intervals} intervals.", code: "too_long")
+    :not_logged => error.new(404, "No interval begins at that depth.", code: "not_found")
+  }
 }

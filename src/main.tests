@@ -1,5 +1,6 @@
 // These tests run the real server on a simulated network, disk and clock.
 import json
+import tasks
 import server/access_test { Customer }
 import server/request_search
 import server/scenarios { Reply, TestClient, anonymous, as_user, kill, start }
@@ -93,12 +94,70 @@ test "a hole's name is used once, even after a crash" with scenarios {
   })
 }
 
+fn log_spans(geologist: TestClient, hole: Str, spans: [(Int, Int)]) -> Reply {
+  intervals = spans.map(((from_cm, to_cm)) => {
+    json.object().put("from_cm", from_cm).put("to_cm", to_cm).put("rock", "phosphate").finish()
+  })
+
+  geologist.post("/holes/{hole}/intervals", "\{\"intervals\":[{intervals.join(",")}]}")
+}
+
+// Adds a hole that's logged from the surface in `count` intervals of 50 cm.
+fn add_hole(geologist: TestClient, name: Str, count: Size) {
+  expect geologist.post("/holes", json.object().put("name", name).finish()).status() == 201
+  expect log_spans(geologist, name, List.filled_by(count, i => (i * 50, i * 50 + 50))).status()
+    == 201
+}
+
+test "a log that overlaps by a centimeter is refused whole" with scenarios {
+  with_server(() => {
+    geologist = add_team().geologist
+    add_hole(geologist, "KH-1", 2)
+    refused = log_spans(geologist, "KH-1", [(200, 250), (99, 150)])
+    expect refused.status() == 409
+    expect refused.text_at("message") == "50 to 100 cm overlaps 99 to 150 cm."
+    expect geologist.get("/holes").int_at("items.0.interval_count") == 2
+
+    expect geologist.delete("/holes/KH-1/intervals/50").status() == 204
+    expect log_spans(geologist, "KH-1", [(200, 250), (99, 150)]).status() == 201
+    expect geologist.get("/holes/KH-1").int_at("intervals.1.from_cm") == 99
+  })
+}
+
+test "depths are whole centimeters that go down" with scenarios {
+  with_server(() => {
+    geologist = add_team().geologist
+    add_hole(geologist, "KH-1", 0)
+    for span in [(50, 50), (50, 49), (-1, 50), (0, 1_000_001)] {
+      expect log_spans(geologist, "KH-1", [span]).status() == 400
+    }
+
+    fraction = `{"intervals":[{"from_cm":0,"to_cm":10.5,"rock":"marl"}]}`
+    expect geologist.post("/holes/KH-1/intervals", fraction).status() == 400
+    expect log_spans(geologist, "KH-2", [(0, 50)]).status() == 404
+  })
+}
+
+test "when two geologists log the same depth at once, only one succeeds" with scenarios {
+  with_server(() => {
+    Team { senior, geologist, .. } = add_team()
+    add_hole(geologist, "KH-1", 0)
+    people = [senior, geologist]
+    statuses = simulate(only: [], () => {
+      tasks.map_index(2, i => log_spans(people[i], "KH-1", [(i, 50 + i)]).status())
+    })
+
+    expect statuses.sorted() == [201, 409]
+  })
+}
+
 // ## Every route
 // These tests find each route by themselves, including any that's added later.
 
 // Everyone works for one mine, so `name` only keeps one set-up's names from another's.
 fn set_up_mine(name: Str) -> Customer {
   Team { admin, senior, geologist, lab } = add_team(name)
+  add_hole(geologist, name.upper_ascii(), 4)
   Customer {
     people: [admin, senior, geologist, lab],
     refused: [

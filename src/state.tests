@@ -10,7 +10,7 @@ fn broken_rule(before: State, role: Role, make_edit: fn(edit State)) -> Text? {
 }
 
 test "only a geologist changes a log" {
-  expect broken_rule(State {}, :geologist, state => state.holes.put("H", Hole {})) is none
-  expect broken_rule(State {}, :laboratory, state => state.holes.put("H", Hole {}))
+  expect broken_rule(State {}, :geologist, state => state.holes.put("H", Hole())) is none
+  expect broken_rule(State {}, :laboratory, state => state.holes.put("H", Hole()))
     == "only a geologist changes a log"
 }
