@@ -14,6 +14,7 @@ pub table Role | rank: Int {
 pub Role is Json
 
 pub type Geologist = verbs.HasRole<Text, 1>
+pub type Senior = verbs.HasRole<Text, 2>
 pub type Admin = http.Staff<Text>
 
 pub fn Role.of_rank(rank: Int) -> Role {

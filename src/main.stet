@@ -11,11 +11,13 @@ import server/saved_state
 import ./access { Role }
 import ./accounts
 import ./hole_routes
+import ./setting_routes
 import ./state { database }
 
 fn add_routes(edit router: http.Router<Text>) {
   accounts.add_routes(edit router)
   hole_routes.add_routes(edit router)
+  setting_routes.add_routes(edit router)
   router.health("/healthz", () => true)
 }
 

@@ -151,6 +151,25 @@ test "when two geologists log the same depth at once, only one succeeds" with sc
   })
 }
 
+// ## Materials
+
+const sand = `{"name":"SAND","expected":{"type":"blank","max_grade":0.10}}`
+const ore = `{"name":"ORE","expected":{"type":"reference","grade":30.00,"tolerance":0.50}}`
+
+test "a senior geologist adds each material once" with scenarios {
+  with_server(() => {
+    Team { senior, geologist, .. } = add_team()
+    expect geologist.post("/materials", sand).status() == 403
+    expect senior.post("/materials", sand).status() == 201
+    expect senior.post("/materials", sand.replace("0.10", "5")).status() == 409
+    for grade in ["-0.01", "100.01", "30.001"] {
+      expect senior.post("/materials", ore.replace("30.00", grade)).status() == 400
+    }
+
+    expect geologist.get("/materials").json_at("items") == "[{sand}]"
+  })
+}
+
 // ## Every route
 // These tests find each route by themselves, including any that's added later.
 
@@ -162,7 +181,7 @@ fn set_up_mine(name: Str) -> Customer {
     people: [admin, senior, geologist, lab],
     refused: [
       (lab, "/* except /login /logout /password /healthz"),
-      (geologist, "POST DELETE /accounts/*"),
+      (geologist, "POST DELETE /accounts/* /materials"),
       (senior, "POST DELETE /accounts/*"),
     ],
   }

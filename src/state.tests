@@ -14,3 +14,16 @@ test "only a geologist changes a log" {
   expect broken_rule(State {}, :laboratory, state => state.holes.put("H", Hole()))
     == "only a geologist changes a log"
 }
+
+const sand: Material = :blank(controls.Blank { max_grade: 0.10 })
+
+test "a senior geologist adds a material, and it never changes" {
+  rule = "a senior geologist adds a material, and it never changes"
+  var start = State {}
+  start.materials.put("SAND", sand)
+  looser: Material = :blank(controls.Blank { max_grade: 5.00 })
+  expect broken_rule(start, :senior, state => state.materials.put("SAND-2", looser)) is none
+  expect broken_rule(start, :geologist, state => state.materials.put("SAND-2", looser)) == rule
+  expect broken_rule(start, :senior, state => state.materials.put("SAND", looser)) == rule
+  expect broken_rule(start, :senior, state => state.materials.remove("SAND")) == rule
+}

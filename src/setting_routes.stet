@@ -1,0 +1,37 @@
+// The routes by which senior geologists set the mine's standards.
+import error
+import json { Json }
+import server/http { Created, Reply, Request, Response }
+import server/verbs { Verbs }
+import ./access { Geologist, Senior }
+import ./controls { Material }
+import ./names { Name }
+import ./paging { Listing, Wanted, listing }
+import ./state { database }
+
+pub fn add_routes(edit router: http.Router<Text>) {
+  // allow(mass-assignment): a senior geologist sets all of a material's fields.
+  router.write("POST /materials", add_material)
+  router.read("GET /materials", list_materials)
+}
+
+data NewMaterial is Json { name: Name, expected: Material }
+data MaterialView is Json { name: Text, expected: Material }
+
+fn add_material(by: Senior, request: Request, new: NewMaterial) -> Response {
+  database.write(request, by.caller, (state, _) => {
+    if state.materials.has(new.name) {
+      fail error.conflict("A material has that name.", code: "taken")
+    }
+
+    state.materials.insert(new.name, new.expected)
+    Created(MaterialView { name: new.name, expected: new.expected }).respond()
+  })
+}
+
+fn list_materials(_: Geologist, request: Request, wanted: Wanted) -> Listing<MaterialView> {
+  database.read(request, state => {
+    listing(state.materials.all()
+      .page(wanted.from, wanted.limit, (name, expected) => { MaterialView { name, expected } }))
+  })
+}
