@@ -11,7 +11,12 @@ pub spec fn Span.covers(self, cm: Int) -> Bool { @from_cm <= cm < @to_cm }
 
 pub type Rock = Text where not it.is_blank() and it.size <= 200, "must have 1 to 200 bytes"
 
-pub data Interval { span: Span, rock: Rock }
+// A sample's batch, and its place there.
+pub data SampleId { batch: Text, index: Size }
+
+pub type Status = unsampled | sent(SampleId)
+
+pub data Interval { span: Span, rock: Rock, status: Status = :unsampled }
 
 pub type Hole { pub readonly intervals: List<Interval> = [] }
   // Each interval ends before the next begins.
@@ -38,7 +43,7 @@ proof fn lies_above(hole: Hole, upper: Int, lower: Int) {
   if upper < lower - 1 { lies_above(hole, upper, lower - 1) }
 }
 
-pub type LogError = overlaps(Span, Span) | too_long | not_logged
+pub type LogError = overlaps(Span, Span) | too_long | not_logged | already_sent
 
 // Adds all of these intervals, which may be in any order, or none of them.
 pub fn Hole.log(edit self, new: [Interval]) {
@@ -66,8 +71,21 @@ pub fn Hole.find(self, from_cm: Int) -> Size? {
   if @intervals.get(at)?.span.from_cm == from_cm { at } else { none }
 }
 
-// Takes out an interval that was logged by mistake.
-pub fn Hole.remove(edit self, from_cm: Int) {
+// Like `find`, for an interval that may be sent or removed.
+fn Hole.find_free(self, from_cm: Int) -> Size {
   at = @find(from_cm) else fail LogError.not_logged
-  _ = @intervals.remove(at)
+  match @intervals[at].status {
+    :unsampled => at
+    :sent(_) => fail LogError.already_sent
+  }
 }
+
+// Records that the interval which begins at this depth has gone to a laboratory.
+pub fn Hole.send(edit self, from_cm: Int, sample: SampleId) -> Span {
+  at = @find_free(from_cm)
+  @intervals[at].status = :sent(sample)
+  @intervals[at].span
+}
+
+// Takes out an interval that was logged by mistake.
+pub fn Hole.remove(edit self, from_cm: Int) { _ = @intervals.remove(@find_free(from_cm)) }

@@ -4,6 +4,7 @@ import json { Json }
 import server/http { Created, Reply, Request, Response }
 import server/verbs { Verbs }
 import ./access { Geologist }
+import ./batch { code_of }
 import ./hole { Hole, Interval, LogError, Rock, Span, max_intervals }
 import ./names { Name }
 import ./paging { Listing, Wanted, listing }
@@ -38,11 +39,25 @@ fn list_holes(_: Geologist, request: Request, wanted: Wanted) -> Listing<HoleSum
   })
 }
 
-data IntervalView is Json { from_cm: Depth, to_cm: Depth, rock: Text }
+type StatusName = unsampled | sent
+
+data IntervalView is Json {
+  from_cm: Depth,
+  to_cm: Depth,
+  rock: Text,
+  status: StatusName,
+  code: Text? = none,
+}
+
 data HoleView is Json { name: Text, intervals: List<IntervalView> }
 
 fn interval_view(interval: Interval) -> IntervalView {
-  IntervalView { from_cm: interval.span.from_cm, to_cm: interval.span.to_cm, rock: interval.rock }
+  Span { from_cm, to_cm } = interval.span
+  view = IntervalView { from_cm, to_cm, rock: interval.rock, status: :unsampled }
+  match interval.status {
+    :unsampled => view
+    :sent(sample) => IntervalView { ..view, status: :sent, code: code_of(sample) }
+  }
 }
 
 fn hole_view(name: Str, hole: Hole) -> HoleView {
@@ -80,7 +95,7 @@ fn remove_interval(by: Geologist, request: Request, name: Str, from_cm: Depth) -
   })
 }
 
-fn refusal(reason: LogError) -> error.Error {
+pub fn refusal(reason: LogError) -> error.Error {
   match reason {
     :overlaps(upper, lower) => error.conflict(
       "{upper.from_cm} to {upper.to_cm} cm overlaps {lower.from_cm} to {lower.to_cm} cm.",
@@ -88,5 +103,6 @@ fn refusal(reason: LogError) -> error.Error {
     )
     :too_long => error.conflict("A hole has at most {max_intervals} intervals.", code: "too_long")
     :not_logged => error.new(404, "No interval begins at that depth.", code: "not_found")
+    :already_sent => error.conflict("That interval is in a batch.", code: "already_sent")
   }
 }

@@ -10,6 +10,7 @@ import server/members
 import server/saved_state
 import ./access { Role }
 import ./accounts
+import ./batch_routes
 import ./hole_routes
 import ./setting_routes
 import ./state { database }
@@ -17,6 +18,7 @@ import ./state { database }
 fn add_routes(edit router: http.Router<Text>) {
   accounts.add_routes(edit router)
   hole_routes.add_routes(edit router)
+  batch_routes.add_routes(edit router)
   setting_routes.add_routes(edit router)
   router.health("/healthz", () => true)
 }

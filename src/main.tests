@@ -170,13 +170,88 @@ test "a senior geologist adds each material once" with scenarios {
   })
 }
 
+// ## Batches
+
+// A team, both materials, and a hole KH-1 with eight intervals of 50 cm.
+fn open_mine() -> Team {
+  team = add_team()
+  for material in [sand, ore] {
+    expect team.senior.post("/materials", material).status() == 201
+  }
+
+  add_hole(team.geologist, "KH-1", 8)
+  team
+}
+
+// Each word of `layout` is a sample: a material's name, or a hole and a depth as in KH-1@50.
+fn send_batch(geologist: TestClient, name: Str, layout: Str, lab: Str = "lab") -> Reply {
+  samples = layout.words().map(word => match word.cut('@') {
+    (hole, some(depth)) => "\{\"type\":\"core\",\"hole\":\"{hole}\",\"from_cm\":{depth}}"
+    (material, none) => "\{\"type\":\"control\",\"material\":\"{material}\"}"
+  })
+
+  geologist.post(
+    "/batches",
+    "\{\"name\":\"{name}\",\"laboratory\":\"{lab}\",\"samples\":[{samples.join(",")}]}",
+  )
+}
+
+test "a batch's samples get codes in order, and the log shows what's been sent" with scenarios {
+  with_server(() => {
+    geologist = open_mine().geologist
+    sent = send_batch(geologist, "B1", "SAND KH-1@50 ORE")
+    expect sent.status() == 201 and sent.body == geologist.get("/batches/B1").body
+    expect sent.json_at("samples.0") == `{"code":"B1-0001","material":"SAND"}`
+    expect sent.json_at("samples.1") == `{"code":"B1-0002","hole":"KH-1","from_cm":50,"to_cm":100}`
+    expect sent.text_at("history.0.by") == "geologist"
+    expect geologist.get("/batches").text_at("items.0.stage") == "at_lab"
+    expect geologist.get("/holes/KH-1").text_at("intervals.1.code") == "B1-0002"
+    expect geologist.delete("/holes/KH-1/intervals/50").text_at("error") == "already_sent"
+  })
+}
+
+test "a batch that's refused sends nothing" with scenarios {
+  with_server(() => {
+    Team { admin, geologist, .. } = open_mine()
+    expect send_batch(geologist, "B1", "SAND KH-1@50 ORE").status() == 201
+    log = geologist.get("/holes/KH-1").body
+    for (layout, reason) in [
+      ("SAND ORE", "no_core"),
+      ("KH-1@0 ORE", "no_blank"),
+      ("KH-1@0 SAND", "no_reference"),
+      ("SAND ORE KH-1@0 KH-1@0", "already_sent"),
+      ("SAND ORE KH-1@0 KH-1@50", "already_sent"),
+      ("SAND ORE KH-1@0 KH-1@25", "not_found"),
+      ("SAND ORE KH-1@0 KH-2@0", "not_found"),
+      ("SAND ORE KH-1@0 SALT", "not_found"),
+    ] {
+      expect send_batch(geologist, "B2", layout).text_at("error") == reason
+    }
+
+    expect send_batch(geologist, "B2", "SAND ORE KH-1@25").text_at("field") == "samples[2]"
+    expect send_batch(geologist, "B1", "SAND ORE KH-1@0").text_at("error") == "taken"
+    expect admin.delete("/accounts/lab").status() == 204
+    for lab in ["nobody", "senior", "lab"] {
+      expect send_batch(geologist, "B2", "SAND ORE KH-1@0", lab).text_at("field") == "laboratory"
+    }
+
+    expect geologist.get("/holes/KH-1").body == log
+  })
+}
+
 // ## Every route
 // These tests find each route by themselves, including any that's added later.
 
 // Everyone works for one mine, so `name` only keeps one set-up's names from another's.
 fn set_up_mine(name: Str) -> Customer {
   Team { admin, senior, geologist, lab } = add_team(name)
-  add_hole(geologist, name.upper_ascii(), 4)
+  id = name.upper_ascii()
+  add_hole(geologist, id, 8)
+  for material in [sand, ore] {
+    expect senior.post("/materials", material.replace(`"name":"`, `"name":"` + id)).status() == 201
+  }
+
+  expect send_batch(geologist, "{id}-1", "{id}SAND {id}@0 {id}ORE", "{name}lab").status() == 201
   Customer {
     people: [admin, senior, geologist, lab],
     refused: [

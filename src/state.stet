@@ -2,6 +2,7 @@
 import server/saved_state { Tx }
 import server/store
 import ./access { Role }
+import ./batch { Batch }
 import ./controls { Material }
 import ./hole { Hole }
 
@@ -9,6 +10,7 @@ import ./hole { Hole }
 pub type State {
   pub holes: store.Table<Text, Hole> = store.Table(),
   pub materials: store.Table<Text, Material> = store.Table(),
+  pub batches: store.Table<Text, Batch> = store.Table(),
 }
 
 pub State is store.Tables
@@ -20,7 +22,8 @@ pub State is saved_state.Stored {
 
   // This runs after every change, whichever route made it. If a rule is broken, nothing is saved.
   fn rules(before: State, after: State, edit tx: Tx) {
-    State { holes, materials } = after  // A new table won't compile until it's listed here.
+    // A new table won't compile until it's listed here.
+    State { holes, materials, batches: _ } = after
 
     is_geologist = tx.role >= Role.geologist.rank
     only_geologists = holes.all_changes(before.holes, (_, _, _) => is_geologist)

@@ -1,0 +1,58 @@
+// A batch: the samples that go to a laboratory together, in the order that it runs them.
+import json { Json }
+import ./controls { Material }
+import ./hole { SampleId, Span }
+import ./units { Grade }
+
+pub const max_samples = 1_000
+pub const max_holes = 100
+
+pub data Core { hole: Text, span: Span }
+pub data Control { name: Text, material: Material }
+pub type Content = core(Core) | control(Control)
+
+// `measured` is none until the laboratory reports, and stays so if it couldn't get a result.
+pub data Sample { content: Content, measured: Grade? = none }
+
+pub type Stage = at_lab | reported | accepted | canceled
+pub Stage is Json
+
+// Who moved a batch to a stage, by their account's id, and when.
+pub data Step { stage: Stage, by: Text, at: Moment }
+
+// `lab` is the id of the laboratory's account.
+pub data Batch { lab: Text, samples: List<Sample>, stage: Stage, history: List<Step> }
+
+pub type MixError = no_core | no_blank | no_reference | too_many_holes
+
+// Without both kinds of control, a batch's results would pass without having been checked.
+pub fn Batch.new(lab: Str, contents: [Content], by: Str, at: Moment) -> Batch {
+  if not contents.any(content => content is :core(_)) { fail MixError.no_core }
+  if not contents.any(content => content is :control(Control { material: :blank(_), .. })) {
+    fail MixError.no_blank
+  }
+
+  if not contents.any(content => content is :control(Control { material: :reference(_), .. })) {
+    fail MixError.no_reference
+  }
+
+  samples = contents.map(content => Sample { content })
+  batch = Batch { lab, samples, stage: :at_lab, history: [Step { stage: :at_lab, by, at }] }
+  if batch.holes().size > max_holes { fail MixError.too_many_holes }
+  batch
+}
+
+// The names of the holes that the batch has samples from, in alphabetical order.
+pub fn Batch.holes(self) -> List<Text> {
+  var holes = Set<Text>()
+  for sample in @samples {
+    if sample.content is :core(core) { holes.add(core.hole) }
+  }
+
+  holes.keys().sorted()
+}
+
+// What's written on a sample's bag. It gives away nothing but the sample's place in its batch.
+pub fn code_of(sample: SampleId) -> Text { "{sample.batch}-{(sample.index + 1).zero_pad(4)}" }
+
+expect code_of(SampleId { batch: "B-7", index: 0 }) == "B-7-0001"

@@ -1,0 +1,155 @@
+// The routes by which geologists send batches, and follow them.
+import error
+import json { Json }
+import server/http { Created, Reply, Request, Response }
+import server/members
+import server/verbs { Verbs }
+import ./access { Geologist, Role }
+import ./batch {
+  Batch, Content, Control, Core, MixError, Sample, Stage, code_of, max_holes, max_samples,
+}
+import ./hole { SampleId }
+import ./hole_routes
+import ./names { Name }
+import ./paging { Listing, Wanted, listing }
+import ./state { State, database }
+import ./units { Depth, Grade }
+
+pub fn add_routes(edit router: http.Router<Text>) {
+  router.write("POST /batches", send_batch)
+  router.read("GET /batches", list_batches)
+  router.read("GET /batches/:name", show_batch)
+}
+
+// ## Sending
+
+data NewCore { hole: Name, from_cm: Depth }
+data NewControl { material: Name }
+type NewSample = core(NewCore) | control(NewControl)
+NewSample is Json { tag = :member("type") }
+
+type NewSamples = List<NewSample> where it.size <= max_samples, "must have at most 1,000 samples"
+data NewBatch is Json { name: Name, laboratory: Text, samples: NewSamples }
+
+fn send_batch(by: Geologist, request: Request, new: NewBatch) -> Response {
+  database.write(request, by.caller, (state, tx) => {
+    if state.batches.has(new.name) { fail error.conflict("A batch has that name.", code: "taken") }
+
+    lab = error.check_field(
+      "laboratory",
+      find_lab(tx.members, new.laboratory),
+      "isn't a laboratory's account",
+    )
+    var contents = List<Content>()
+    for index, sample in new.samples {
+      contents.push(bag(edit state, sample, SampleId { batch: new.name, index }) catch e {
+        fail error.with_field(e, "samples[{index}]")
+      })
+    }
+
+    batch = Batch(lab.id, contents, tx.user_id, tx.now) catch e { fail mix_refusal(e) }
+    state.batches.insert(new.name, batch)
+    Created(batch_view(new.name, batch, tx.members)).respond()
+  })
+}
+
+fn find_lab(accounts: members.Members, name: Str) -> members.Member? {
+  member = try accounts.by_name(name)
+  if member.role == Role.laboratory.rank and not member.disabled { member } else { none }
+}
+
+// Looks up what goes in one bag. If it's rock from a hole, its log now says that it's been sent.
+fn bag(edit state: State, sample: NewSample, id: SampleId) -> Content {
+  match sample {
+    :core(NewCore { hole: name, from_cm }) => {
+      var hole =
+        state.holes.get(name) else fail error.new(404, "No hole has that name.", code: "not_found")
+      span = hole.send(from_cm, id) catch e { fail hole_routes.refusal(e) }
+      state.holes.put(name, hole)
+      :core(Core { hole: name, span })
+    }
+    :control(NewControl { material: name }) => {
+      material = state.materials.get(name)
+        else fail error.new(404, "No material has that name.", code: "not_found")
+      :control(Control { name, material })
+    }
+  }
+}
+
+fn mix_refusal(reason: MixError) -> error.Error {
+  match reason {
+    :no_core => error.bad_request("A batch needs a sample from a hole.", code: "no_core")
+    :no_blank => error.bad_request("A batch needs a blank.", code: "no_blank")
+    :no_reference => error.bad_request("A batch needs a reference.", code: "no_reference")
+    :too_many_holes =>
+      error.bad_request("A batch may cover {max_holes} holes.", code: "too_many_holes")
+  }
+}
+
+// ## Following
+
+data BatchSummary is Json { name: Text, stage: Stage, sample_count: Int }
+
+fn list_batches(_: Geologist, request: Request, wanted: Wanted) -> Listing<BatchSummary> {
+  database.read(request, state => {
+    listing(state.batches.all().page(wanted.from, wanted.limit, (name, batch) => {
+      BatchSummary { name, stage: batch.stage, sample_count: batch.samples.size }
+    }))
+  })
+}
+
+// A core sample has a hole and depths, and a control has a material.
+data SampleView {
+  code: Text,
+  hole: Text? = none,
+  from_cm: Depth? = none,
+  to_cm: Depth? = none,
+  material: Text? = none,
+  measured: Grade?,
+}
+
+data StepView { stage: Stage, by: Text, at: Moment }
+
+data BatchView is Json {
+  name: Text,
+  laboratory: Text,
+  stage: Stage,
+  history: List<StepView>,
+  samples: List<SampleView>,
+}
+
+fn show_batch(_: Geologist, name: Str) -> BatchView {
+  batch_view(name, error.found(database.state().batches.get(name)), database.members())
+}
+
+fn batch_view(name: Str, batch: Batch, accounts: members.Members) -> BatchView {
+  BatchView {
+    name,
+    laboratory: account_name(accounts, batch.lab),
+    stage: batch.stage,
+    history: batch.history.map(step => {
+      StepView { stage: step.stage, by: account_name(accounts, step.by), at: step.at }
+    }),
+    samples: List.filled_by(batch.samples.size, index => {
+      sample_view(code_of(SampleId { batch: name, index }), batch.samples[index])
+    }),
+  }
+}
+
+fn sample_view(code: Str, sample: Sample) -> SampleView {
+  measured = sample.measured
+  match sample.content {
+    :core(Core { hole, span }) => SampleView {
+      code,
+      hole,
+      from_cm: span.from_cm,
+      to_cm: span.to_cm,
+      measured,
+    }
+    :control(control) => SampleView { code, material: control.name, measured }
+  }
+}
+
+fn account_name(accounts: members.Members, id: Str) -> Text {
+  accounts.get(id)?.name else panic("an account is never removed")
+}
