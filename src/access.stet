@@ -1,4 +1,5 @@
 // Who may do what. A handler's first parameter is one of these callers.
+import error
 import json { Json }
 import server/http
 import server/verbs
@@ -19,4 +20,16 @@ pub type Admin = http.Staff<Text>
 
 pub fn Role.of_rank(rank: Int) -> Role {
   Role.all.first_where(role => role.rank == rank) else panic("every account is given a Role")
+}
+
+// The one right that higher roles don't include. A geologist knows which samples are controls, so
+// may not report their grades.
+pub check Laboratory { pub caller: http.SignedIn<Text> }
+
+pub Laboratory is verbs.Caller<Text> {
+  checks = ["laboratory"]
+  fn admit(take by: http.SignedIn<Text>, _given: (), edit _tx: verbs.NoDatabase) -> Laboratory {
+    if by.role != Role.laboratory.rank { fail error.forbidden("Only a laboratory may do this.") }
+    Laboratory { caller: by }
+  }
 }

@@ -12,6 +12,7 @@ import ./access { Role }
 import ./accounts
 import ./batch_routes
 import ./hole_routes
+import ./lab_routes
 import ./setting_routes
 import ./state { database }
 
@@ -19,6 +20,7 @@ fn add_routes(edit router: http.Router<Text>) {
   accounts.add_routes(edit router)
   hole_routes.add_routes(edit router)
   batch_routes.add_routes(edit router)
+  lab_routes.add_routes(edit router)
   setting_routes.add_routes(edit router)
   router.health("/healthz", () => true)
 }

@@ -4,6 +4,7 @@ import tasks
 import server/access_test { Customer }
 import server/request_search
 import server/scenarios { Reply, TestClient, anonymous, as_user, kill, start }
+import server/two_worlds
 
 const admin_settings: List<Text> = ["ADMIN_NAME=admin", "ADMIN_PASSWORD=admin password"]
 
@@ -239,6 +240,86 @@ test "a batch that's refused sends nothing" with scenarios {
   })
 }
 
+// ## The laboratory
+
+// Each word of `grades` is for the next code in the batch. They're sent from last to first.
+fn results_for(batch: Str, grades: Str) -> Text {
+  words = grades.words().list()
+  results = List.filled_by(
+    words.size,
+    i => "\{\"code\":\"{batch}-{(i + 1).zero_pad(4)}\",\"grade\":{words[i]}}",
+  )
+  "\{\"results\":[{results.reversed().join(",")}]}"
+}
+
+fn upload(lab: TestClient, batch: Str, grades: Str) -> Reply {
+  lab.post("/lab/batches/{batch}/results", results_for(batch, grades))
+}
+
+test "the laboratory sees only codes, and its results are joined by them, once" with scenarios {
+  with_server(() => {
+    Team { geologist, lab, .. } = open_mine()
+    _ = send_batch(geologist, "B1", "SAND KH-1@50 ORE")
+    expect lab.get("/lab/batches").json_at("items") == `[{"name":"B1"}]`
+    expect lab.get("/lab/batches/B1").body
+      == `{"name":"B1","is_waiting":true,"codes":["B1-0001","B1-0002","B1-0003"]}`
+
+    expect upload(lab, "B1", "0.02 27.5 null").status() == 204
+    expect upload(lab, "B1", "0.02 27.5 30").text_at("error") == "not_waiting"
+    expect lab.get("/lab/batches").int_at("items.size") == 0
+    batch = geologist.get("/batches/B1")
+    expect batch.json_at("samples.0.measured") == "0.02"
+      and batch.json_at("samples.1.measured") == "27.50"
+    expect batch.json_at("samples.2") == `{"code":"B1-0003","material":"ORE"}`
+  })
+}
+
+test "an upload has to name each of the batch's codes once" with scenarios {
+  with_server(() => {
+    Team { geologist, lab, .. } = open_mine()
+    _ = send_batch(geologist, "B1", "SAND KH-1@50 ORE")
+    path = "/lab/batches/B1/results"
+    expect upload(lab, "B1", "0 27").text_at("error") == "left_out"
+    expect upload(lab, "B1", "0 27 30 30").text_at("error") == "unknown_code"
+    expect lab.post(path, results_for("B2", "0 27 30")).text_at("error") == "unknown_code"
+    expect lab.post(path, results_for("B1", "0 27 30").replace("0002", "0001")).text_at("error")
+      == "repeated_code"
+    expect upload(lab, "B1", "0 -99 30").status() == 400
+    expect geologist.get("/batches/B1").text_at("stage") == "at_lab"
+  })
+}
+
+test "only a batch's own laboratory sees it or reports on it" with scenarios {
+  with_server(() => {
+    Team { admin, geologist, .. } = open_mine()
+    rival = add_person(admin, "rival", "laboratory")
+    _ = send_batch(geologist, "B1", "SAND KH-1@50 ORE")
+    expect rival.get("/lab/batches").int_at("items.size") == 0
+    expect rival.get("/lab/batches/B1").status() == 404
+    expect upload(rival, "B1", "0 27 30").status() == 404
+    expect upload(geologist, "B1", "0 27 30").status() == 403
+    expect upload(admin, "B1", "0 27 30").status() == 403
+  })
+}
+
+// The scene runs in two worlds. The laboratory's results pass in one and fail in the other. It then
+// tries every route, and the test fails if it's sent anything different.
+test "the laboratory can't tell which samples are controls" with scenarios {
+  has_reported = each(false, true)
+  two_worlds.run(with_server, worlds => {
+    Team { geologist, lab, .. } = open_mine()
+    _ = worlds.secretly_either(
+      owner: geologist,
+      outsiders: [lab, anonymous()],
+      () => send_batch(geologist, "B1", "SAND KH-1@0 ORE KH-1@50"),
+      () => send_batch(geologist, "B1", "KH-1@100 ORE SAND SAND"),
+    )
+    _ = upload(lab, "B1", if has_reported { "0 27 30 25" } else { "0 27" })
+    _ = lab.delete("/holes/KH-1/intervals/0")
+    worlds.also_get(["/lab/batches/B1"])
+  })
+}
+
 // ## Every route
 // These tests find each route by themselves, including any that's added later.
 
@@ -251,12 +332,19 @@ fn set_up_mine(name: Str) -> Customer {
     expect senior.post("/materials", material.replace(`"name":"`, `"name":"` + id)).status() == 201
   }
 
-  expect send_batch(geologist, "{id}-1", "{id}SAND {id}@0 {id}ORE", "{name}lab").status() == 201
+  for i in 0..2 {
+    layout = "{id}SAND {id}@{i * 50} {id}ORE"
+    expect send_batch(geologist, "{id}-{i}", layout, "{name}lab").status() == 201
+  }
+
+  expect upload(lab, "{id}-1", "0 27 30").status() == 204
   Customer {
     people: [admin, senior, geologist, lab],
     refused: [
-      (lab, "/* except /login /logout /password /healthz"),
+      (lab, "/* except /login /logout /password /healthz /lab/*"),
+      (admin, "/lab/*"),
       (geologist, "POST DELETE /accounts/* /materials"),
+      (geologist, "/lab/*"),
       (senior, "POST DELETE /accounts/*"),
     ],
   }
@@ -268,5 +356,6 @@ test "each route refuses the roles that it isn't for" with scenarios {
 }
 
 test "no sequence of requests breaks a rule or panics" (seed: request_search.Seed) with scenarios {
+  set_time_limit(5m)
   request_search.run(with_server, seed, set_up_mine)
 }

@@ -2,15 +2,23 @@
 import server/saved_state { Tx }
 import server/store
 import ./access { Role }
-import ./batch { Batch }
+import ./batch { Batch, Stage }
 import ./controls { Material }
 import ./hole { Hole }
+
+pub data BatchIndexes { waiting_for: store.Index<Text> }  // by the laboratory's id
+
+pub BatchIndexes is store.Indexes<Text, Batch> {
+  fn add_keys(edit self, _name: Text, batch: Batch) {
+    if batch.stage is :at_lab { @waiting_for.add(batch.lab) }
+  }
+}
 
 // Each table's key is a name.
 pub type State {
   pub holes: store.Table<Text, Hole> = store.Table(),
   pub materials: store.Table<Text, Material> = store.Table(),
-  pub batches: store.Table<Text, Batch> = store.Table(),
+  pub batches: store.Table<Text, Batch, store.InMemory, BatchIndexes> = store.Table(),
 }
 
 pub State is store.Tables
@@ -23,7 +31,7 @@ pub State is saved_state.Stored {
   // This runs after every change, whichever route made it. If a rule is broken, nothing is saved.
   fn rules(before: State, after: State, edit tx: Tx) {
     // A new table won't compile until it's listed here.
-    State { holes, materials, batches: _ } = after
+    State { holes, materials, batches } = after
 
     is_geologist = tx.role >= Role.geologist.rank
     only_geologists = holes.all_changes(before.holes, (_, _, _) => is_geologist)
@@ -32,5 +40,30 @@ pub State is saved_state.Stored {
     is_senior = tx.role >= Role.senior.rank
     only_added = materials.all_changes(before.materials, (_, was, _) => is_senior and was is none)
     tx.guard_rule("a senior geologist adds a material, and it never changes", only_added)
+
+    in_order = batches.all_changes(before.batches, (_, was, now) => {
+      now is some(batch)
+        and may_move(was?.stage, batch.stage, is_geologist, tx.user_id == batch.lab)
+    })
+
+    tx.guard_rule("a batch moves forward, each step by the right person", in_order)
+
+    is_kept = batches.all_changes(before.batches, (_, was, now) => {
+      was is not some(earlier) or (now is some(later) and keeps_samples(earlier, later))
+    })
+
+    tx.guard_rule("a batch's samples never change, and nor does a result", is_kept)
   }
+}
+
+table may_move(was: Stage?, now: Stage, is_geologist: Bool, is_its_lab: Bool) -> Bool {
+  none          | :at_lab   | true | _    => true
+  some(:at_lab) | :reported | _    | true => true
+  _             | _         | _    | _    => false
+}
+
+fn keeps_samples(earlier: Batch, later: Batch) -> Bool {
+  if earlier.lab != later.lab { return false }
+  if later.stage is not :reported { return earlier.samples == later.samples }
+  earlier.samples.map(sample => sample.content) == later.samples.map(sample => sample.content)
 }

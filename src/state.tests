@@ -27,3 +27,45 @@ test "a senior geologist adds a material, and it never changes" {
   expect broken_rule(start, :senior, state => state.materials.put("SAND", looser)) == rule
   expect broken_rule(start, :senior, state => state.materials.remove("SAND")) == rule
 }
+
+// Its batch B1 is at this stage, and has a blank and then the top 50 cm of the hole H.
+fn with_batch(stage: Stage) -> State {
+  span = hole.Span { from_cm: 0, to_cm: 50 }
+  var state = State {}, log = Hole()
+  log.log([hole.Interval { span, rock: "phosphate" }])
+  _ = log.send(0, hole.SampleId { batch: "B1", index: 1 })
+  samples: List<batch.Sample> = [
+    batch.Sample {
+      content: :control(batch.Control { name: "SAND", material: sand }),
+      measured: 0.05,
+    },
+    batch.Sample { content: :core(batch.Core { hole: "H", span }), measured: 28.00 },
+  ]
+
+  state.holes.put("H", log)
+  state.batches.put("B1", Batch { lab: "laboratory", samples, stage, history: [] })
+  state
+}
+
+fn rule_broken_by_move(was: Stage, now: Stage, role: Role) -> Text? {
+  broken_rule(with_batch(was), role, state => {
+    _ = state.batches.update("B1", row => { row.stage = now })
+  })
+}
+
+test "a batch moves forward, each step by the right person" {
+  rule = "a batch moves forward, each step by the right person"
+  expect rule_broken_by_move(:at_lab, :reported, :laboratory) is none
+  expect rule_broken_by_move(:at_lab, :reported, :admin) == rule
+  expect rule_broken_by_move(:reported, :at_lab, each(Role.all)) == rule
+  expect broken_rule(with_batch(:at_lab), :admin, state => state.batches.remove("B1")) == rule
+}
+
+test "a batch's samples never change" {
+  expect broken_rule(with_batch(:at_lab), :laboratory, state => {
+    _ = state.batches.update("B1", row => {
+      row.stage = :reported
+      row.samples.swap(0, 1)
+    })
+  }) == "a batch's samples never change, and nor does a result"
+}

@@ -1,0 +1,67 @@
+// The laboratory's routes. They mustn't show which samples are controls, nor whether any passed, so
+// they use a batch only through `worksheet` and `record_results`.
+import error
+import json { Json }
+import server/http { Request, Response }
+import server/verbs { Verbs }
+import ./access { Laboratory }
+import ./batch { Batch }
+import ./paging { Listing, Wanted, listing }
+import ./results { Result, UploadError, Worksheet, record_results, worksheet }
+import ./state { State, database }
+
+pub fn add_routes(edit router: http.Router<Text>) {
+  router.read("GET /lab/batches", list_waiting)
+  router.read("GET /lab/batches/:name", show_worksheet)
+  router.write("POST /lab/batches/:name/results", upload)
+}
+
+// Another laboratory's batch gets 404, as if it didn't exist.
+fn own_batch(state: State, lab: Str, name: Str) -> Batch {
+  claim if succeeds { result.lab == lab }
+
+  if state.batches.get(name) is some(batch) and batch.lab == lab { return batch }
+  fail error.not_found()
+}
+
+data Waiting is Json { name: Text }
+
+fn list_waiting(lab: Laboratory, request: Request, wanted: Wanted) -> Listing<Waiting> {
+  database.read(request, state => {
+    waiting = state.batches.all_with_key(it => it.waiting_for, lab.caller.id)
+    listing(waiting.page(wanted.from, wanted.limit, (name, _) => Waiting { name }))
+  })
+}
+
+fn show_worksheet(lab: Laboratory, name: Str) -> Worksheet {
+  worksheet(name, own_batch(database.state(), lab.caller.id, name))
+}
+
+data Upload is Json { results: List<Result> }
+
+fn upload(lab: Laboratory, request: Request, name: Str, sent: Upload) -> Response {
+  database.write(request, lab.caller, (state, tx) => {
+    var batch = own_batch(state, tx.user_id, name)
+    record_results(name, edit batch, sent.results, tx.now) catch e { fail refusal(e) }
+    state.batches.put(name, batch)
+    http.empty(204)
+  })
+}
+
+fn refusal(reason: UploadError) -> error.Error {
+  match reason {
+    :not_waiting => error.conflict("That batch isn't waiting for results.", code: "not_waiting")
+    :unknown_code(at) => error.with_field(
+      error.bad_request("That code isn't in this batch.", code: "unknown_code"),
+      "results[{at}].code",
+    )
+    :repeated_code(at) => error.with_field(
+      error.bad_request("That code is listed twice.", code: "repeated_code"),
+      "results[{at}].code",
+    )
+    :left_out(index) => error.bad_request(
+      "Sample {index + 1} isn't listed. If it has no result, send null as its grade.",
+      code: "left_out",
+    )
+  }
+}
