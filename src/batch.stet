@@ -42,6 +42,8 @@ pub fn Batch.new(lab: Str, contents: [Content], by: Str, at: Moment) -> Batch {
   batch
 }
 
+pub fn Batch.has_results(self) -> Bool { @history.any(step => step.stage is :reported) }
+
 // The names of the holes that the batch has samples from, in alphabetical order.
 pub fn Batch.holes(self) -> List<Text> {
   var holes = Set<Text>()

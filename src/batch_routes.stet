@@ -12,6 +12,7 @@ import ./hole { SampleId }
 import ./hole_routes
 import ./names { Name }
 import ./paging { Listing, Wanted, listing }
+import ./quality
 import ./state { State, database }
 import ./units { Depth, Grade }
 
@@ -98,6 +99,8 @@ fn list_batches(_: Geologist, request: Request, wanted: Wanted) -> Listing<Batch
   })
 }
 
+type Check = passed | failed | held | no_result
+
 // A core sample has a hole and depths, and a control has a material.
 data SampleView {
   code: Text,
@@ -106,6 +109,7 @@ data SampleView {
   to_cm: Depth? = none,
   material: Text? = none,
   measured: Grade?,
+  check: Check?,
 }
 
 data StepView { stage: Stage, by: Text, at: Moment }
@@ -130,23 +134,39 @@ fn batch_view(name: Str, batch: Batch, accounts: members.Members) -> BatchView {
     history: batch.history.map(step => {
       StepView { stage: step.stage, by: account_name(accounts, step.by), at: step.at }
     }),
-    samples: List.filled_by(batch.samples.size, index => {
-      sample_view(code_of(SampleId { batch: name, index }), batch.samples[index])
-    }),
+    samples: List.filled_by(batch.samples.size, index => sample_view(name, batch, index)),
   }
 }
 
-fn sample_view(code: Str, sample: Sample) -> SampleView {
-  measured = sample.measured
+fn sample_view(name: Str, batch: Batch, index: Size) -> SampleView {
+  sample = batch.samples[index]
+  view = SampleView {
+    code: code_of(SampleId { batch: name, index }),
+    measured: sample.measured,
+    check: if batch.has_results() { check_of(batch, index) } else { none },
+  }
+
   match sample.content {
     :core(Core { hole, span }) => SampleView {
-      code,
+      ..view,
       hole,
       from_cm: span.from_cm,
       to_cm: span.to_cm,
-      measured,
     }
-    :control(control) => SampleView { code, material: control.name, measured }
+    :control(control) => SampleView { ..view, material: control.name }
+  }
+}
+
+fn check_of(batch: Batch, index: Size) -> Check {
+  sample = batch.samples[index]
+  if sample.content is :control(_) {
+    return if quality.has_failed(sample) { :failed } else { :passed }
+  }
+
+  match quality.verdict(batch.samples, index) {
+    :passed(_) => :passed
+    :held(_) => :held
+    :no_result => :no_result
   }
 }
 

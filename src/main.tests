@@ -270,7 +270,7 @@ test "the laboratory sees only codes, and its results are joined by them, once" 
     batch = geologist.get("/batches/B1")
     expect batch.json_at("samples.0.measured") == "0.02"
       and batch.json_at("samples.1.measured") == "27.50"
-    expect batch.json_at("samples.2") == `{"code":"B1-0003","material":"ORE"}`
+    expect batch.json_at("samples.2") == `{"code":"B1-0003","material":"ORE","check":"failed"}`
   })
 }
 
@@ -317,6 +317,25 @@ test "the laboratory can't tell which samples are controls" with scenarios {
     _ = upload(lab, "B1", if has_reported { "0 27 30 25" } else { "0 27" })
     _ = lab.delete("/holes/KH-1/intervals/0")
     worlds.also_get(["/lab/batches/B1"])
+  })
+}
+
+// ## Quality checks
+
+// The third control fails, which holds the samples from 100 to 200 cm. The one at 350 cm is lost.
+const layout_b1 =
+  "SAND KH-1@0 KH-1@50 ORE KH-1@100 SAND KH-1@150 ORE KH-1@200 KH-1@250 KH-1@300 KH-1@350"
+
+const grades_b1 = "0.02 24 28 30.2 31 1.5 29 29.6 26 30 4 null"
+
+test "a batch shows which controls failed, and which samples they hold" with scenarios {
+  with_server(() => {
+    Team { geologist, lab, .. } = open_mine()
+    _ = send_batch(geologist, "B1", layout_b1)
+    _ = upload(lab, "B1", grades_b1)
+    batch = geologist.get("/batches/B1")
+    expect List.filled_by(12, i => batch.text_at("samples.{i}.check")).join(" ")
+      == "passed passed passed passed held failed held passed passed passed passed no_result"
   })
 }
 
