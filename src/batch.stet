@@ -42,6 +42,11 @@ pub fn Batch.new(lab: Str, contents: [Content], by: Str, at: Moment) -> Batch {
   batch
 }
 
+pub fn Batch.move_to(edit self, stage: Stage, by: Str, at: Moment) {
+  @stage = stage
+  @history.push(Step { stage, by, at })
+}
+
 pub fn Batch.has_results(self) -> Bool { @history.any(step => step.stage is :reported) }
 
 // The names of the holes that the batch has samples from, in alphabetical order.

@@ -1,6 +1,6 @@
 // A drill hole's log: the intervals of rock that a geologist has described.
 import server/store
-import ./units { Depth }
+import ./units { Depth, Grade }
 
 pub const max_intervals = 1_000
 
@@ -14,7 +14,7 @@ pub type Rock = Text where not it.is_blank() and it.size <= 200, "must have 1 to
 // A sample's batch, and its place there.
 pub data SampleId { batch: Text, index: Size }
 
-pub type Status = unsampled | sent(SampleId)
+pub type Status = unsampled | sent(SampleId) | retest(SampleId) | accepted(SampleId, Grade)
 
 pub data Interval { span: Span, rock: Rock, status: Status = :unsampled }
 
@@ -43,7 +43,7 @@ proof fn lies_above(hole: Hole, upper: Int, lower: Int) {
   if upper < lower - 1 { lies_above(hole, upper, lower - 1) }
 }
 
-pub type LogError = overlaps(Span, Span) | too_long | not_logged | already_sent
+pub type LogError = overlaps(Span, Span) | too_long | not_logged | already_sent | already_accepted
 
 // Adds all of these intervals, which may be in any order, or none of them.
 pub fn Hole.log(edit self, new: [Interval]) {
@@ -71,12 +71,17 @@ pub fn Hole.find(self, from_cm: Int) -> Size? {
   if @intervals.get(at)?.span.from_cm == from_cm { at } else { none }
 }
 
+pub fn Hole.has(self, interval: Interval) -> Bool {
+  @find(interval.span.from_cm) is some(at) and @intervals[at] == interval
+}
+
 // Like `find`, for an interval that may be sent or removed.
 fn Hole.find_free(self, from_cm: Int) -> Size {
   at = @find(from_cm) else fail LogError.not_logged
   match @intervals[at].status {
-    :unsampled => at
+    :unsampled | :retest(_) => at
     :sent(_) => fail LogError.already_sent
+    :accepted(_, _) => fail LogError.already_accepted
   }
 }
 
@@ -85,6 +90,21 @@ pub fn Hole.send(edit self, from_cm: Int, sample: SampleId) -> Span {
   at = @find_free(from_cm)
   @intervals[at].status = :sent(sample)
   @intervals[at].span
+}
+
+// Closes each interval that's waiting for this batch. `grades` has an item for each of the batch's
+// samples, which is none if it has to be tested again.
+pub fn Hole.settle(edit self, batch: Str, grades: [Grade?]) {
+  @intervals = @intervals.map(interval => {
+    if interval.status is :sent(id) and id.batch == batch {
+      Interval {
+        ..interval,
+        status: if grades[id.index] is some(grade) { :accepted(id, grade) } else { :retest(id) },
+      }
+    } else {
+      interval
+    }
+  })
 }
 
 // Takes out an interval that was logged by mistake.

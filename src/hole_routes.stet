@@ -9,7 +9,7 @@ import ./hole { Hole, Interval, LogError, Rock, Span, max_intervals }
 import ./names { Name }
 import ./paging { Listing, Wanted, listing }
 import ./state { database }
-import ./units { Depth }
+import ./units { Depth, Grade }
 
 pub fn add_routes(edit router: http.Router<Text>) {
   router.write("POST /holes", add_hole)
@@ -39,7 +39,7 @@ fn list_holes(_: Geologist, request: Request, wanted: Wanted) -> Listing<HoleSum
   })
 }
 
-type StatusName = unsampled | sent
+type StatusName = unsampled | sent | retest | accepted
 
 data IntervalView is Json {
   from_cm: Depth,
@@ -47,6 +47,7 @@ data IntervalView is Json {
   rock: Text,
   status: StatusName,
   code: Text? = none,
+  grade: Grade? = none,
 }
 
 data HoleView is Json { name: Text, intervals: List<IntervalView> }
@@ -57,6 +58,13 @@ fn interval_view(interval: Interval) -> IntervalView {
   match interval.status {
     :unsampled => view
     :sent(sample) => IntervalView { ..view, status: :sent, code: code_of(sample) }
+    :retest(sample) => IntervalView { ..view, status: :retest, code: code_of(sample) }
+    :accepted(sample, grade) => IntervalView {
+      ..view,
+      status: :accepted,
+      code: code_of(sample),
+      grade,
+    }
   }
 }
 
@@ -104,5 +112,6 @@ pub fn refusal(reason: LogError) -> error.Error {
     :too_long => error.conflict("A hole has at most {max_intervals} intervals.", code: "too_long")
     :not_logged => error.new(404, "No interval begins at that depth.", code: "not_found")
     :already_sent => error.conflict("That interval is in a batch.", code: "already_sent")
+    :already_accepted => error.conflict("That interval has a grade.", code: "already_accepted")
   }
 }

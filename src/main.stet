@@ -13,6 +13,7 @@ import ./accounts
 import ./batch_routes
 import ./hole_routes
 import ./lab_routes
+import ./review_routes
 import ./setting_routes
 import ./state { database }
 
@@ -21,6 +22,7 @@ fn add_routes(edit router: http.Router<Text>) {
   hole_routes.add_routes(edit router)
   batch_routes.add_routes(edit router)
   lab_routes.add_routes(edit router)
+  review_routes.add_routes(edit router)
   setting_routes.add_routes(edit router)
   router.health("/healthz", () => true)
 }

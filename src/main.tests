@@ -339,6 +339,91 @@ test "a batch shows which controls failed, and which samples they hold" with sce
   })
 }
 
+// ## Accepting
+
+// B1 has been sent and reported.
+fn open_mine_with_results() -> Team {
+  team = open_mine()
+  expect send_batch(team.geologist, "B1", layout_b1).status() == 201
+  expect upload(team.lab, "B1", grades_b1).status() == 204
+  team
+}
+
+fn accept(senior: TestClient, batch: Str) -> Reply { senior.post("/batches/{batch}/accept", "") }
+
+// Each of KH-1's intervals, as its grade if it has one, or else as its status.
+fn grades_in_log(geologist: TestClient) -> Text {
+  log = geologist.get("/holes/KH-1")
+  List
+    .filled_by(log.int_at("intervals.size"), i => {
+      status = log.text_at("intervals.{i}.status")
+      if status == "accepted" { log.json_at("intervals.{i}.grade") } else { status }
+    })
+    .join(" ")
+}
+
+const log_after_b1 = "24.00 28.00 retest retest 26.00 30.00 4.00 retest"
+
+test "accepting joins the passing results to their depths, and lists the rest" with scenarios {
+  with_server(() => {
+    Team { senior, geologist, .. } = open_mine_with_results()
+    expect accept(geologist, "B1").status() == 403
+    expect grades_in_log(geologist) == "sent ".repeat(8).trim()
+
+    report = accept(senior, "B1")
+    expect report.int_at("retest.size") == 3
+    expect report.json_at("retest.0")
+      == `{"code":"B1-0005","hole":"KH-1","from_cm":100,"to_cm":150,"reason":"held","failed_control":"B1-0006"}`
+    expect report.text_at("retest.1.code") == "B1-0007"
+    expect report.json_at("retest.2")
+      == `{"code":"B1-0012","hole":"KH-1","from_cm":350,"to_cm":400,"reason":"no_result"}`
+    expect grades_in_log(geologist) == log_after_b1
+    expect geologist.get("/batches/B1").text_at("history.2.by") == "senior"
+  })
+}
+
+test "a held sample can be sent again, and an accepted one is final" with scenarios {
+  with_server(() => {
+    Team { senior, geologist, lab, .. } = open_mine_with_results()
+    _ = accept(senior, "B1")
+    expect send_batch(geologist, "B2", "ORE KH-1@0 SAND").text_at("error") == "already_accepted"
+    expect geologist.delete("/holes/KH-1/intervals/0").text_at("error") == "already_accepted"
+
+    _ = send_batch(geologist, "B2", "ORE KH-1@150 KH-1@100 SAND")
+    expect accept(senior, "B2").text_at("message") == "That batch's stage is at_lab."
+    _ = upload(lab, "B2", "30 27 29 0")
+    expect accept(senior, "B2").int_at("retest.size") == 0
+    expect grades_in_log(geologist) == "24.00 28.00 29.00 27.00 26.00 30.00 4.00 retest"
+  })
+}
+
+test "when two people accept a batch at once, only one succeeds" with scenarios {
+  with_server(() => {
+    Team { admin, senior, .. } = open_mine_with_results()
+    people = [admin, senior]
+    statuses = simulate(only: [], () => tasks.map_index(2, i => accept(people[i], "B1").status()))
+    expect statuses.sorted() == [200, 409]
+    expect grades_in_log(senior) == log_after_b1
+  })
+}
+
+// This runs many times, with a crash, a power loss, a full disk or a failed sync at each step.
+test "whatever fails, a batch is accepted whole or not at all" with scenarios {
+  with_server(() => {
+    senior = open_mine_with_results().senior
+    keyed = senior.with_header("idempotency-key", "accept-b1")
+    reply = simulate(() => accept(keyed, "B1"))
+
+    is_accepted = senior.get("/batches/B1").text_at("stage") == "accepted"
+    if reply.end is :status(200) { expect is_accepted }
+    expect grades_in_log(senior)
+      == if is_accepted { log_after_b1 } else { "sent ".repeat(8).trim() }
+
+    expect accept(keyed, "B1").int_at("retest.size") == 3
+    expect grades_in_log(senior) == log_after_b1
+  })
+}
+
 // ## Every route
 // These tests find each route by themselves, including any that's added later.
 
@@ -362,7 +447,7 @@ fn set_up_mine(name: Str) -> Customer {
     refused: [
       (lab, "/* except /login /logout /password /healthz /lab/*"),
       (admin, "/lab/*"),
-      (geologist, "POST DELETE /accounts/* /materials"),
+      (geologist, "POST DELETE /accounts/* /materials /batches/:name/accept"),
       (geologist, "/lab/*"),
       (senior, "POST DELETE /accounts/*"),
     ],

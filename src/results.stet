@@ -36,8 +36,7 @@ pub fn record_results(name: Str, edit batch: Batch, results: [Result], at: Momen
 
   grades = grades_in_order(codes(name, batch.samples.size), results)
   for index, grade in grades { batch.samples[index].measured = grade }
-  batch.stage = :reported
-  batch.history.push(Step { stage: :reported, by: batch.lab, at })
+  batch.move_to(:reported, batch.lab, at)
 }
 
 // Returns the grade for each code. The results may be in any order, but have to name every code

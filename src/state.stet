@@ -2,9 +2,10 @@
 import server/saved_state { Tx }
 import server/store
 import ./access { Role }
-import ./batch { Batch, Stage }
+import ./batch { Batch, Core, Stage }
 import ./controls { Material }
-import ./hole { Hole }
+import ./hole { Hole, Interval }
+import ./quality
 
 pub data BatchIndexes { waiting_for: store.Index<Text> }  // by the laboratory's id
 
@@ -43,7 +44,7 @@ pub State is saved_state.Stored {
 
     in_order = batches.all_changes(before.batches, (_, was, now) => {
       now is some(batch)
-        and may_move(was?.stage, batch.stage, is_geologist, tx.user_id == batch.lab)
+        and may_move(was?.stage, batch.stage, Role.of_rank(tx.role), tx.user_id == batch.lab)
     })
 
     tx.guard_rule("a batch moves forward, each step by the right person", in_order)
@@ -53,17 +54,50 @@ pub State is saved_state.Stored {
     })
 
     tx.guard_rule("a batch's samples never change, and nor does a result", is_kept)
+
+    is_final = holes.all_changes(before.holes, (_, was, now) => {
+      now is some(later) and (was is not some(earlier) or keeps_grades(earlier, later))
+    })
+
+    tx.guard_rule("a hole is never removed, and an accepted grade never changes", is_final)
+
+    is_earned = holes.all_changes(before.holes, (name, was, now) => {
+      earlier = was else Hole()
+      now is not some(later) or later.intervals.all(interval => {
+        interval.status is not :accepted(_, _)
+          or earlier.has(interval)
+          or after.has_accepted(name, interval)
+      })
+    })
+
+    tx.guard_rule("a log's grades are the passing results of accepted batches", is_earned)
   }
 }
 
-table may_move(was: Stage?, now: Stage, is_geologist: Bool, is_its_lab: Bool) -> Bool {
-  none          | :at_lab   | true | _    => true
-  some(:at_lab) | :reported | _    | true => true
-  _             | _         | _    | _    => false
+table may_move(was: Stage?, now: Stage, role: Role, is_its_lab: Bool) -> Bool {
+  none            | :at_lab   | :geologist or :senior or :admin | _    => true
+  some(:at_lab)   | :reported | _                               | true => true
+  some(:reported) | :accepted | :senior or :admin               | _    => true
+  _               | _         | _                               | _    => false
 }
 
 fn keeps_samples(earlier: Batch, later: Batch) -> Bool {
   if earlier.lab != later.lab { return false }
   if later.stage is not :reported { return earlier.samples == later.samples }
   earlier.samples.map(sample => sample.content) == later.samples.map(sample => sample.content)
+}
+
+fn keeps_grades(earlier: Hole, later: Hole) -> Bool {
+  earlier.intervals.all(interval => interval.status is not :accepted(_, _) or later.has(interval))
+}
+
+// Whether an accepted batch has a sample from just this depth of this hole, which passed with the
+// interval's grade.
+fn State.has_accepted(self, hole: Str, interval: Interval) -> Bool {
+  :accepted(id, grade) = interval.status else return false
+  @batches.read(id.batch, batch => {
+    batch.stage is :accepted
+      and batch.samples.get(id.index)?.content == :core(Core { hole, span: interval.span })
+      and quality.verdict(batch.samples, id.index) == :passed(grade)
+  }) == true
 }

@@ -1,6 +1,8 @@
 // These tests break each rule in `State.rules` on purpose. The routes never do, so nothing else
 // would notice if a rule were weakened or removed.
 
+import ./units
+
 // Returns the name of the rule that the edit breaks, if any. Each user's id is their role's name.
 fn broken_rule(before: State, role: Role, make_edit: fn(edit State)) -> Text? {
   var after = copy before, tx = saved_state.fake_tx(role.name, Moment.epoch(), role.rank)
@@ -57,6 +59,9 @@ test "a batch moves forward, each step by the right person" {
   rule = "a batch moves forward, each step by the right person"
   expect rule_broken_by_move(:at_lab, :reported, :laboratory) is none
   expect rule_broken_by_move(:at_lab, :reported, :admin) == rule
+  expect rule_broken_by_move(:reported, :accepted, :senior) is none
+  expect rule_broken_by_move(:reported, :accepted, :geologist) == rule
+  expect rule_broken_by_move(:at_lab, :accepted, :senior) == rule
   expect rule_broken_by_move(:reported, :at_lab, each(Role.all)) == rule
   expect broken_rule(with_batch(:at_lab), :admin, state => state.batches.remove("B1")) == rule
 }
@@ -68,4 +73,27 @@ test "a batch's samples never change" {
       row.samples.swap(0, 1)
     })
   }) == "a batch's samples never change, and nor does a result"
+}
+
+fn give_grade(edit state: State, grade: units.Grade) {
+  _ = state.holes.update("H", log => log.settle("B1", [none, grade]))
+}
+
+test "a log's grades are the passing results of accepted batches" {
+  rule = "a log's grades are the passing results of accepted batches"
+  expect broken_rule(with_batch(:accepted), :senior, state => give_grade(edit state, 28)) is none
+  expect broken_rule(with_batch(:accepted), :senior, state => give_grade(edit state, 29)) == rule
+  expect broken_rule(with_batch(:reported), :senior, state => give_grade(edit state, 28)) == rule
+
+  var failed = with_batch(:accepted)
+  _ = failed.batches.update("B1", row => { row.samples[0].measured = 0.11 })
+  expect broken_rule(failed, :senior, state => give_grade(edit state, 28)) == rule
+}
+
+test "a hole is never removed, and an accepted grade never changes" {
+  rule = "a hole is never removed, and an accepted grade never changes"
+  var start = with_batch(:accepted)
+  give_grade(edit start, 28)
+  expect broken_rule(start, :admin, state => state.holes.put("H", Hole())) == rule
+  expect broken_rule(start, :admin, state => state.holes.remove("H")) == rule
 }

@@ -1,0 +1,57 @@
+// What accepting a batch does to the logs of its holes.
+import ./batch { Batch, Sample }
+import ./hole { Hole }
+import ./quality
+import ./units { Grade }
+
+// A batch's name, and the grade that each of its samples has earned.
+pub type Outcome { batch: Text, samples: List<Sample>, grades: List<Grade?> }
+  claim @grades.size == @samples.size
+  claim every at in 0..@samples.size { @grades[at] == earned(@samples, at) }
+
+// Only rock that was measured, and isn't held, has a grade.
+spec fn earned(samples: [Sample], at: Int) -> Grade? {
+  if 0 <= at < samples.size
+      and samples[at].content is :core(_)
+      and not quality.is_held(samples, at) {
+    samples[at].measured
+  } else {
+    none
+  }
+}
+
+pub fn Outcome.new(name: Str, batch: Batch) -> Outcome {
+  claim result.batch == name and result.samples == batch.samples
+
+  grades = List.filled_by(batch.samples.size, at => passing_grade(batch.samples, at))
+  Outcome { batch: name, samples: batch.samples, grades }
+}
+
+fn passing_grade(samples: [Sample], at: Size) -> Grade? {
+  require at < samples.size
+
+  claim result == earned(samples, at)
+
+  if samples[at].content is :core(_) and quality.verdict(samples, at) is :passed(grade) {
+    grade
+  } else {
+    none
+  }
+}
+
+// Joins the passing results to their depths in this hole, and marks the batch's other intervals for
+// a retest.
+pub fn Outcome.apply(self, edit hole: Hole) {
+  claim hole.intervals.size == (old hole).intervals.size
+  claim every at, was in (old hole).intervals {
+    hole.intervals[at].span == was.span
+      and hole.intervals[at].status
+        == if was.status is :sent(id) and id.batch == @batch {
+          if earned(@samples, id.index) is some(grade) { :accepted(id, grade) } else { :retest(id) }
+        } else {
+          was.status
+        }
+  }
+
+  hole.settle(@batch, @grades)
+}

@@ -1,0 +1,46 @@
+// The routes by which a batch's results are reviewed and accepted.
+import error
+import server/http { Request, Response }
+import server/verbs { Verbs }
+import ./acceptance { Outcome }
+import ./access { Senior }
+import ./batch { Batch, Step }
+import ./hole { Hole }
+import ./report { Report }
+import ./state { State, database }
+
+pub fn add_routes(edit router: http.Router<Text>) {
+  router.write("POST /batches/:name/accept", accept)
+}
+
+fn accept(by: Senior, request: Request, name: Str) -> Response {
+  database.write(request, by.caller, (state, tx) => {
+    var batch = error.found(state.batches.get(name))
+    if batch.stage is not :reported { fail wrong_stage(batch) }
+
+    for hole_name, hole in holes_once_accepted(state, name, batch) {
+      state.holes.put(hole_name, hole)
+    }
+
+    batch.move_to(:accepted, tx.user_id, tx.now)
+    state.batches.put(name, batch)
+    http.json_of(200, Report(name, batch))
+  })
+}
+
+// The logs of the batch's holes, by name, with its passing results joined to them.
+fn holes_once_accepted(state: State, name: Str, batch: Batch) -> Map<Text, Hole> {
+  outcome = Outcome(name, batch)
+  var holes = Map<Text, Hole>()
+  for hole_name in batch.holes() {
+    var hole = state.holes.get(hole_name) else panic("a hole is never removed")
+    outcome.apply(edit hole)
+    holes[hole_name] = hole
+  }
+
+  holes
+}
+
+fn wrong_stage(batch: Batch) -> error.Error {
+  error.conflict("That batch's stage is {batch.stage}.", code: "wrong_stage")
+}
