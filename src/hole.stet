@@ -7,6 +7,8 @@ pub const max_intervals = 1_000
 // It includes `from_cm` and stops short of `to_cm`, so 0 to 50 and 50 to 100 don't overlap.
 pub data Span { from_cm: Depth, to_cm: Depth } where from_cm < to_cm
 
+pub fn Span.length(self) -> Int { @to_cm - @from_cm }
+
 pub spec fn Span.covers(self, cm: Int) -> Bool { @from_cm <= cm < @to_cm }
 
 pub type Rock = Text where not it.is_blank() and it.size <= 200, "must have 1 to 200 bytes"

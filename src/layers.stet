@@ -1,0 +1,180 @@
+// Finding the minable layers in a hole.
+import ./hole { Hole, Interval, Span }
+import ./units { Depth, Grade, Percent }
+
+pub type Thickness = Depth where it >= 1
+pub data Limits { min_grade: Grade, min_thickness_cm: Thickness }
+
+// It's made of the hole's `intervals[start..end]`.
+pub data Layer { start: Size, end: Size, span: Span, grade: Percent }
+
+// ## The rule, in the words of SPEC.md
+
+spec fn is_continuous(intervals: [Interval]) -> Bool {
+  every i in 0..intervals.size {
+    intervals[i].status is :accepted(_, _)
+      and (i == 0 or intervals[i - 1].span.to_cm == intervals[i].span.from_cm)
+  }
+}
+
+// The sum of length times grade, in centimeters and hundredths of a percent.
+spec fn phosphate_in(intervals: [Interval]) -> Int {
+  intervals.sum(interval => match interval.status {
+    :accepted(_, grade) => (interval.span.to_cm - interval.span.from_cm) * grade.units
+    else => 0
+  })
+}
+
+spec fn is_minable(layer: Layer, hole: Hole, limits: Limits) -> Bool {
+  if layer.start >= layer.end or layer.end > hole.intervals.size { return false }
+
+  intervals = hole.intervals[layer.start..layer.end]
+  thickness = layer.span.to_cm - layer.span.from_cm
+  phosphate = phosphate_in(intervals)
+  is_continuous(intervals)
+    and layer.span.from_cm == intervals[0].span.from_cm
+    and layer.span.to_cm == intervals[intervals.size - 1].span.to_cm
+    and thickness >= limits.min_thickness_cm
+    and phosphate >= limits.min_grade.units * thickness
+    // Its grade is phosphate / thickness, to the nearest hundredth.
+    and -thickness < 2 * (layer.grade.units * thickness - phosphate) <= thickness
+}
+
+// The harm: a layer takes in rock that nobody has measured.
+pub proof fn all_of_a_layer_is_measured(layer: Layer, hole: Hole, limits: Limits, cm: Int) {
+  require is_minable(layer, hole, limits) and layer.span.covers(cm)
+
+  claim any interval in hole.intervals {
+    interval.span.covers(cm) and interval.status is :accepted(_, _)
+  }
+
+  has_no_gap(hole.intervals[layer.start..layer.end], cm)
+}
+
+proof fn has_no_gap(intervals: [Interval], cm: Int) {
+  require intervals.size > 0 and is_continuous(intervals)
+  require intervals[0].span.from_cm <= cm < intervals[intervals.size - 1].span.to_cm
+
+  claim any interval in intervals { interval.span.covers(cm) }
+
+  if cm < intervals[intervals.size - 1].span.from_cm {
+    has_no_gap(intervals[..intervals.size - 1], cm)
+  }
+}
+
+// ## Measuring
+
+// Returns the hole's layers, from the top down. Of all the ways to draw them, it's the one with the
+// highest Score.
+pub fn find(hole: Hole, limits: Limits) -> List<Layer> {
+  claim every layer in result { is_minable(layer, hole, limits) }
+  claim every i in 1..result.size { result[i - 1].end <= result[i].start }
+
+  starts = best_starts(hole.intervals, limits)
+  var layers = List<Layer>(), end = hole.intervals.size
+  while end > 0 {
+    if starts[end - 1] is some(start) {
+      layers.insert(
+        0,
+        measure(hole, start, end, limits) else panic("the search only picks minable layers"),
+      )
+      end = start
+    } else {
+      end -= 1
+    }
+  }
+
+  layers
+}
+
+// Returns none unless these intervals make a minable layer.
+fn measure(hole: Hole, start: Size, end: Size, limits: Limits) -> Layer? {
+  require start < end <= hole.intervals.size
+
+  claim if result is some(layer) {
+    layer.start == start and layer.end == end and is_minable(layer, hole, limits)
+  }
+
+  intervals = hole.intervals[start..end]
+  var phosphate = 0
+  for i, interval in intervals {
+    :accepted(_, grade) = interval.status else return none
+    if i > 0 and intervals[i - 1].span.to_cm != interval.span.from_cm { return none }
+    phosphate += interval.span.length() * grade.units
+  }
+
+  span = Span {
+    from_cm: intervals[0].span.from_cm,
+    to_cm: intervals[intervals.size - 1].span.to_cm,
+  }
+
+  thickness = span.length()
+  if thickness < limits.min_thickness_cm or phosphate < limits.min_grade.units * thickness {
+    return none
+  }
+
+  Layer { start, end, span, grade: Percent.units((2 * phosphate + thickness) / (2 * thickness)) }
+}
+
+// ## Searching
+
+// How good a set of layers is. `surplus` is their phosphate over what rock at the grade limit has.
+data Score { surplus: Int = 0, thickness: Int = 0, layer_count: Int = 0 }
+
+fn Score.beats(self, other: Score) -> Bool {
+  (@surplus, @thickness, -@layer_count) > (other.surplus, other.thickness, -other.layer_count)
+}
+
+// What's known at the top of an interval: the best score for the rock above it, and the surplus of
+// all the graded rock above it.
+data Top { depth: Int, best: Score, surplus: Int }
+
+// The score if a layer runs from here to `depth`, where the running surplus has reached `surplus`.
+fn Top.with_layer_to(self, depth: Int, surplus: Int) -> Score {
+  Score {
+    surplus: @best.surplus + surplus - @surplus,
+    thickness: @best.thickness + depth - @depth,
+    layer_count: @best.layer_count + 1,
+  }
+}
+
+// For each interval, takes the best layers for the rock down to its bottom. If the last of them
+// ends just there, the item is that layer's first interval.
+//
+// One pass is enough, since of two places to start a layer, the same one is better wherever it
+// ends. A layer under the grade limit would lower the score, so none is picked.
+fn best_starts(intervals: [Interval], limits: Limits) -> List<Size?> {
+  var starts = List<Size?>(), tops = List<Top>(), best = Score {}, surplus = 0
+  var start: Size? = none  // the best of those that are far enough up for a thick enough layer
+  var untried: Size = 0
+  for at, interval in intervals {
+    Span { from_cm, to_cm } = interval.span
+    tops.push(Top { depth: from_cm, best, surplus })
+    starts.push(none)
+
+    // No layer crosses a gap in the log, or an interval without a grade.
+    if at > 0 and intervals[at - 1].span.to_cm != from_cm { (start, untried) = (none, at) }
+    :accepted(_, grade) = interval.status else {
+      (start, untried) = (none, at + 1)
+      continue
+    }
+
+    surplus += interval.span.length() * (grade.units - limits.min_grade.units)
+    while untried <= at and to_cm - tops[untried].depth >= limits.min_thickness_cm {
+      score = tops[untried].with_layer_to(to_cm, surplus)
+      if start is not some(earlier) or score.beats(tops[earlier].with_layer_to(to_cm, surplus)) {
+        start = untried
+      }
+
+      untried += 1
+    }
+
+    score = tops[start else continue].with_layer_to(to_cm, surplus)
+    if score.beats(best) {
+      best = score
+      starts[at] = start
+    }
+  }
+
+  starts
+}
