@@ -1,9 +1,11 @@
 // Finding the minable layers in a hole.
+import json { Json }
 import ./hole { Hole, Interval, Span }
 import ./units { Depth, Grade, Percent }
 
 pub type Thickness = Depth where it >= 1
 pub data Limits { min_grade: Grade, min_thickness_cm: Thickness }
+pub Limits is Json
 
 // It's made of the hole's `intervals[start..end]`.
 pub data Layer { start: Size, end: Size, span: Span, grade: Percent }

@@ -173,13 +173,16 @@ test "a senior geologist adds each material once" with scenarios {
 
 // ## Batches
 
-// A team, both materials, and a hole KH-1 with eight intervals of 50 cm.
+const limits = `{"min_grade":20.00,"min_thickness_cm":100}`
+
+// A team, the limits, both materials, and a hole KH-1 with eight intervals of 50 cm.
 fn open_mine() -> Team {
   team = add_team()
   for material in [sand, ore] {
     expect team.senior.post("/materials", material).status() == 201
   }
 
+  expect team.senior.put("/limits", limits).status() == 200
   add_hole(team.geologist, "KH-1", 8)
   team
 }
@@ -424,6 +427,60 @@ test "whatever fails, a batch is accepted whole or not at all" with scenarios {
   })
 }
 
+// ## Layers
+
+const upper_layer = `{"from_cm":0,"to_cm":100,"thickness_cm":100,"grade":26.00}`
+const lower_layer = `{"from_cm":200,"to_cm":300,"thickness_cm":100,"grade":28.00}`
+
+test "a preview shows the layers that accepting gives, and saves nothing" with scenarios {
+  with_server(() => {
+    Team { senior, geologist, .. } = open_mine_with_results()
+    preview = geologist.get("/batches/B1/report")
+    expect preview.json_at("holes.0.layers") == "[{upper_layer},{lower_layer}]"
+    expect preview.json_at("limits") == limits
+    expect geologist.get("/holes/KH-1/layers").int_at("layers.size") == 0
+
+    report = accept(senior, "B1")
+    expect report.body == preview.body.replace(`"reported"`, `"accepted"`)
+    expect geologist.get("/batches/B1/report").body == report.body
+    expect geologist.get("/holes/KH-1/layers").body == report.json_at("holes.0")
+  })
+}
+
+test "a retest joins two layers, and the layers follow the limits" with scenarios {
+  with_server(() => {
+    Team { senior, geologist, lab, .. } = open_mine_with_results()
+    _ = accept(senior, "B1")
+    _ = send_batch(geologist, "B2", "ORE KH-1@100 KH-1@150 SAND")
+    expect geologist.get("/batches/B2/report").text_at("error") == "wrong_stage"
+    _ = upload(lab, "B2", "30 29 27 0")
+    expect geologist.get("/batches/B1/report").int_at("holes.0.layers.size") == 2
+    expect accept(senior, "B2").json_at("holes.0.layers")
+      == `[{"from_cm":0,"to_cm":300,"thickness_cm":300,"grade":27.33}]`
+
+    expect senior.put("/limits", `{"min_grade":28,"min_thickness_cm":150}`).status() == 200
+    expect geologist.get("/holes/KH-1/layers").json_at("layers")
+      == `[{"from_cm":50,"to_cm":300,"thickness_cm":250,"grade":28.00}]`
+  })
+}
+
+test "nothing is accepted until a senior geologist has set the limits" with scenarios {
+  with_server(() => {
+    Team { senior, geologist, lab, .. } = add_team()
+    for material in [sand, ore] { _ = senior.post("/materials", material) }
+    add_hole(geologist, "KH-1", 1)
+    _ = send_batch(geologist, "B1", "ORE KH-1@0 SAND")
+    _ = upload(lab, "B1", "30 25 0")
+    expect accept(senior, "B1").text_at("error") == "no_limits"
+    expect grades_in_log(geologist) == "sent" and geologist.get("/limits").status() == 404
+
+    expect senior.put("/limits", limits.replace("100", "0")).status() == 400
+    expect senior.put("/limits", limits).status() == 200
+    expect geologist.get("/limits").body == limits
+    expect accept(senior, "B1").status() == 200
+  })
+}
+
 // ## Every route
 // These tests find each route by themselves, including any that's added later.
 
@@ -431,6 +488,7 @@ test "whatever fails, a batch is accepted whole or not at all" with scenarios {
 fn set_up_mine(name: Str) -> Customer {
   Team { admin, senior, geologist, lab } = add_team(name)
   id = name.upper_ascii()
+  expect senior.put("/limits", limits).status() == 200
   add_hole(geologist, id, 8)
   for material in [sand, ore] {
     expect senior.post("/materials", material.replace(`"name":"`, `"name":"` + id)).status() == 201
@@ -447,7 +505,7 @@ fn set_up_mine(name: Str) -> Customer {
     refused: [
       (lab, "/* except /login /logout /password /healthz /lab/*"),
       (admin, "/lab/*"),
-      (geologist, "POST DELETE /accounts/* /materials /batches/:name/accept"),
+      (geologist, "POST PUT DELETE /accounts/* /limits /materials /batches/:name/accept"),
       (geologist, "/lab/*"),
       (senior, "POST DELETE /accounts/*"),
     ],

@@ -1,9 +1,10 @@
-// What a senior geologist gets on accepting a batch.
+// What a batch comes to: the layers in its holes, and the samples to retest.
 import json { Json }
-import ./batch { Batch, Core, code_of }
-import ./hole { SampleId }
+import ./batch { Batch, Core, Stage, code_of }
+import ./hole { Hole, SampleId, Span }
+import ./layers { Limits }
 import ./quality
-import ./units { Depth }
+import ./units { Depth, Percent }
 
 pub type Reason = held | no_result
 
@@ -17,11 +18,38 @@ pub data Retest {
   failed_control: Text?,
 }
 
-pub data Report { batch: Text, retest: List<Retest> }
+pub data LayerView { from_cm: Depth, to_cm: Depth, thickness_cm: Int, grade: Percent }
+pub data HoleLayers { hole: Text, layers: List<LayerView> }
+pub HoleLayers is Json
+
+pub fn HoleLayers.new(name: Str, hole: Hole, limits: Limits) -> HoleLayers {
+  views = layers.find(hole, limits).map(layer => {
+    Span { from_cm, to_cm } = layer.span
+    LayerView { from_cm, to_cm, thickness_cm: layer.span.length(), grade: layer.grade }
+  })
+
+  HoleLayers { hole: name, layers: views }
+}
+
+pub data Report {
+  batch: Text,
+  stage: Stage,
+  limits: Limits,
+  holes: List<HoleLayers>,
+  retest: List<Retest>,
+}
+
 pub Report is Json
 
-pub fn Report.new(name: Str, batch: Batch) -> Report {
-  Report { batch: name, retest: retests(name, batch) }
+// `holes` are the batch's, with its passing results joined to them.
+pub fn Report.new(name: Str, batch: Batch, holes: Map<Text, Hole>, limits: Limits) -> Report {
+  Report {
+    batch: name,
+    stage: batch.stage,
+    limits,
+    holes: holes.map((hole_name, hole) => HoleLayers(hole_name, hole, limits)),
+    retest: retests(name, batch),
+  }
 }
 
 fn retests(name: Str, batch: Batch) -> List<Retest> {

@@ -3,14 +3,35 @@ import error
 import server/http { Request, Response }
 import server/verbs { Verbs }
 import ./acceptance { Outcome }
-import ./access { Senior }
+import ./access { Geologist, Senior }
 import ./batch { Batch, Step }
 import ./hole { Hole }
-import ./report { Report }
+import ./layers { Limits }
+import ./report { HoleLayers, Report }
 import ./state { State, database }
 
 pub fn add_routes(edit router: http.Router<Text>) {
   router.write("POST /batches/:name/accept", accept)
+  router.read("GET /batches/:name/report", show_report)
+  router.read("GET /holes/:name/layers", show_layers)
+}
+
+// Before the batch is accepted, this previews what accepting it would give.
+fn show_report(_: Geologist, request: Request, name: Str) -> Report {
+  database.read(request, state => {
+    batch = error.found(state.batches.get(name))
+    if batch.stage is not (:reported | :accepted) { fail wrong_stage(batch) }
+
+    Report(name, batch, holes_once_accepted(state, name, batch), limits_of(state))
+  })
+}
+
+// These come from accepted grades alone.
+fn show_layers(_: Geologist, request: Request, name: Str) -> HoleLayers {
+  database.read(
+    request,
+    state => HoleLayers(name, error.found(state.holes.get(name)), limits_of(state)),
+  )
 }
 
 fn accept(by: Senior, request: Request, name: Str) -> Response {
@@ -18,13 +39,11 @@ fn accept(by: Senior, request: Request, name: Str) -> Response {
     var batch = error.found(state.batches.get(name))
     if batch.stage is not :reported { fail wrong_stage(batch) }
 
-    for hole_name, hole in holes_once_accepted(state, name, batch) {
-      state.holes.put(hole_name, hole)
-    }
-
+    holes = holes_once_accepted(state, name, batch)
+    for hole_name, hole in holes { state.holes.put(hole_name, hole) }
     batch.move_to(:accepted, tx.user_id, tx.now)
     state.batches.put(name, batch)
-    http.json_of(200, Report(name, batch))
+    http.json_of(200, Report(name, batch, holes, limits_of(state)))
   })
 }
 
@@ -39,6 +58,10 @@ fn holes_once_accepted(state: State, name: Str, batch: Batch) -> Map<Text, Hole>
   }
 
   holes
+}
+
+fn limits_of(state: State) -> Limits {
+  state.limits else fail error.conflict("The mine's limits haven't been set.", code: "no_limits")
 }
 
 fn wrong_stage(batch: Batch) -> error.Error {

@@ -5,6 +5,7 @@ import server/http { Created, Reply, Request, Response }
 import server/verbs { Verbs }
 import ./access { Geologist, Senior }
 import ./controls { Material }
+import ./layers { Limits }
 import ./names { Name }
 import ./paging { Listing, Wanted, listing }
 import ./state { database }
@@ -13,6 +14,10 @@ pub fn add_routes(edit router: http.Router<Text>) {
   // allow(mass-assignment): a senior geologist sets all of a material's fields.
   router.write("POST /materials", add_material)
   router.read("GET /materials", list_materials)
+
+  // allow(mass-assignment): a senior geologist sets all of the limits.
+  router.write("PUT /limits", set_limits)
+  router.read("GET /limits", show_limits)
 }
 
 data NewMaterial is Json { name: Name, expected: Material }
@@ -35,3 +40,12 @@ fn list_materials(_: Geologist, request: Request, wanted: Wanted) -> Listing<Mat
       .page(wanted.from, wanted.limit, (name, expected) => { MaterialView { name, expected } }))
   })
 }
+
+fn set_limits(by: Senior, request: Request, limits: Limits) -> Response {
+  database.write(request, by.caller, (state, _) => {
+    state.limits = limits
+    http.json_of(200, limits)
+  })
+}
+
+fn show_limits(_: Geologist) -> Limits { error.found(database.state().limits) }

@@ -5,6 +5,7 @@ import ./access { Role }
 import ./batch { Batch, Core, Stage }
 import ./controls { Material }
 import ./hole { Hole, Interval }
+import ./layers { Limits }
 import ./quality
 
 pub data BatchIndexes { waiting_for: store.Index<Text> }  // by the laboratory's id
@@ -20,6 +21,7 @@ pub type State {
   pub holes: store.Table<Text, Hole> = store.Table(),
   pub materials: store.Table<Text, Material> = store.Table(),
   pub batches: store.Table<Text, Batch, store.InMemory, BatchIndexes> = store.Table(),
+  pub limits: Limits? = none,  // There's no default, since only the mine knows what pays.
 }
 
 pub State is store.Tables
@@ -32,7 +34,7 @@ pub State is saved_state.Stored {
   // This runs after every change, whichever route made it. If a rule is broken, nothing is saved.
   fn rules(before: State, after: State, edit tx: Tx) {
     // A new table won't compile until it's listed here.
-    State { holes, materials, batches } = after
+    State { holes, materials, batches, limits } = after
 
     is_geologist = tx.role >= Role.geologist.rank
     only_geologists = holes.all_changes(before.holes, (_, _, _) => is_geologist)
@@ -41,6 +43,7 @@ pub State is saved_state.Stored {
     is_senior = tx.role >= Role.senior.rank
     only_added = materials.all_changes(before.materials, (_, was, _) => is_senior and was is none)
     tx.guard_rule("a senior geologist adds a material, and it never changes", only_added)
+    tx.guard_rule("only a senior geologist sets the limits", is_senior or limits == before.limits)
 
     in_order = batches.all_changes(before.batches, (_, was, now) => {
       now is some(batch)

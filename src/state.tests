@@ -97,3 +97,10 @@ test "a hole is never removed, and an accepted grade never changes" {
   expect broken_rule(start, :admin, state => state.holes.put("H", Hole())) == rule
   expect broken_rule(start, :admin, state => state.holes.remove("H")) == rule
 }
+
+test "only a senior geologist sets the limits" {
+  limits = Limits { min_grade: 20, min_thickness_cm: 100 }
+  expect broken_rule(State {}, :senior, state => { state.limits = limits }) is none
+  expect broken_rule(State {}, :geologist, state => { state.limits = limits })
+    == "only a senior geologist sets the limits"
+}
