@@ -481,6 +481,43 @@ test "nothing is accepted until a senior geologist has set the limits" with scen
   })
 }
 
+// ## Canceling
+
+fn cancel(senior: TestClient, batch: Str) -> Reply { senior.post("/batches/{batch}/cancel", "") }
+
+test "a canceled batch gives no grades, and its intervals can be sent again" with scenarios {
+  with_server(() => {
+    Team { senior, geologist, lab, .. } = open_mine_with_results()
+    expect cancel(geologist, "B1").status() == 403
+    expect cancel(senior, "B1").status() == 204
+    expect accept(senior, "B1").text_at("error") == "wrong_stage"
+    expect geologist.get("/batches/B1/report").text_at("error") == "wrong_stage"
+    expect geologist.get("/batches/B1").json_at("samples.1.measured") == "24.00"
+
+    expect send_batch(geologist, "B2", "ORE KH-1@0 SAND").status() == 201
+    expect send_batch(geologist, "B3", "ORE KH-1@50 SAND").status() == 201
+    expect cancel(senior, "B2").status() == 204
+    expect upload(lab, "B2", "30 25 0").text_at("error") == "not_waiting"
+    expect grades_in_log(geologist) == "retest sent" + " retest".repeat(6)
+  })
+}
+
+test "when a batch is accepted and canceled at once, only one happens" with scenarios {
+  with_server(() => {
+    Team { admin, senior, .. } = open_mine_with_results()
+    statuses = simulate(only: [], () => {
+      tasks.map_index(
+        2,
+        i => (if i == 0 { accept(senior, "B1") } else { cancel(admin, "B1") }).status(),
+      )
+    })
+
+    expect statuses == [200, 409] or statuses == [409, 204]
+    expect grades_in_log(senior)
+      == if statuses[0] == 200 { log_after_b1 } else { "retest ".repeat(8).trim() }
+  })
+}
+
 // ## Every route
 // These tests find each route by themselves, including any that's added later.
 
@@ -505,7 +542,10 @@ fn set_up_mine(name: Str) -> Customer {
     refused: [
       (lab, "/* except /login /logout /password /healthz /lab/*"),
       (admin, "/lab/*"),
-      (geologist, "POST PUT DELETE /accounts/* /limits /materials /batches/:name/accept"),
+      (
+        geologist,
+        "POST PUT DELETE /accounts/* /limits /materials /batches/:name/accept /batches/:name/cancel",
+      ),
       (geologist, "/lab/*"),
       (senior, "POST DELETE /accounts/*"),
     ],

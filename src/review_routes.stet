@@ -1,4 +1,4 @@
-// The routes by which a batch's results are reviewed and accepted.
+// The routes by which a batch's results are reviewed, and then accepted or canceled.
 import error
 import server/http { Request, Response }
 import server/verbs { Verbs }
@@ -9,9 +9,11 @@ import ./hole { Hole }
 import ./layers { Limits }
 import ./report { HoleLayers, Report }
 import ./state { State, database }
+import ./units { Grade }
 
 pub fn add_routes(edit router: http.Router<Text>) {
   router.write("POST /batches/:name/accept", accept)
+  router.write("POST /batches/:name/cancel", cancel)
   router.read("GET /batches/:name/report", show_report)
   router.read("GET /holes/:name/layers", show_layers)
 }
@@ -44,6 +46,26 @@ fn accept(by: Senior, request: Request, name: Str) -> Response {
     batch.move_to(:accepted, tx.user_id, tx.now)
     state.batches.put(name, batch)
     http.json_of(200, Report(name, batch, holes, limits_of(state)))
+  })
+}
+
+// For a batch that was lost, wrongly packed or wrongly reported. None of its results count, and all
+// of its intervals are marked for a retest.
+fn cancel(by: Senior, request: Request, name: Str) -> Response {
+  database.write(request, by.caller, (state, tx) => {
+    var batch = error.found(state.batches.get(name))
+    if batch.stage is not (:at_lab | :reported) { fail wrong_stage(batch) }
+
+    no_grades = List<Grade?>.filled(batch.samples.size, none)
+    for hole_name in batch.holes() {
+      if not state.holes.update(hole_name, hole => hole.settle(name, no_grades)) {
+        panic("a hole is never removed")
+      }
+    }
+
+    batch.move_to(:canceled, tx.user_id, tx.now)
+    state.batches.put(name, batch)
+    http.empty(204)
   })
 }
 

@@ -78,10 +78,11 @@ pub State is saved_state.Stored {
 }
 
 table may_move(was: Stage?, now: Stage, role: Role, is_its_lab: Bool) -> Bool {
-  none            | :at_lab   | :geologist or :senior or :admin | _    => true
-  some(:at_lab)   | :reported | _                               | true => true
-  some(:reported) | :accepted | :senior or :admin               | _    => true
-  _               | _         | _                               | _    => false
+  none                             | :at_lab   | :geologist or :senior or :admin | _    => true
+  some(:at_lab)                    | :reported | _                               | true => true
+  some(:reported)                  | :accepted | :senior or :admin               | _    => true
+  some(:at_lab) or some(:reported) | :canceled | :senior or :admin               | _    => true
+  _                                | _         | _                               | _    => false
 }
 
 fn keeps_samples(earlier: Batch, later: Batch) -> Bool {

@@ -62,11 +62,22 @@ test "a batch moves forward, each step by the right person" {
   expect rule_broken_by_move(:reported, :accepted, :senior) is none
   expect rule_broken_by_move(:reported, :accepted, :geologist) == rule
   expect rule_broken_by_move(:at_lab, :accepted, :senior) == rule
+  expect rule_broken_by_move(each(Stage.at_lab, Stage.reported), :canceled, :senior) is none
+  expect rule_broken_by_move(:reported, :canceled, :geologist) == rule
+  expect rule_broken_by_move(:accepted, :canceled, :senior) == rule
+  expect rule_broken_by_move(:canceled, :accepted, :senior) == rule
   expect rule_broken_by_move(:reported, :at_lab, each(Role.all)) == rule
   expect broken_rule(with_batch(:at_lab), :admin, state => state.batches.remove("B1")) == rule
 }
 
-test "a batch's samples never change" {
+test "a batch's samples never change, and nor does a result" {
+  expect broken_rule(with_batch(:reported), :senior, state => {
+    _ = state.batches.update("B1", row => {
+      row.stage = :accepted
+      row.samples[1].measured = 35
+    })
+  }) == "a batch's samples never change, and nor does a result"
+
   expect broken_rule(with_batch(:at_lab), :laboratory, state => {
     _ = state.batches.update("B1", row => {
       row.stage = :reported
