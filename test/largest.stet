@@ -1,0 +1,133 @@
+// Runs the largest input that the limits allow through the built server: a batch of 1,000 samples
+// from 100 holes, each with 1,000 intervals, and every name and description at its longest. It then
+// kills the server, and checks that the report is still the same.
+import exec
+import json
+import settings
+import web
+
+const hole_count = 100
+const interval_count = 1_000
+
+// The last batch has this many intervals from each hole, less two to make room for its controls.
+const left_for_last = 10
+
+fn start() -> exec.Child {
+  program = settings.program("PROGRAM") else panic("PROGRAM isn't set")
+  options = exec.Start {
+    output: :pipe,
+    env: [
+      exec.Variable { name: "ADMIN_NAME", value: "admin" },
+      exec.Variable { name: "ADMIN_PASSWORD", value: "admin password" },
+    ],
+    overrides: exec.any_environment(),
+  }
+
+  :started(server) = exec.start(program, options) else panic("the server didn't start")
+  if Exec.stream(server, :output)?.next() is none { panic("the server didn't start") }
+  server
+}
+
+fn login_of(name: Str) -> json.Writer {
+  json.object().put("name", name).put("password", "{name} password")
+}
+
+fn log_in(name: Str) -> web.Client {
+  url = settings.url("URL") else panic("URL isn't set")
+  var api = web.Client { site: web.site(url) }
+  token = json.parse(call(api, "POST", "/login", login_of(name).finish())).at("token").text()
+  api.auth = web.bearer_from_secret(token, url)
+  api
+}
+
+// Fails unless the status is 2xx.
+fn call(api: web.Client, method: Str, path: Url, body: Str = "") -> Text {
+  request = web.Request {
+    method,
+    body: if body == "" { :empty } else { :bytes("application/json", body) },
+  }
+
+  api.request(path, request).body.utf8_lossy()
+}
+
+fn long_name(kind: Str, number: Int) -> Text { "{kind}{number.zero_pad(39)}" }
+
+fn add_hole(admin: web.Client, name: Str) {
+  rock = "x".repeat(200)
+  intervals = List.filled_by(interval_count, i => {
+    json.object().put("from_cm", i * 1_000).put("to_cm", (i + 1) * 1_000).put("rock", rock).finish()
+  })
+
+  _ = call(admin, "POST", "/holes", json.object().put("name", name).finish())
+  _ = call(admin, "POST", "/holes/{name}/intervals", "\{\"intervals\":[{intervals.join(",")}]}")
+}
+
+// Sends these intervals, each a hole's number and an index, reports on them and accepts the batch.
+// Every other interval is ore, which makes the most layers. Returns the report.
+fn assay(admin: web.Client, lab: web.Client, name: Str, intervals: [(Int, Int)]) -> Text {
+  var samples: List<Text> = [
+    `{"type":"control","material":"SAND"}`,
+    `{"type":"control","material":"ORE"}`,
+  ]
+  var grades: List<Int> = [0, 30]
+  for (hole, i) in intervals {
+    samples.push(
+      json.object()
+        .put("type", "core")
+        .put("hole", long_name("H", hole))
+        .put("from_cm", i * 1_000)
+        .finish()
+    )
+    grades.push(if i % 2 == 0 { 30 } else { 5 })
+  }
+
+  results = List.filled_by(grades.size, i => {
+    json.object().put("code", "{name}-{(i + 1).zero_pad(4)}").put("grade", grades[i]).finish()
+  })
+
+  batch = "\{\"name\":\"{name}\",\"laboratory\":\"lab\",\"samples\":[{samples.join(",")}]}"
+  _ = call(admin, "POST", "/batches", batch)
+  _ = call(lab, "POST", "/lab/batches/{name}/results", "\{\"results\":[{results.join(",")}]}")
+  _ = call(admin, "GET", "/batches/{name}/report")
+  call(admin, "POST", "/batches/{name}/accept")
+}
+
+fn main() {
+  var server = start()
+  admin = log_in("admin")
+  _ = call(admin, "POST", "/accounts", login_of("lab").put("role", "laboratory").finish())
+  lab = log_in("lab")
+  _ = call(admin, "PUT", "/limits", `{"min_grade":20,"min_thickness_cm":100}`)
+  _ = call(
+    admin,
+    "POST",
+    "/materials",
+    `{"name":"SAND","expected":{"type":"blank","max_grade":0.1}}`,
+  )
+  _ = call(
+    admin,
+    "POST",
+    "/materials",
+    `{"name":"ORE","expected":{"type":"reference","grade":30,"tolerance":1}}`,
+  )
+
+  var last = List<(Int, Int)>()
+  for hole in 0..hole_count {
+    add_hole(admin, long_name("H", hole))
+    intervals = List.filled_by(interval_count, i => (hole, i))
+    _ = assay(admin, lab, long_name("B", hole), intervals[left_for_last..])
+    last.extend(intervals[..left_for_last])
+  }
+
+  name = long_name("B", hole_count)
+  report = assay(admin, lab, name, last[2..])
+  layer_count = report.count(`"thickness_cm":1000,"grade":30.00`)
+  if layer_count != 49_999 { panic("there are {layer_count} layers") }
+  _ = call(admin, "GET", "/holes?limit=200")
+  _ = call(admin, "GET", "/batches?limit=200")
+
+  _ = exec.stop(server, :kill, 0s)
+  server = start()
+  if call(admin, "GET", "/batches/{name}/report") != report { panic("the report has changed") }
+  if exec.stop(server, :term, 10s) is not :exited(0) { panic("the server didn't stop cleanly") }
+}
