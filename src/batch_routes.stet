@@ -63,10 +63,9 @@ fn find_lab(accounts: members.Members, name: Str) -> members.Member? {
 fn bag(edit state: State, sample: NewSample, id: SampleId) -> Content {
   match sample {
     :core(NewCore { hole: name, from_cm }) => {
-      var hole =
-        state.holes.get(name) else fail error.new(404, "No hole has that name.", code: "not_found")
+      edit hole = state.holes.get_to_edit(name)
+        else fail error.new(404, "No hole has that name.", code: "not_found")
       span = hole.send(from_cm, id) catch e { fail hole_routes.refusal(e) }
-      state.holes.put(name, hole)
       :core(Core { hole: name, span })
     }
     :control(NewControl { material: name }) => {
