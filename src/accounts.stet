@@ -19,6 +19,7 @@ pub fn add_routes(edit router: http.Router<Text>) {
     group.write("POST /login", log_in)
     group.write("PUT /password", change_password)
     group.write("POST /accounts", add_account)
+    group.write("PUT /accounts/:name*/password", reset_password)
   })
 }
 
@@ -61,6 +62,23 @@ fn add_account(admin: Admin, request: Request, new: NewAccount) -> Response {
     members.confirm_address(edit tx, member.id, member.name, members.as_staff(admin), database)
     members.set_role(edit tx, member.id, new.role.rank, members.as_staff(admin), database)
     Created(AccountView { name: member.name, role: new.role, is_disabled: false }).respond()
+  })
+}
+
+data ResetPassword is Json { password: Text }
+
+// Without this, a laboratory that lost its password couldn't report on the batches that it has.
+fn reset_password(
+  admin: Admin,
+  request: Request,
+  name: http.WithSlashes,
+  new: ResetPassword,
+) -> Response {
+  password = members.hash_password(new.password, database)
+  database.write(request, admin, (_, tx) => {
+    member = error.found(tx.members.by_name(name.text))
+    members.set_password(edit tx, member.id, password, members.as_staff(admin), database)
+    http.empty(204)
   })
 }
 

@@ -80,6 +80,16 @@ test "changing a password takes the old one, and ends the old sessions" with sce
   })
 }
 
+test "the admin replaces a forgotten password" with scenarios {
+  with_server(() => {
+    Team { admin, senior, lab, .. } = add_team()
+    expect senior.put("/accounts/lab/password", `{"password":"a new secret"}`).status() == 403
+    expect admin.put("/accounts/lab/password", `{"password":"a new secret"}`).status() == 204
+    expect lab.get("/lab/batches").status() == 401
+    expect try_login("lab", "a new secret").status() == 200
+  })
+}
+
 // ## Holes
 
 test "a hole's name is used once, even after a crash" with scenarios {
@@ -547,7 +557,7 @@ fn set_up_mine(name: Str) -> Customer {
         "POST PUT DELETE /accounts/* /limits /materials /batches/:name/accept /batches/:name/cancel",
       ),
       (geologist, "/lab/*"),
-      (senior, "POST DELETE /accounts/*"),
+      (senior, "POST PUT DELETE /accounts/*"),
     ],
   }
 }
