@@ -32,3 +32,28 @@ SPEC.md is a brief, so each of these was decided here. The owner may want anothe
 5. The laboratory can't tell a control from a drill sample.
 6. Only a senior geologist accepts a batch, and only once.
 7. A result that's been uploaded, or a grade that's been accepted, is never changed or lost.
+
+## Other rules
+
+- A sample is one whole logged interval. An interval includes its top and stops short of its bottom.
+- An interval is in one open batch at a time, and can't be removed while it is, or once it's accepted.
+- A batch needs at least one drill sample, one blank and one reference.
+- A result that's just at a control's limit passes, and so does a layer that's just at the mine's.
+- A control with no result fails. A drill sample with no result is listed for a retest.
+- An upload names each of the batch's codes once, or none of it is saved. A result below the
+  detection limit has to be sent as a number, such as 0.
+- A laboratory sees only its own batches, and isn't told whether they passed or were accepted.
+- A retest is an ordinary batch. The held result stays in its old batch, and is never averaged in.
+- Canceling a batch marks all of its intervals for a retest.
+- A material can't be edited, so nobody can loosen a control after it has failed. A new lot or
+  tolerance needs a new name.
+- The mine has one pair of limits, and no batch is previewed or accepted until they're set.
+- A report's layers cover the whole of each hole, and follow today's limits and accepted grades, even
+  for an old batch. They leave out other batches that haven't been accepted.
+- Of two ways to draw layers with as much phosphate above the limit, the thicker is taken, then the
+  one with fewer layers, then the upper one. A layer's grade is rounded half up.
+- A hole, a batch or a material is named with 1 to 40 capital letters, digits or hyphens.
+- A hole has up to 1,000 intervals, down to 10 km, each with up to 200 bytes about its rock. A batch
+  has up to 1,000 samples, from up to 100 holes.
+- The admin sets people's passwords, so could log in as any of them. An account's role is fixed, and
+  a disabled account stays so.

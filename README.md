@@ -2,3 +2,112 @@
 
 An HTTP service that joins laboratory results to phosphate drill logs, holds the samples near a
 failed quality check, and previews the minable layers in each hole.
+
+A geologist logs a hole, and sends some of its intervals to a laboratory in a batch, mixed with
+blanks and references. The laboratory sees only the codes on the bags, and uploads a grade for each.
+A senior geologist accepts the batch, and gets the layers and a list of samples to retest.
+
+## Running it
+
+    stet build
+    ADMIN_NAME=admin ADMIN_PASSWORD='a long password' tmp/main
+
+It listens on 127.0.0.1:8080, and saves its data in data/. `HOST`, `PORT` and `DATA` change those.
+
+## An example
+
+Depths are whole centimeters, and grades are percent P2O5 with up to two decimal places.
+
+```sh
+call() { curl -s -X "$2" "127.0.0.1:8080$3" -H "Authorization: Bearer $1" ${4:+--json "$4"}; echo; }
+login() { curl -s 127.0.0.1:8080/login --json "$1" | sed 's/.*"token":"\([^"]*\)".*/\1/'; }
+
+admin=$(login '{"name":"admin","password":"a long password"}')
+call $admin POST /accounts '{"name":"lab","password":"another password","role":"laboratory"}'
+call $admin PUT /limits '{"min_grade":20,"min_thickness_cm":100}'
+call $admin POST /materials '{"name":"SAND","expected":{"type":"blank","max_grade":0.1}}'
+call $admin POST /materials '{"name":"ORE","expected":{"type":"reference","grade":30,"tolerance":0.5}}'
+
+call $admin POST /holes '{"name":"KH-1"}'
+call $admin POST /holes/KH-1/intervals '{"intervals":[
+  {"from_cm":1200,"to_cm":1290,"rock":"sandy phosphate"},
+  {"from_cm":1290,"to_cm":1320,"rock":"phosphatic marl"},
+  {"from_cm":1320,"to_cm":1400,"rock":"sandy phosphate"}]}'
+call $admin POST /batches '{"name":"B1","laboratory":"lab","samples":[
+  {"type":"core","hole":"KH-1","from_cm":1200},
+  {"type":"core","hole":"KH-1","from_cm":1290},
+  {"type":"control","material":"ORE"},
+  {"type":"core","hole":"KH-1","from_cm":1320},
+  {"type":"control","material":"SAND"}]}'
+
+lab=$(login '{"name":"lab","password":"another password"}')
+call $lab POST /lab/batches/B1/results '{"results":[
+  {"code":"B1-0001","grade":30},{"code":"B1-0002","grade":22},{"code":"B1-0003","grade":30.2},
+  {"code":"B1-0004","grade":29},{"code":"B1-0005","grade":1.4}]}'
+
+call $admin POST /batches/B1/accept
+```
+
+The blank failed, so the sample between it and the passing reference is held:
+
+```json
+{"batch":"B1","stage":"accepted","limits":{"min_grade":20.00,"min_thickness_cm":100},
+ "holes":[{"hole":"KH-1","layers":[{"from_cm":1200,"to_cm":1320,"thickness_cm":120,"grade":28.00}]}],
+ "retest":[{"code":"B1-0004","hole":"KH-1","from_cm":1320,"to_cm":1400,"reason":"held","failed_control":"B1-0005"}]}
+```
+
+## Routes
+
+The roles are `laboratory`, `geologist`, `senior` and `admin`. A senior can do all that a geologist
+can, and an admin all that a senior can. Only a laboratory can use `/lab`.
+
+| Route | Who | What it does |
+|-|-|-|
+| `POST /login`, `GET /healthz` | anyone | Returns a bearer `token`; says that the service is up |
+| `POST /logout`, `PUT /password` | any account | The second takes `old_password` and `password` |
+| `POST /accounts`, `DELETE /accounts/:name` | admin | Adds or disables an account |
+| `PUT /accounts/:name/password` | admin | Replaces a forgotten `password` |
+| `PUT /limits`, `POST /materials` | senior | Sets the mine's limits; adds a blank or a reference |
+| `GET /accounts`, `/limits`, `/materials`, `/holes`, `/batches` | geologist | Shows those |
+| `POST /holes`, `POST /holes/:name/intervals` | geologist | Adds a hole; adds to its log |
+| `DELETE /holes/:name/intervals/:from_cm` | geologist | Removes an interval that was logged by mistake |
+| `GET /holes/:name` | geologist | The log. Each interval is `unsampled`, `sent`, `retest` or `accepted` |
+| `GET /holes/:name/layers` | geologist | The layers, from accepted grades alone |
+| `POST /batches` | geologist | Sends a batch, and returns the code for each bag |
+| `GET /batches/:name` | geologist | Its history, and each sample's result and check |
+| `GET /batches/:name/report` | geologist | The layers and retests. Before acceptance, it's a preview |
+| `POST /batches/:name/accept`, `/cancel` | senior | Accepts its passing results, or none of them |
+| `GET /lab/batches`, `GET /lab/batches/:name` | laboratory | Its waiting batches; one batch's codes |
+| `POST /lab/batches/:name/results` | laboratory | Uploads a `grade` for every code, or null for none |
+
+A list is `{"items":[…],"next":…}`, and takes `?limit=` and `?from=`, which is the last page's `next`.
+An error has an `error` code and a `message`. A write may be repeated safely with an
+`Idempotency-Key` header.
+
+## What's proved, and what isn't
+
+**Proved, for every input:**
+- A hole's intervals never overlap, so no centimeter has two grades.
+- A blank or a reference passes just when its result is in range. A sample is held just when a
+  control has failed and no passing control lies between them.
+- Joining a batch to a log gives each of its intervals the result of the sample that it's marked
+  with, unless that's held or missing, and then marks it for a retest. Other intervals keep their
+  depths and grades.
+- Matching an upload to a batch's codes gives each code a grade that was sent for it.
+- A layer's grade is its samples' grades weighted by length, to the nearest hundredth. A hole's
+  layers share no interval.
+- The sheet of codes that a laboratory gets is the same whichever samples are controls.
+
+**Checked on every call,** which fails and saves nothing if the check does:
+- Each layer that's reported is continuous, has an accepted grade for every centimeter, and meets
+  both limits before rounding. In a preview, that counts the batch's passing results as accepted.
+- A grade in a log is the passing result of a sample from just that depth, in an accepted batch.
+- An uploaded result, an accepted grade and a control material never change.
+- Only a batch's own laboratory reports on it, and only a senior or an admin accepts it, once.
+
+**Only tested:**
+- That no layer is missed, and that the best way to draw them is taken. The search is compared with
+  a model that tries every way.
+- The list of retests and the rest of each reply, and that valid input isn't refused.
+- Who may use each route, and that nothing else that a laboratory is sent gives a control away.
+- Requests that race, crashes and disk faults during acceptance, and the largest batch.
