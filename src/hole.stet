@@ -33,16 +33,6 @@ pub proof fn no_depth_is_logged_twice(hole: Hole, upper: Int, lower: Int, cm: In
   require 0 <= upper < lower < hole.intervals.size
 
   claim not (hole.intervals[upper].span.covers(cm) and hole.intervals[lower].span.covers(cm))
-
-  lies_above(hole, upper, lower)
-}
-
-proof fn lies_above(hole: Hole, upper: Int, lower: Int) {
-  require 0 <= upper < lower < hole.intervals.size
-
-  claim hole.intervals[upper].span.to_cm <= hole.intervals[lower].span.from_cm
-
-  if upper < lower - 1 { lies_above(hole, upper, lower - 1) }
 }
 
 pub type LogError = overlaps(Span, Span) | too_long | not_logged | already_sent | already_accepted
