@@ -86,6 +86,22 @@ test "a batch's samples never change, and nor does a result" {
   }) == "a batch's samples never change, and nor does a result"
 }
 
+test "a batch stays with its laboratory" {
+  rule = "a batch's samples never change, and nor does a result"
+  expect broken_rule(with_batch(:reported), :senior, state => {
+    _ = state.batches.update("B1", row => { row = Batch { ..row, stage: :accepted, lab: "rival" } })
+  }) == rule
+
+  // Here a laboratory makes itself the owner of a rival's batch, so as to report on it.
+  var rivals = with_batch(:at_lab)
+  _ = rivals.batches.update("B1", row => { row.lab = "rival" })
+  expect broken_rule(rivals, :laboratory, state => {
+    _ = state.batches.update("B1", row => {
+      row = Batch { ..row, stage: :reported, lab: "laboratory" }
+    })
+  }) == rule
+}
+
 fn give_grade(edit state: State, grade: units.Grade) {
   _ = state.holes.update("H", log => log.settle("B1", [none, grade]))
 }
@@ -101,12 +117,38 @@ test "a log's grades are the passing results of accepted batches" {
   expect broken_rule(failed, :senior, state => give_grade(edit state, 28)) == rule
 }
 
+test "a grade can't come from another hole, another depth or a control" {
+  content = each(
+    batch.Content.core(Core { hole: "G", span: hole.Span { from_cm: 0, to_cm: 50 } }),
+    batch.Content.core(Core { hole: "H", span: hole.Span { from_cm: 1, to_cm: 50 } }),
+    batch.Content.core(Core { hole: "H", span: hole.Span { from_cm: 0, to_cm: 49 } }),
+    batch.Content.control(batch.Control {
+      name: "ANY",
+      material: :blank(controls.Blank { max_grade: 100 }),
+    }),
+  )
+
+  var start = with_batch(:accepted)
+  _ = start.batches.update("B1", row => { row.samples[1].content = content })
+  expect broken_rule(start, :senior, state => give_grade(edit state, 28))
+    == "a log's grades are the passing results of accepted batches"
+}
+
 test "a hole is never removed, and an accepted grade never changes" {
   rule = "a hole is never removed, and an accepted grade never changes"
   var start = with_batch(:accepted)
   give_grade(edit start, 28)
   expect broken_rule(start, :admin, state => state.holes.put("H", Hole())) == rule
   expect broken_rule(start, :admin, state => state.holes.remove("H")) == rule
+
+  // The interval keeps its top, and gets another grade or another bottom.
+  for (to_cm, grade) in [(50, 2_900), (51, 2_800)] {
+    status: hole.Status =
+      :accepted(hole.SampleId { batch: "B1", index: 1 }, units.Percent.units(grade))
+    var log = Hole()
+    log.log([Interval { span: hole.Span { from_cm: 0, to_cm }, rock: "phosphate", status }])
+    expect broken_rule(start, :admin, state => state.holes.put("H", log)) == rule
+  }
 }
 
 test "only a senior geologist sets the limits" {
