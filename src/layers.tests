@@ -67,22 +67,50 @@ test "an empty hole has no layers, and the deepest has room for the richest" {
 type Small = Int where 1 <= it <= 4
 type SmallBed = ore(Small, Small) | rich(Small, Small) | ungraded(Small) | gap(Small)
 
-// The best (surplus, thickness, minus the number of layers) for these beds.
-fn best_of_every_way(beds: [Bed], limits: Limits) -> (Int, Int, Int) {
-  if beds.is_empty() { return (0, 0, 0) }
+// Each layer is its top, its bottom and its grade in hundredths.
+data Way { surplus: Int = 0, thickness: Int = 0, layers: List<(Int, Int, Int)> = [] }
 
-  var best = best_of_every_way(beds[1..], limits), centimeters = List<Int>()
+// The order in NOTES.md: more surplus, then thicker, then fewer layers, then further up.
+fn Way.comes_before(self, other: Way) -> Bool {
+  (-@surplus, -@thickness, @layers.size, @layers)
+    < (-other.surplus, -other.thickness, other.layers.size, other.layers)
+}
+
+// `top` is the depth of the first bed.
+fn best_of_every_way(beds: [Bed], top: Int, limits: Limits) -> Way {
+  if beds.is_empty() { return Way {} }
+
+  below = match beds[0] {
+    :graded(cm, _) | :ungraded(cm) | :gap(cm) => top + cm
+  }
+
+  var best = best_of_every_way(beds[1..], below, limits), centimeters = List<Int>()
   for last, bed in beds {
     :graded(length, grade) = bed else break
-    centimeters.grow_by(length, grade.units - limits.min_grade.units)
-    if centimeters.size < limits.min_thickness_cm or centimeters.sum() < 0 { continue }
+    centimeters.grow_by(length, grade.units)
+    thickness = centimeters.size
+    surplus = centimeters.sum(units => units - limits.min_grade.units)
+    if thickness < limits.min_thickness_cm or surplus < 0 { continue }
 
-    rest = best_of_every_way(beds[last + 1..], limits)
-    way = (rest.0 + centimeters.sum(), rest.1 + centimeters.size, rest.2 - 1)
-    if way > best { best = way }
+    mean = centimeters.sum().mul_div(1, thickness, :half_up) else panic("a mean is small")
+    rest = best_of_every_way(beds[last + 1..], top + thickness, limits)
+    way = Way {
+      surplus: surplus + rest.surplus,
+      thickness: thickness + rest.thickness,
+      layers: [(top, top + thickness, mean)] + rest.layers,
+    }
+
+    if way.comes_before(best) { best = way }
   }
 
   best
+}
+
+fn expect_best_way(beds: [Bed], limits: Limits) {
+  layers = find(hole_of(beds), limits)
+  found: List<(Int, Int, Int)> =
+    layers.map(layer => (Int(layer.span.from_cm), Int(layer.span.to_cm), layer.grade.units))
+  expect found == best_of_every_way(beds, 0, limits).layers
 }
 
 type FewBeds = List<SmallBed> where it.size <= 9
@@ -101,16 +129,21 @@ test "no other way to draw the layers is better" (
     :gap(length) => Bed.gap(length)
   })
 
-  hole = hole_of(beds)
-  layers = find(hole, limits)
-  var surplus = 0
-  for layer in layers {
-    for interval in hole.intervals[layer.start..layer.end] {
-      :accepted(_, found) = interval.status else panic("a layer has only graded rock")
-      surplus += interval.span.length() * (found.units - limits.min_grade.units)
-    }
-  }
+  expect_best_way(beds, limits)
+}
 
-  expect (surplus, layers.sum(layer => layer.span.length()), -layers.size)
-    == best_of_every_way(beds, limits)
+// Generated holes seldom have ties. Here every grade is at the limit or next to it, so most do.
+test "every hole of six thin beds gets the best way, with its ties settled" {
+  set_time_limit(120s)
+  kinds: List<Bed> = [
+    :graded(1, 0.00),
+    :graded(1, 0.01),
+    :graded(1, 0.02),
+    :graded(2, 0.02),
+    :gap(1),
+  ]
+  limits = Limits { min_grade: 0.01, min_thickness_cm: each(1, 2, 3, 4) }
+  for number in 0..kinds.size.pow(6) {
+    expect_best_way(List.filled_by(6, i => kinds[number / kinds.size.pow(i) % kinds.size]), limits)
+  }
 }
