@@ -10,7 +10,7 @@ pub type Outcome { batch: Text, samples: List<Sample>, grades: List<Grade?> }
   claim every at in 0..@samples.size { @grades[at] == earned(@samples, at) }
 
 // Only rock that was measured, and isn't held, has a grade.
-spec fn earned(samples: [Sample], at: Int) -> Grade? {
+pub spec fn earned(samples: [Sample], at: Int) -> Grade? {
   if 0 <= at < samples.size
       and samples[at].content is :core(_)
       and not quality.is_held(samples, at) {

@@ -59,7 +59,20 @@ pub fn Batch.holes(self) -> List<Text> {
   holes.keys().sorted()
 }
 
+// A code is the batch's name, a hyphen, and the sample's place counted from 1.
+pub spec fn is_code_of(code: Str, batch: Str, index: Int) -> Bool {
+  code.size > batch.size
+    and code.bytes[..batch.size] == batch.bytes
+    and code.bytes[batch.size] == '-'
+    and parsed_int(code.bytes[batch.size + 1..]) is some(number)
+    and number == index + 1
+}
+
 // What's written on a sample's bag. It gives away nothing but the sample's place in its batch.
-pub fn code_of(sample: SampleId) -> Text { "{sample.batch}-{(sample.index + 1).zero_pad(4)}" }
+pub fn code_of(sample: SampleId) -> Text {
+  claim is_code_of(result, sample.batch, sample.index)
+
+  "{sample.batch}-{(sample.index + 1).zero_pad(4)}"
+}
 
 expect code_of(SampleId { batch: "B-7", index: 0 }) == "B-7-0001"

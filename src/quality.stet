@@ -16,7 +16,7 @@ spec fn is_failed_control(sample: Sample) -> Bool {
 }
 
 // A failed control holds every sample between the passing controls on either side of it.
-spec fn holds(samples: [Sample], control: Int, at: Int) -> Bool {
+pub spec fn holds(samples: [Sample], control: Int, at: Int) -> Bool {
   0 <= control < samples.size
     and is_failed_control(samples[control])
     and every i in 0..samples.size {

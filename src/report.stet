@@ -1,6 +1,7 @@
 // What a batch comes to: the layers in its holes, and the samples to retest.
 import json { Json }
-import ./batch { Batch, Core, Stage, code_of }
+import ./acceptance { earned }
+import ./batch { Batch, Core, Sample, Stage, code_of, is_code_of }
 import ./hole { Hole, SampleId, Span }
 import ./layers { Limits }
 import ./quality
@@ -43,6 +44,8 @@ pub Report is Json
 
 // `holes` are the batch's, with its passing results joined to them.
 pub fn Report.new(name: Str, batch: Batch, holes: Map<Text, Hole>, limits: Limits) -> Report {
+  claim lists_retests(result.retest, name, batch.samples)
+
   Report {
     batch: name,
     stage: batch.stage,
@@ -52,9 +55,47 @@ pub fn Report.new(name: Str, batch: Batch, holes: Map<Text, Hole>, limits: Limit
   }
 }
 
+// The places of the drill samples that earn no grade, among the batch's first `count` samples.
+spec fn ungraded(samples: [Sample], count: Int) -> [Int] {
+  range_list(0, count)
+    .filter(at => samples.get(at)?.content is some(:core(_)) and earned(samples, at) is none)
+}
+
+// The retest has this sample's code and depths, and the true reason.
+spec fn Retest.describes(self, batch: Str, samples: [Sample], at: Int) -> Bool {
+  0 <= at < samples.size
+    and samples[at].content is :core(core)
+    and is_code_of(@code, batch, at)
+    and @hole == core.hole
+    and @from_cm == core.span.from_cm
+    and @to_cm == core.span.to_cm
+    and match @reason {
+      :held => @failed_control is some(code) and any control in 0..samples.size {
+        quality.holds(samples, control, at) and is_code_of(code, batch, control)
+      }
+      :no_result => @failed_control is none
+        and samples[at].measured is none
+        and not quality.is_held(samples, at)
+    }
+}
+
+// Each drill sample either earns a grade or is listed once, and never both. No control is listed.
+spec fn lists_retests(listed: [Retest], batch: Str, samples: [Sample]) -> Bool {
+  places = ungraded(samples, samples.size)
+  listed.size == places.size
+    and every i in 0..listed.size { listed[i].describes(batch, samples, places[i]) }
+}
+
 fn retests(name: Str, batch: Batch) -> List<Retest> {
+  claim lists_retests(result, name, batch.samples)
+
   var found = List<Retest>()
   for index, sample in batch.samples {
+    spec places = ungraded(batch.samples, index)
+
+    invariant found.size == places.size
+    invariant every i in 0..found.size { found[i].describes(name, batch.samples, places[i]) }
+
     :core(Core { hole, span }) = sample.content else continue
     (reason, failed_control): (Reason, Text?) = match quality.verdict(batch.samples, index) {
       :passed(_) => continue
