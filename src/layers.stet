@@ -1,4 +1,6 @@
 // Finding the minable layers in a hole.
+part proofs/layers
+
 import json { Json }
 import ./hole { Hole, Interval, Span }
 import ./units { Depth, Grade, Percent }
@@ -42,6 +44,36 @@ spec fn is_minable(layer: Layer, hole: Hole, limits: Limits) -> Bool {
     and -thickness < 2 * (layer.grade.units * thickness - phosphate) <= thickness
 }
 
+// A way to draw a hole's layers: from the top down, each is minable, and none shares an interval.
+spec fn is_way(layers: [Layer], hole: Hole, limits: Limits) -> Bool {
+  (every layer in layers { is_minable(layer, hole, limits) })
+    and every i in 1..layers.size { layers[i - 1].end <= layers[i].start }
+}
+
+spec data Worth { surplus: Int, thickness: Int, layer_count: Int }
+
+// The phosphate in a layer, over what rock at the grade limit has.
+spec fn surplus_of(layer: Layer, hole: Hole, limits: Limits) -> Int {
+  if layer.start > layer.end or layer.end > hole.intervals.size { return 0 }
+  phosphate_in(hole.intervals[layer.start..layer.end])
+    - limits.min_grade.units * (layer.span.to_cm - layer.span.from_cm)
+}
+
+spec fn worth_of(layers: [Layer], hole: Hole, limits: Limits) -> Worth {
+  Worth {
+    surplus: layers.sum(layer => surplus_of(layer, hole, limits)),
+    thickness: layers.sum(layer => layer.span.to_cm - layer.span.from_cm),
+    layer_count: layers.size,
+  }
+}
+
+// The order in NOTES.md: more surplus, then thicker, then fewer layers.
+spec fn Worth.exceeds(self, other: Worth) -> Bool {
+  if @surplus != other.surplus { return @surplus > other.surplus }
+  if @thickness != other.thickness { return @thickness > other.thickness }
+  @layer_count < other.layer_count
+}
+
 // The harm: a layer takes in rock that nobody has measured.
 pub proof fn all_of_a_layer_is_measured(layer: Layer, hole: Hole, limits: Limits, cm: Int) {
   require is_minable(layer, hole, limits) and layer.span.covers(cm)
@@ -69,13 +101,36 @@ proof fn has_no_gap(intervals: [Interval], cm: Int) {
 // Returns the hole's layers, from the top down. Of all the ways to draw them, it's the one with the
 // highest Score.
 pub fn find(hole: Hole, limits: Limits) -> List<Layer> {
-  claim every layer in result { is_minable(layer, hole, limits) }
-  claim every i in 1..result.size { result[i - 1].end <= result[i].start }
+  claim never panics
+  claim is_way(result, hole, limits)
+  claim every other: List<Layer> {
+    if is_way(other, hole, limits) {
+      not worth_of(other, hole, limits).exceeds(worth_of(result, hole, limits))
+    }
+  }
 
-  starts = best_starts(hole.intervals, limits)
+  choices = best_choices(hole, limits)
+  spec best = best_of(choices, choices.size)
+  prove every other: List<Layer> {
+    if is_way(other, hole, limits) { not worth_of(other, hole, limits).exceeds(best) }
+  } by {
+    no_way_is_better(choices, hole, limits, other, choices.size)
+  }
+
   var layers = List<Layer>(), end = hole.intervals.size
   while end > 0 {
-    if starts[end - 1] is some(start) {
+    spec above = best_of(choices, end)
+    spec below = worth_of(layers, hole, limits)
+
+    invariant end <= choices.size
+    invariant is_way(layers, hole, limits) and (layers.size == 0 or end <= layers[0].start)
+    invariant above.surplus + below.surplus == best.surplus
+    invariant above.thickness + below.thickness == best.thickness
+    invariant above.layer_count + below.layer_count == best.layer_count
+
+    prove is_best_choice(choices, hole, limits, end)
+    if choices[end - 1].start is some(start) {
+      proof surplus_adds_up(hole, limits, start, end)
       layers.insert(
         0,
         measure(hole, start, end, limits) else panic("the search only picks minable layers"),
@@ -93,6 +148,13 @@ pub fn find(hole: Hole, limits: Limits) -> List<Layer> {
 fn measure(hole: Hole, start: Size, end: Size, limits: Limits) -> Layer? {
   require start < end <= hole.intervals.size
 
+  claim never panics
+  claim if is_candidate(hole, limits, start, end)
+      and phosphate_in(hole.intervals[start..end])
+        >= limits.min_grade.units * (bottom_of(hole, end - 1) - top_of(hole, start)) {
+    result is not none
+  }
+
   claim if result is some(layer) {
     layer.start == start and layer.end == end and is_minable(layer, hole, limits)
   }
@@ -100,6 +162,8 @@ fn measure(hole: Hole, start: Size, end: Size, limits: Limits) -> Layer? {
   intervals = hole.intervals[start..end]
   var phosphate = 0
   for i, interval in intervals {
+    invariant 0 <= phosphate <= 10_000 * bottom_of(hole, start + i - 1)
+
     :accepted(_, grade) = interval.status else return none
     if i > 0 and intervals[i - 1].span.to_cm != interval.span.from_cm { return none }
     phosphate += interval.span.length() * grade.units
@@ -140,29 +204,72 @@ fn Top.with_layer_to(self, depth: Int, surplus: Int) -> Score {
   }
 }
 
-// For each interval, takes the best layers for the rock down to its bottom. If the last of them
-// ends just there, the item is that layer's first interval.
+// The best layers for the rock down to an interval's bottom. If the last of them ends just there,
+// `start` is that layer's first interval.
+data Choice { start: Size?, best: Score }
+
+// Returns a choice for each interval.
 //
 // One pass is enough, since of two places to start a layer, the same one is better wherever it
 // ends. A layer under the grade limit would lower the score, so none is picked.
-fn best_starts(intervals: [Interval], limits: Limits) -> List<Size?> {
-  var starts = List<Size?>(), tops = List<Top>(), best = Score {}, surplus = 0
+fn best_choices(hole: Hole, limits: Limits) -> List<Choice> {
+  claim never panics
+  claim result.size == hole.intervals.size and are_best_choices(result, hole, limits)
+
+  intervals = hole.intervals
+  var choices = List<Choice>(), tops = List<Top>(), best = Score {}, surplus = 0
   var start: Size? = none  // the best of those that are far enough up for a thick enough layer
   var untried: Size = 0
+  spec var first = 0  // where the unbroken rock above this interval begins
   for at, interval in intervals {
+    invariant choices.size == at and tops.size == at
+    invariant are_best_choices(choices, hole, limits)
+    invariant surplus.abs() <= 10_000 * bottom_of(hole, at - 1)
+      and best.is_within(bottom_of(hole, at - 1))
+    invariant every top in tops {
+      top.surplus.abs() <= 10_000 * top.depth
+        and top.best.is_within(top.depth)
+        and surplus - top.surplus <= 10_000 * (bottom_of(hole, at - 1) - top.depth)
+    }
+
+    invariant best.worth() == best_of(choices, at) and surplus == running_surplus(hole, limits, at)
+    invariant every i, top in tops {
+      top.depth == top_of(hole, i)
+        and top.surplus == running_surplus(hole, limits, i)
+        and top.best.worth() == best_of(choices, i)
+        and top.best.surplus <= best.surplus
+    }
+
+    invariant is_unbroken(hole, first, at)
+      and (first == 0
+        or intervals[first - 1].status is not :accepted(_, _)
+        or has_gap_above(hole, first))
+    invariant is_best_start(start, tops, first, untried)
+    invariant if start is some(chosen) {
+      bottom_of(hole, at - 1) - top_of(hole, chosen) >= limits.min_thickness_cm
+    }
+
     Span { from_cm, to_cm } = interval.span
     tops.push(Top { depth: from_cm, best, surplus })
-    starts.push(none)
+    choices.push(Choice { start: none, best })
 
     // No layer crosses a gap in the log, or an interval without a grade.
-    if at > 0 and intervals[at - 1].span.to_cm != from_cm { (start, untried) = (none, at) }
+    if at > 0 and intervals[at - 1].span.to_cm != from_cm {
+      (start, untried) = (none, at)
+      spec first = at
+    }
+
     :accepted(_, grade) = interval.status else {
       (start, untried) = (none, at + 1)
+      spec first = at + 1
       continue
     }
 
     surplus += interval.span.length() * (grade.units - limits.min_grade.units)
     while untried <= at and to_cm - tops[untried].depth >= limits.min_thickness_cm {
+      invariant is_best_start(start, tops, first, untried)
+      invariant if start is some(chosen) { to_cm - top_of(hole, chosen) >= limits.min_thickness_cm }
+
       score = tops[untried].with_layer_to(to_cm, surplus)
       if start is not some(earlier) or score.beats(tops[earlier].with_layer_to(to_cm, surplus)) {
         start = untried
@@ -171,12 +278,17 @@ fn best_starts(intervals: [Interval], limits: Limits) -> List<Size?> {
       untried += 1
     }
 
+    prove every i in untried..=at { top_of(hole, untried) <= top_of(hole, i) }
+    prove every i in 0..=at {
+      if is_candidate(hole, limits, i, at + 1) { first <= i < untried }
+    }
+
     score = tops[start else continue].with_layer_to(to_cm, surplus)
     if score.beats(best) {
       best = score
-      starts[at] = start
+      choices[at] = Choice { start, best }
     }
   }
 
-  starts
+  choices
 }

@@ -1,0 +1,128 @@
+// Why the one pass in `best_choices` finds the best way to draw a hole's layers.
+part of layers
+
+// `intervals[start..end]` all have grades, and have no gaps between them.
+spec fn is_unbroken(hole: Hole, start: Int, end: Int) -> Bool {
+  0 <= start <= end <= hole.intervals.size and every i in start..end {
+    hole.intervals[i].status is :accepted(_, _) and (i == start or not has_gap_above(hole, i))
+  }
+}
+
+spec fn has_gap_above(hole: Hole, at: Int) -> Bool { bottom_of(hole, at - 1) != top_of(hole, at) }
+spec fn top_of(hole: Hole, at: Int) -> Int { hole.intervals.get(at)?.span.from_cm else 0 }
+spec fn bottom_of(hole: Hole, at: Int) -> Int { hole.intervals.get(at)?.span.to_cm else 0 }
+
+// They're a minable layer, if their grade is high enough.
+spec fn is_candidate(hole: Hole, limits: Limits, start: Int, end: Int) -> Bool {
+  start < end
+    and is_unbroken(hole, start, end)
+    and bottom_of(hole, end - 1) - top_of(hole, start) >= limits.min_thickness_cm
+}
+
+// The surplus of the graded rock in the first `count` intervals.
+spec fn running_surplus(hole: Hole, limits: Limits, count: Int) -> Int {
+  if count <= 0 or count > hole.intervals.size { return 0 }
+
+  Interval { span, status, .. } = hole.intervals[count - 1]
+  running_surplus(hole, limits, count - 1) + match status {
+    :accepted(_, grade) => (span.to_cm - span.from_cm) * (grade.units - limits.min_grade.units)
+    else => 0
+  }
+}
+
+spec fn Score.worth(self) -> Worth {
+  Worth { surplus: @surplus, thickness: @thickness, layer_count: @layer_count }
+}
+
+// Rock down to this depth can score no more, so the search's sums can't overflow.
+spec fn Score.is_within(self, depth: Int) -> Bool {
+  0 <= @surplus <= 10_000 * depth and 0 <= @layer_count <= @thickness <= depth
+}
+
+// What the search found for the first `count` intervals.
+spec fn best_of(choices: [Choice], count: Int) -> Worth {
+  (choices.get(count - 1)?.best else Score {}).worth()
+}
+
+// The best layers above `start`, and then one from there to `end`.
+spec fn through(choices: [Choice], hole: Hole, limits: Limits, start: Int, end: Int) -> Worth {
+  above = best_of(choices, start)
+  Worth {
+    surplus: above.surplus
+      + running_surplus(hole, limits, end)
+      - running_surplus(hole, limits, start),
+    thickness: above.thickness + bottom_of(hole, end - 1) - top_of(hole, start),
+    layer_count: above.layer_count + 1,
+  }
+}
+
+// The choice for the first `end` intervals is one that can be made, and no other is better.
+spec fn is_best_choice(choices: [Choice], hole: Hole, limits: Limits, end: Int) -> Bool {
+  best = best_of(choices, end)
+  is_reached = if choices.get(end - 1)?.start is some(start) {
+    is_candidate(hole, limits, start, end)
+      and best == through(choices, hole, limits, start, end)
+      and best.surplus >= best_of(choices, start).surplus
+  } else {
+    best == best_of(choices, end - 1)
+  }
+
+  is_reached and not best_of(choices, end - 1).exceeds(best) and every start in 0..end {
+    if is_candidate(hole, limits, start, end) {
+      not through(choices, hole, limits, start, end).exceeds(best)
+    }
+  }
+}
+
+spec fn are_best_choices(choices: [Choice], hole: Hole, limits: Limits) -> Bool {
+  every end in 1..=choices.size { is_best_choice(choices, hole, limits, end) }
+}
+
+// How good a place this is to start a layer, wherever it ends.
+spec fn Top.promise(self) -> Worth {
+  Worth {
+    surplus: @best.surplus - @surplus,
+    thickness: @best.thickness - @depth,
+    layer_count: @best.layer_count,
+  }
+}
+
+// `start` is the best of `tops[first..untried]`, or none if that's empty.
+spec fn is_best_start(start: Size?, tops: [Top], first: Int, untried: Int) -> Bool {
+  0 <= first <= untried <= tops.size
+    and if start is some(chosen) {
+      first <= chosen < untried
+        and every i in first..untried { not tops[i].promise().exceeds(tops[chosen].promise()) }
+    } else {
+      first == untried
+    }
+}
+
+proof fn surplus_adds_up(hole: Hole, limits: Limits, start: Int, end: Int) {
+  require start < end and is_unbroken(hole, start, end)
+
+  claim running_surplus(hole, limits, end) - running_surplus(hole, limits, start)
+    == phosphate_in(hole.intervals[start..end])
+      - limits.min_grade.units * (bottom_of(hole, end - 1) - top_of(hole, start))
+
+  if start < end - 1 { surplus_adds_up(hole, limits, start, end - 1) }
+}
+
+// No way to draw layers in the first `count` intervals is better than the search's.
+proof fn no_way_is_better(choices: [Choice], hole: Hole, limits: Limits, way: [Layer], count: Int) {
+  require 0 <= count <= choices.size and are_best_choices(choices, hole, limits)
+  require is_way(way, hole, limits) and (way.size == 0 or way[way.size - 1].end <= count)
+  decreases count
+
+  claim not worth_of(way, hole, limits).exceeds(best_of(choices, count))
+
+  if count == 0 { return }
+  prove is_best_choice(choices, hole, limits, count)
+  if way.last() is some(last) and last.end == count {
+    prove is_candidate(hole, limits, last.start, count)
+    surplus_adds_up(hole, limits, last.start, count)
+    no_way_is_better(choices, hole, limits, way[..way.size - 1], last.start)
+  } else {
+    no_way_is_better(choices, hole, limits, way, count - 1)
+  }
+}
