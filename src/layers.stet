@@ -74,6 +74,30 @@ spec fn Worth.exceeds(self, other: Worth) -> Bool {
   @layer_count < other.layer_count
 }
 
+pub spec fn is_best_way(layers: [Layer], hole: Hole, limits: Limits) -> Bool {
+  is_way(layers, hole, limits) and every other: List<Layer> {
+    if is_way(other, hole, limits) {
+      not worth_of(other, hole, limits).exceeds(worth_of(layers, hole, limits))
+    }
+  }
+}
+
+// The harm: rock that could be mined as a layer isn't reported, even in part.
+pub proof fn no_layer_is_missed(layers: [Layer], hole: Hole, limits: Limits, minable: Layer) {
+  require is_best_way(layers, hole, limits) and is_minable(minable, hole, limits)
+
+  claim any layer in layers { layer.start < minable.end and minable.start < layer.end }
+
+  // Otherwise adding it would make a better way.
+  if layers.all(layer => layer.start >= minable.end or minable.start >= layer.end) {
+    at = layers.find_where(layer => layer.start >= minable.end) else layers.size
+    more = layers[..at] + [minable] + layers[at..]
+    layers_are_few(layers, hole, limits)
+    prove is_way(more, hole, limits)
+    prove worth_of(more, hole, limits).exceeds(worth_of(layers, hole, limits))
+  }
+}
+
 // The harm: a layer takes in rock that nobody has measured.
 pub proof fn all_of_a_layer_is_measured(layer: Layer, hole: Hole, limits: Limits, cm: Int) {
   require is_minable(layer, hole, limits) and layer.span.covers(cm)
@@ -102,12 +126,7 @@ proof fn has_no_gap(intervals: [Interval], cm: Int) {
 // highest Score.
 pub fn find(hole: Hole, limits: Limits) -> List<Layer> {
   claim never panics
-  claim is_way(result, hole, limits)
-  claim every other: List<Layer> {
-    if is_way(other, hole, limits) {
-      not worth_of(other, hole, limits).exceeds(worth_of(result, hole, limits))
-    }
-  }
+  claim is_best_way(result, hole, limits)
 
   choices = best_choices(hole, limits)
   spec best = best_of(choices, choices.size)

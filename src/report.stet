@@ -3,7 +3,7 @@ import json { Json }
 import ./acceptance { earned }
 import ./batch { Batch, Core, Sample, Stage, code_of, is_code_of }
 import ./hole { Hole, SampleId, Span }
-import ./layers { Limits }
+import ./layers { Layer, Limits }
 import ./quality
 import ./units { Depth, Percent }
 
@@ -23,7 +23,25 @@ pub data LayerView { from_cm: Depth, to_cm: Depth, thickness_cm: Int, grade: Per
 pub data HoleLayers { hole: Text, layers: List<LayerView> }
 pub HoleLayers is Json
 
+spec fn LayerView.shows(self, layer: Layer) -> Bool {
+  @from_cm == layer.span.from_cm
+    and @to_cm == layer.span.to_cm
+    and @thickness_cm == @to_cm - @from_cm
+    and @grade == layer.grade
+}
+
+// These are the depths and grades of a best way to draw the hole's layers.
+spec fn HoleLayers.shows(self, name: Str, hole: Hole, limits: Limits) -> Bool {
+  @hole == name and any way: List<Layer> {
+    layers.is_best_way(way, hole, limits)
+      and @layers.size == way.size
+      and every i in 0..way.size { @layers[i].shows(way[i]) }
+  }
+}
+
 pub fn HoleLayers.new(name: Str, hole: Hole, limits: Limits) -> HoleLayers {
+  claim result.shows(name, hole, limits)
+
   views = layers.find(hole, limits).map(layer => {
     Span { from_cm, to_cm } = layer.span
     LayerView { from_cm, to_cm, thickness_cm: layer.span.length(), grade: layer.grade }
@@ -45,6 +63,10 @@ pub Report is Json
 // `holes` are the batch's, with its passing results joined to them.
 pub fn Report.new(name: Str, batch: Batch, holes: Map<Text, Hole>, limits: Limits) -> Report {
   claim lists_retests(result.retest, name, batch.samples)
+  claim result.limits == limits and result.holes.size == holes.size
+  claim every i, entry in holes.entry_list() {
+    result.holes[i].shows(entry.key, entry.value, limits)
+  }
 
   Report {
     batch: name,

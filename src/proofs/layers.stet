@@ -126,3 +126,14 @@ proof fn no_way_is_better(choices: [Choice], hole: Hole, limits: Limits, way: [L
     no_way_is_better(choices, hole, limits, way, count - 1)
   }
 }
+
+proof fn layers_are_few(way: [Layer], hole: Hole, limits: Limits) {
+  require is_way(way, hole, limits)
+
+  claim way.size <= 1_000_000
+
+  prove every i in 0..way.size { i <= way[i].start }
+  prove every i in 0..hole.intervals.size { i <= hole.intervals[i].span.from_cm }
+
+  if way.last() is some(last) { prove last.start <= hole.intervals[last.start].span.from_cm }
+}
