@@ -2,6 +2,7 @@
 import error
 import json { Json }
 import server/http
+import server/saved_state { Tx }
 import server/verbs
 
 // A role includes the rights of those with a lower rank. The ranks are saved with the accounts.
@@ -20,6 +21,11 @@ pub type Admin = http.Staff<Text>
 
 pub fn Role.of_rank(rank: Int) -> Role {
   Role.all.first_where(role => role.rank == rank) else panic("every account is given a Role")
+}
+
+// The proofs of `State.rules` can't see a handler's caller, so a change begins by testing its role.
+pub fn require_role(tx: Tx, least: Role) {
+  if tx.role < least.rank { fail error.forbidden() }
 }
 
 // The one right that higher roles don't include. A geologist knows which samples are controls, so

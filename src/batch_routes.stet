@@ -4,7 +4,7 @@ import json { Json }
 import server/http { Created, Reply, Request, Response }
 import server/members
 import server/verbs { Verbs }
-import ./access { Geologist, Role }
+import ./access { Geologist, Role, require_role }
 import ./batch {
   Batch, Content, Control, Core, MixError, Sample, Stage, code_of, max_holes, max_samples,
 }
@@ -34,6 +34,7 @@ data NewBatch is Json { name: Name, laboratory: Text, samples: NewSamples }
 
 fn send_batch(by: Geologist, request: Request, new: NewBatch) -> Response {
   database.write(request, by.caller, (state, tx) => {
+    require_role(tx, :geologist)
     if state.batches.has(new.name) { fail error.conflict("A batch has that name.", code: "taken") }
 
     lab = error.check_field(

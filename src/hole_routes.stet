@@ -3,7 +3,7 @@ import error
 import json { Json }
 import server/http { Created, Reply, Request, Response }
 import server/verbs { Verbs }
-import ./access { Geologist }
+import ./access { Geologist, require_role }
 import ./batch { code_of }
 import ./hole { Hole, Interval, LogError, Rock, Span, max_intervals }
 import ./names { Name }
@@ -22,7 +22,8 @@ pub fn add_routes(edit router: http.Router<Text>) {
 data HoleName is Json { name: Name }
 
 fn add_hole(by: Geologist, request: Request, new: HoleName) -> Response {
-  database.write(request, by.caller, (state, _) => {
+  database.write(request, by.caller, (state, tx) => {
+    require_role(tx, :geologist)
     if state.holes.has(new.name) { fail error.conflict("A hole has that name.", code: "taken") }
     state.holes.insert(new.name, Hole())
     Created(new).respond()
@@ -86,7 +87,8 @@ fn log_intervals(by: Geologist, request: Request, name: Str, new: NewIntervals) 
     Interval { span: Span { from_cm: given.from_cm, to_cm: given.to_cm }, rock: given.rock }
   })
 
-  database.write(request, by.caller, (state, _) => {
+  database.write(request, by.caller, (state, tx) => {
+    require_role(tx, :geologist)
     var hole = error.found(state.holes.get(name))
     hole.log(intervals) catch e { fail refusal(e) }
     state.holes.put(name, hole)
@@ -95,7 +97,8 @@ fn log_intervals(by: Geologist, request: Request, name: Str, new: NewIntervals) 
 }
 
 fn remove_interval(by: Geologist, request: Request, name: Str, from_cm: Depth) -> Response {
-  database.write(request, by.caller, (state, _) => {
+  database.write(request, by.caller, (state, tx) => {
+    require_role(tx, :geologist)
     var hole = error.found(state.holes.get(name))
     hole.remove(from_cm) catch e { fail refusal(e) }
     state.holes.put(name, hole)

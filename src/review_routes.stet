@@ -3,7 +3,7 @@ import error
 import server/http { Request, Response }
 import server/verbs { Verbs }
 import ./acceptance { Outcome }
-import ./access { Geologist, Senior }
+import ./access { Geologist, Senior, require_role }
 import ./batch { Batch, Step }
 import ./hole { Hole }
 import ./layers { Limits }
@@ -38,6 +38,7 @@ fn show_layers(_: Geologist, request: Request, name: Str) -> HoleLayers {
 
 fn accept(by: Senior, request: Request, name: Str) -> Response {
   database.write(request, by.caller, (state, tx) => {
+    require_role(tx, :senior)
     var batch = error.found(state.batches.get(name))
     if batch.stage is not :reported { fail wrong_stage(batch) }
 
@@ -53,6 +54,7 @@ fn accept(by: Senior, request: Request, name: Str) -> Response {
 // of its intervals are marked for a retest.
 fn cancel(by: Senior, request: Request, name: Str) -> Response {
   database.write(request, by.caller, (state, tx) => {
+    require_role(tx, :senior)
     var batch = error.found(state.batches.get(name))
     if batch.stage is not (:at_lab | :reported) { fail wrong_stage(batch) }
 

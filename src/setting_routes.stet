@@ -3,7 +3,7 @@ import error
 import json { Json }
 import server/http { Created, Reply, Request, Response }
 import server/verbs { Verbs }
-import ./access { Geologist, Senior }
+import ./access { Geologist, Senior, require_role }
 import ./controls { Material }
 import ./layers { Limits }
 import ./names { Name }
@@ -24,7 +24,8 @@ data NewMaterial is Json { name: Name, expected: Material }
 data MaterialView is Json { name: Text, expected: Material }
 
 fn add_material(by: Senior, request: Request, new: NewMaterial) -> Response {
-  database.write(request, by.caller, (state, _) => {
+  database.write(request, by.caller, (state, tx) => {
+    require_role(tx, :senior)
     if state.materials.has(new.name) {
       fail error.conflict("A material has that name.", code: "taken")
     }
@@ -42,7 +43,8 @@ fn list_materials(_: Geologist, request: Request, wanted: Wanted) -> Listing<Mat
 }
 
 fn set_limits(by: Senior, request: Request, limits: Limits) -> Response {
-  database.write(request, by.caller, (state, _) => {
+  database.write(request, by.caller, (state, tx) => {
+    require_role(tx, :senior)
     state.limits = limits
     http.json_of(200, limits)
   })

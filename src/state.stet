@@ -38,25 +38,33 @@ pub State is saved_state.Stored {
 
     is_geologist = tx.role >= Role.geologist.rank
     only_geologists = holes.all_changes(before.holes, (_, _, _) => is_geologist)
-    tx.guard_rule("only a geologist changes a log", only_geologists)
+    kept_only_geologists = tx.keeps_rule("only a geologist changes a log", only_geologists)
+    proved require kept_only_geologists
 
     is_senior = tx.role >= Role.senior.rank
     only_added = materials.all_changes(before.materials, (_, was, _) => is_senior and was is none)
-    tx.guard_rule("a senior geologist adds a material, and it never changes", only_added)
-    tx.guard_rule("only a senior geologist sets the limits", is_senior or limits == before.limits)
+    kept_only_added =
+      tx.keeps_rule("a senior geologist adds a material, and it never changes", only_added)
+    proved require kept_only_added
+
+    kept_limits =
+      tx.keeps_rule("only a senior geologist sets the limits", is_senior or limits == before.limits)
+    proved require kept_limits
 
     in_order = batches.all_changes(before.batches, (_, was, now) => {
       now is some(batch)
         and may_move(was?.stage, batch.stage, Role.of_rank(tx.role), tx.user_id == batch.lab)
     })
 
-    tx.guard_rule("a batch moves forward, each step by the right person", in_order)
+    kept_in_order = tx.keeps_rule("a batch moves forward, each step by the right person", in_order)
+    proved require kept_in_order
 
     is_kept = batches.all_changes(before.batches, (_, was, now) => {
       was is not some(earlier) or (now is some(later) and keeps_samples(earlier, later))
     })
 
-    tx.guard_rule("a batch's samples never change, and nor does a result", is_kept)
+    kept_samples = tx.keeps_rule("a batch's samples never change, and nor does a result", is_kept)
+    proved require kept_samples
 
     is_final = holes.all_changes(before.holes, (_, was, now) => {
       now is some(later) and (was is not some(earlier) or keeps_grades(earlier, later))
