@@ -2,7 +2,7 @@
 import server/saved_state { Tx }
 import server/store
 import ./access { Role }
-import ./batch { Batch, Core, Stage }
+import ./batch { Batch, Control, Core, Stage }
 import ./controls { Material }
 import ./hole { Hole, Interval }
 import ./layers { Limits }
@@ -66,6 +66,13 @@ pub State is saved_state.Stored {
     kept_samples = tx.keeps_rule("a batch's samples never change, and nor does a result", is_kept)
     proved require kept_samples
 
+    is_mixed = batches.all_changes(before.batches, (_, was, now) => {
+      was is not none or (now is some(batch) and has_each_kind(batch))
+    })
+
+    kept_mix = tx.keeps_rule("a new batch has a drill sample, a blank and a reference", is_mixed)
+    proved require kept_mix
+
     is_final = holes.all_changes(before.holes, (_, was, now) => {
       now is some(later) and (was is not some(earlier) or keeps_grades(earlier, later))
     })
@@ -91,6 +98,14 @@ table may_move(was: Stage?, now: Stage, role: Role, is_its_lab: Bool) -> Bool {
   some(:reported)                  | :accepted | :senior or :admin               | _    => true
   some(:at_lab) or some(:reported) | :canceled | :senior or :admin               | _    => true
   _                                | _         | _                               | _    => false
+}
+
+fn has_each_kind(batch: Batch) -> Bool {
+  batch.samples.any(sample => sample.content is :core(_))
+    and batch.samples.any(sample => sample.content is :control(Control { material: :blank(_), .. }))
+    and batch.samples.any(
+      sample => sample.content is :control(Control { material: :reference(_), .. })
+    )
 }
 
 fn keeps_samples(earlier: Batch, later: Batch) -> Bool {

@@ -18,6 +18,7 @@ test "only a geologist changes a log" {
 }
 
 const sand: Material = :blank(controls.Blank { max_grade: 0.10 })
+const ore: Material = :reference(controls.Reference { grade: 30.00, tolerance: 0.50 })
 
 test "a senior geologist adds a material, and it never changes" {
   rule = "a senior geologist adds a material, and it never changes"
@@ -30,7 +31,7 @@ test "a senior geologist adds a material, and it never changes" {
   expect broken_rule(start, :senior, state => state.materials.remove("SAND")) == rule
 }
 
-// Its batch B1 is at this stage, and has a blank and then the top 50 cm of the hole H.
+// Its batch B1 is at this stage, and has a blank, the top 50 cm of the hole H and a reference.
 fn with_batch(stage: Stage) -> State {
   span = hole.Span { from_cm: 0, to_cm: 50 }
   var state = State {}, log = Hole()
@@ -42,6 +43,7 @@ fn with_batch(stage: Stage) -> State {
       measured: 0.05,
     },
     batch.Sample { content: :core(batch.Core { hole: "H", span }), measured: 28.00 },
+    batch.Sample { content: :control(Control { name: "ORE", material: ore }), measured: 30.00 },
   ]
 
   state.holes.put("H", log)
@@ -100,6 +102,23 @@ test "a batch stays with its laboratory" {
       row = Batch { ..row, stage: :reported, lab: "laboratory" }
     })
   }) == rule
+}
+
+test "a new batch has a drill sample, a blank and a reference" {
+  sent = with_batch(:at_lab)
+  left_out = each(0..=3)
+  broken = broken_rule(State {}, :geologist, state => {
+    state.holes.put("H", sent.holes.get("H") else panic("it has that hole"))
+    var new = sent.batches.get("B1") else panic("it has that batch")
+    if left_out < 3 { _ = new.samples.remove(left_out) }
+    state.batches.put("B1", new)
+  })
+
+  if left_out < 3 {
+    expect broken == "a new batch has a drill sample, a blank and a reference"
+  } else {
+    expect broken is none
+  }
 }
 
 fn give_grade(edit state: State, grade: units.Grade) {
