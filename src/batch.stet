@@ -47,6 +47,8 @@ pub fn Batch.move_to(edit self, stage: Stage, by: Str, at: Moment) {
   @history.push(Step { stage, by, at })
 }
 
+pub fn Batch.is_open(self) -> Bool { @stage is :at_lab | :reported }
+
 pub fn Batch.has_results(self) -> Bool { @history.any(step => step.stage is :reported) }
 
 // The names of the holes that the batch has samples from, in alphabetical order.

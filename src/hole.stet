@@ -67,6 +67,12 @@ pub fn Hole.has(self, interval: Interval) -> Bool {
   @find(interval.span.from_cm) is some(at) and @intervals[at] == interval
 }
 
+// Returns none unless an interval has just this top and this bottom.
+pub fn Hole.status_at(self, span: Span) -> Status? {
+  interval = @intervals[try @find(span.from_cm)]
+  if interval.span == span { interval.status } else { none }
+}
+
 // Like `find`, for an interval that may be sent or removed.
 fn Hole.find_free(self, from_cm: Int) -> Size {
   at = @find(from_cm) else fail LogError.not_logged

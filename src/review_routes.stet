@@ -56,7 +56,7 @@ fn cancel(by: Senior, request: Request, name: Str) -> Response {
   database.write(request, by.caller, (state, tx) => {
     require_role(tx, :senior)
     var batch = error.found(state.batches.get(name))
-    if batch.stage is not (:at_lab | :reported) { fail wrong_stage(batch) }
+    if not batch.is_open() { fail wrong_stage(batch) }
 
     no_grades = List<Grade?>.filled(batch.samples.size, none)
     for hole_name in batch.holes() {

@@ -4,7 +4,7 @@ import server/store
 import ./access { Role }
 import ./batch { Batch, Control, Core, Stage }
 import ./controls { Material }
-import ./hole { Hole, Interval }
+import ./hole { Hole, Interval, SampleId, Status }
 import ./layers { Limits }
 import ./quality
 
@@ -89,6 +89,20 @@ pub State is saved_state.Stored {
     })
 
     tx.guard_rule("a log's grades are the passing results of accepted batches", is_earned)
+
+    // The `sent` marks and the samples of open batches match one for one. That takes two rules,
+    // since a change to either table could break it.
+    is_logged = batches.all_changes(before.batches, (name, _, now) => {
+      now is some(batch) and after.logs_follow(name, batch)
+    })
+
+    tx.guard_rule("a log shows what became of each of a batch's drill samples", is_logged)
+
+    is_marked = holes.all_changes(before.holes, (name, was, now) => {
+      now is some(later) and after.marks_follow(name, was else Hole(), later)
+    })
+
+    tx.guard_rule("an interval is marked as sent just while it's in an open batch", is_marked)
   }
 }
 
@@ -126,5 +140,38 @@ fn State.has_accepted(self, hole: Str, interval: Interval) -> Bool {
     batch.stage is :accepted
       and batch.samples.get(id.index)?.content == :core(Core { hole, span: interval.span })
       and quality.verdict(batch.samples, id.index) == :passed(grade)
+  }) == true
+}
+
+fn State.logs_follow(self, name: Str, batch: Batch) -> Bool {
+  for index, sample in batch.samples {
+    :core(core) = sample.content else continue
+    status = status_owed(batch, SampleId { batch: name, index })
+    if @holes.read(core.hole, hole => hole.status_at(core.span) == status) != true { return false }
+  }
+
+  true
+}
+
+// What a log has to say of this drill sample, as its batch reaches its present stage.
+fn status_owed(batch: Batch, id: SampleId) -> Status {
+  match batch.stage {
+    :at_lab | :reported => :sent(id)
+    :accepted if quality.verdict(batch.samples, id.index) is :passed(grade) => :accepted(id, grade)
+    :accepted | :canceled => :retest(id)
+  }
+}
+
+fn State.marks_follow(self, hole: Str, earlier: Hole, later: Hole) -> Bool {
+  later.intervals.all(interval => interval.status is not :sent(_) or @is_waiting(hole, interval))
+    and earlier.intervals.all(interval => not @is_waiting(hole, interval) or later.has(interval))
+}
+
+// Whether the interval's mark names a sample in an open batch, from just this depth of this hole.
+fn State.is_waiting(self, hole: Str, interval: Interval) -> Bool {
+  :sent(id) = interval.status else return false
+  @batches.read(id.batch, batch => {
+    batch.is_open()
+      and batch.samples.get(id.index)?.content == :core(Core { hole, span: interval.span })
   }) == true
 }

@@ -51,9 +51,12 @@ fn with_batch(stage: Stage) -> State {
   state
 }
 
+// The log follows the batch, as it would in a route.
 fn rule_broken_by_move(was: Stage, now: Stage, role: Role) -> Text? {
   broken_rule(with_batch(was), role, state => {
     _ = state.batches.update("B1", row => { row.stage = now })
+    if now is :accepted { give_grade(edit state, 28) }
+    if now is :canceled { give_grade(edit state, none) }
   })
 }
 
@@ -121,7 +124,7 @@ test "a new batch has a drill sample, a blank and a reference" {
   }
 }
 
-fn give_grade(edit state: State, grade: units.Grade) {
+fn give_grade(edit state: State, grade: units.Grade?) {
   _ = state.holes.update("H", log => log.settle("B1", [none, grade]))
 }
 
@@ -167,6 +170,53 @@ test "a hole is never removed, and an accepted grade never changes" {
     var log = Hole()
     log.log([Interval { span: hole.Span { from_cm: 0, to_cm }, rock: "phosphate", status }])
     expect broken_rule(start, :admin, state => state.holes.put("H", log)) == rule
+  }
+}
+
+const logged_rule = "a log shows what became of each of a batch's drill samples"
+
+test "a batch can't be sent without marking its intervals" {
+  sent = with_batch(:at_lab)
+  twin = sent.batches.get("B1") else panic("it has that batch")
+  expect broken_rule(sent, :geologist, state => state.batches.put("B2", twin)) == logged_rule
+  expect broken_rule(State {}, :geologist, state => state.batches.put("B1", twin)) == logged_rule
+}
+
+test "a batch can't be closed with a mark left behind, or a passing result left out" {
+  stage = each(Stage.accepted, Stage.canceled)
+  expect broken_rule(with_batch(:reported), :senior, state => {
+    _ = state.batches.update("B1", row => { row.stage = stage })
+  }) == logged_rule
+
+  expect broken_rule(with_batch(:reported), :senior, state => {
+    _ = state.batches.update("B1", row => { row.stage = :accepted })
+    give_grade(edit state, none)
+  }) == logged_rule
+}
+
+// Replaces the log of H with these intervals, while B1 is at this stage.
+fn rule_broken_by_log(stage: Stage, intervals: [(units.Depth, units.Depth, Status)]) -> Text? {
+  var log = Hole()
+  for (from_cm, to_cm, status) in intervals {
+    log.log([Interval { span: hole.Span { from_cm, to_cm }, rock: "phosphate", status }])
+  }
+
+  broken_rule(with_batch(stage), :geologist, state => state.holes.put("H", log))
+}
+
+fn mark(batch: Str, index: Size) -> Status { :sent(SampleId { batch, index }) }
+
+test "an interval is marked as sent just while it's in an open batch" {
+  rule = "an interval is marked as sent just while it's in an open batch"
+  stage = each(Stage.at_lab, Stage.reported)
+  own = mark("B1", 1)
+  expect rule_broken_by_log(stage, [(0, 50, own), (50, 90, :unsampled)]) is none
+  expect rule_broken_by_log(:canceled, [(0, 50, own), (50, 90, :unsampled)]) == rule
+  expect rule_broken_by_log(stage, []) == rule
+  expect rule_broken_by_log(stage, [(0, 50, :unsampled)]) == rule
+  expect rule_broken_by_log(stage, [(0, 51, own)]) == rule
+  for stray in [own, mark("B1", 0), mark("B1", 3), mark("B2", 1)] {
+    expect rule_broken_by_log(stage, [(0, 50, own), (50, 90, stray)]) == rule
   }
 }
 
