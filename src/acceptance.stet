@@ -42,6 +42,7 @@ fn passing_grade(samples: [Sample], at: Size) -> Grade? {
 // Joins the passing results to their depths in this hole, and marks the batch's other intervals for
 // a retest.
 pub fn Outcome.apply(self, edit hole: Hole) {
+  claim hole.has_grades_of(old hole)
   claim hole.intervals.size == (old hole).intervals.size
   claim every at, was in (old hole).intervals {
     hole.intervals[at].span == was.span

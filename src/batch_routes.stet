@@ -8,7 +8,7 @@ import ./access { Geologist, Role, require_role }
 import ./batch {
   Batch, Content, Control, Core, MixError, Sample, Stage, code_of, max_holes, max_samples,
 }
-import ./hole { SampleId }
+import ./hole { Hole, SampleId }
 import ./hole_routes
 import ./names { Name }
 import ./paging { Listing, Wanted, listing }
@@ -42,14 +42,9 @@ fn send_batch(by: Geologist, request: Request, new: NewBatch) -> Response {
       find_lab(tx.members, new.laboratory),
       "isn't a laboratory's account",
     )
-    var contents = List<Content>()
-    for index, sample in new.samples {
-      contents.push(bag(edit state, sample, SampleId { batch: new.name, index }) catch e {
-        fail error.with_field(e, "samples[{index}]")
-      })
-    }
-
+    Packing { contents, logs } = pack(state, new.name, new.samples)
     batch = Batch(lab.id, contents, tx.user_id, tx.now) catch e { fail mix_refusal(e) }
+    for name, hole in logs { state.holes.put(name, hole) }
     state.batches.insert(new.name, batch)
     Created(batch_view(new.name, batch, tx.members)).respond()
   })
@@ -60,12 +55,43 @@ fn find_lab(accounts: members.Members, name: Str) -> members.Member? {
   if member.role == Role.laboratory.rank and not member.disabled { member } else { none }
 }
 
+// What's in each bag, and the logs of the holes that they come from, by name. A log is copied once,
+// however many samples it gives.
+data Packing { contents: List<Content> = [], logs: Map<Text, Hole> = Map() }
+
+spec fn Packing.is_from(self, state: State) -> Bool {
+  every name, log in @logs {
+    state.holes.row(name) is some(saved) and log.has_grades_of(saved)
+  }
+}
+
+fn pack(state: State, batch: Str, samples: [NewSample]) -> Packing {
+  claim if succeeds { result.is_from(state) }
+
+  var packing = Packing {}
+  for index, sample in samples {
+    invariant packing.is_from(state)
+
+    content = bag(state, edit packing.logs, sample, SampleId { batch, index }) catch e {
+      fail error.with_field(e, "samples[{index}]")
+    }
+
+    packing.contents.push(content)
+  }
+
+  packing
+}
+
 // Looks up what goes in one bag. If it's rock from a hole, its log now says that it's been sent.
-fn bag(edit state: State, sample: NewSample, id: SampleId) -> Content {
+fn bag(state: State, edit logs: Map<Text, Hole>, sample: NewSample, id: SampleId) -> Content {
   match sample {
     :core(NewCore { hole: name, from_cm }) => {
-      edit hole = state.holes.get_to_edit(name)
-        else fail error.new(404, "No hole has that name.", code: "not_found")
+      if not logs.has(name) {
+        logs[name] = state.holes.get(name)
+          else fail error.new(404, "No hole has that name.", code: "not_found")
+      }
+
+      edit hole = logs.get(name) else panic("it has just been added")
       span = hole.send(from_cm, id) catch e { fail hole_routes.refusal(e) }
       :core(Core { hole: name, span })
     }

@@ -35,6 +35,12 @@ pub proof fn no_depth_is_logged_twice(hole: Hole, upper: Int, lower: Int, cm: In
   claim not (hole.intervals[upper].span.covers(cm) and hole.intervals[lower].span.covers(cm))
 }
 
+pub spec fn Hole.has_grades_of(self, earlier: Hole) -> Bool {
+  every interval in earlier.intervals {
+    if interval.status is :accepted(_, _) { @intervals.has(interval) }
+  }
+}
+
 pub type LogError = overlaps(Span, Span) | too_long | not_logged | already_sent | already_accepted
 
 // Adds all of these intervals, which may be in any order, or none of them.
@@ -59,11 +65,17 @@ pub fn Hole.find(self, from_cm: Int) -> Size? {
     at < @intervals.size and @intervals[at].span.from_cm == from_cm
   }
 
+  claim every at, interval in @intervals {
+    if interval.span.from_cm == from_cm { result is some(found) and found == at }
+  }
+
   at = @intervals.partition_point(interval => interval.span.from_cm < from_cm)
   if @intervals.get(at)?.span.from_cm == from_cm { at } else { none }
 }
 
 pub fn Hole.has(self, interval: Interval) -> Bool {
+  claim result == @intervals.has(interval)
+
   @find(interval.span.from_cm) is some(at) and @intervals[at] == interval
 }
 
@@ -85,6 +97,8 @@ fn Hole.find_free(self, from_cm: Int) -> Size {
 
 // Records that the interval which begins at this depth has gone to a laboratory.
 pub fn Hole.send(edit self, from_cm: Int, sample: SampleId) -> Span {
+  claim @has_grades_of(old self)
+
   at = @find_free(from_cm)
   @intervals[at].status = :sent(sample)
   @intervals[at].span
@@ -93,6 +107,8 @@ pub fn Hole.send(edit self, from_cm: Int, sample: SampleId) -> Span {
 // Closes each interval that's waiting for this batch. `grades` has an item for each of the batch's
 // samples, which is none if it has to be tested again.
 pub fn Hole.settle(edit self, batch: Str, grades: [Grade?]) {
+  claim @has_grades_of(old self)
+
   @intervals = @intervals.map(interval => {
     if interval.status is :sent(id) and id.batch == batch {
       Interval {
@@ -106,4 +122,8 @@ pub fn Hole.settle(edit self, batch: Str, grades: [Grade?]) {
 }
 
 // Takes out an interval that was logged by mistake.
-pub fn Hole.remove(edit self, from_cm: Int) { _ = @intervals.remove(@find_free(from_cm)) }
+pub fn Hole.remove(edit self, from_cm: Int) {
+  claim @has_grades_of(old self)
+
+  _ = @intervals.remove(@find_free(from_cm))
+}

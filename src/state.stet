@@ -77,7 +77,9 @@ pub State is saved_state.Stored {
       now is some(later) and (was is not some(earlier) or keeps_grades(earlier, later))
     })
 
-    tx.guard_rule("a hole is never removed, and an accepted grade never changes", is_final)
+    kept_final =
+      tx.keeps_rule("a hole is never removed, and an accepted grade never changes", is_final)
+    proved require kept_final
 
     is_earned = holes.all_changes(before.holes, (name, was, now) => {
       earlier = was else Hole()
@@ -129,6 +131,8 @@ fn keeps_samples(earlier: Batch, later: Batch) -> Bool {
 }
 
 fn keeps_grades(earlier: Hole, later: Hole) -> Bool {
+  claim result == later.has_grades_of(earlier)
+
   earlier.intervals.all(interval => interval.status is not :accepted(_, _) or later.has(interval))
 }
 
