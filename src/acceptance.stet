@@ -20,6 +20,10 @@ pub spec fn earned(samples: [Sample], at: Int) -> Grade? {
   }
 }
 
+pub spec fn all_earned(samples: [Sample]) -> [Grade?] {
+  range_list(0, samples.size).map(at => earned(samples, at))
+}
+
 pub fn Outcome.new(name: Str, batch: Batch) -> Outcome {
   claim result.batch == name and result.samples == batch.samples
 
@@ -42,17 +46,7 @@ fn passing_grade(samples: [Sample], at: Size) -> Grade? {
 // Joins the passing results to their depths in this hole, and marks the batch's other intervals for
 // a retest.
 pub fn Outcome.apply(self, edit hole: Hole) {
-  claim hole.has_grades_of(old hole)
-  claim hole.intervals.size == (old hole).intervals.size
-  claim every at, was in (old hole).intervals {
-    hole.intervals[at].span == was.span
-      and hole.intervals[at].status
-        == if was.status is :sent(id) and id.batch == @batch {
-          if earned(@samples, id.index) is some(grade) { :accepted(id, grade) } else { :retest(id) }
-        } else {
-          was.status
-        }
-  }
+  claim hole.is_settled(old hole, @batch, all_earned(@samples))
 
   hole.settle(@batch, @grades)
 }

@@ -53,8 +53,16 @@ pub fn Batch.has_results(self) -> Bool { @history.any(step => step.stage is :rep
 
 // The names of the holes that the batch has samples from, in alphabetical order.
 pub fn Batch.holes(self) -> List<Text> {
+  claim every sample in @samples {
+    if sample.content is :core(core) { result.has(core.hole) }
+  }
+
   var holes = Set<Text>()
-  for sample in @samples {
+  for at, sample in @samples {
+    invariant every done in @samples[..at] {
+      if done.content is :core(core) { holes.has(core.hole) }
+    }
+
     if sample.content is :core(core) { holes.add(core.hole) }
   }
 

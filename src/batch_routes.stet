@@ -44,8 +44,7 @@ fn send_batch(by: Geologist, request: Request, new: NewBatch) -> Response {
     )
     Packing { contents, logs } = pack(state, new.name, new.samples)
     batch = Batch(lab.id, contents, tx.user_id, tx.now) catch e { fail mix_refusal(e) }
-    for name, hole in logs { state.holes.put(name, hole) }
-    state.batches.insert(new.name, batch)
+    state.save_batch(new.name, batch, logs)
     Created(batch_view(new.name, batch, tx.members)).respond()
   })
 }
@@ -59,18 +58,37 @@ fn find_lab(accounts: members.Members, name: Str) -> members.Member? {
 // however many samples it gives.
 data Packing { contents: List<Content> = [], logs: Map<Text, Hole> = Map() }
 
-spec fn Packing.is_from(self, state: State) -> Bool {
-  every name, log in @logs {
-    state.holes.row(name) is some(saved) and log.has_grades_of(saved)
+// The logs are the saved ones, but for a mark on each interval that's been packed.
+spec fn Packing.is_from(self, state: State, batch: Str) -> Bool {
+  (every name, log in @logs {
+    state.holes.row(name) is some(saved) and adds_marks(saved, log, name, batch, @contents)
+  })
+    and every index, content in @contents {
+      if content is :core(core) {
+        @logs.get(core.hole) is some(log) and log.names(batch, index)
+      }
+    }
+}
+
+spec fn adds_marks(saved: Hole, log: Hole, hole: Str, batch: Str, contents: [Content]) -> Bool {
+  log.intervals.size == saved.intervals.size and every at, was in saved.intervals {
+    now = log.intervals[at]
+    now == was
+      or (was.status is :unsampled | :retest(_)
+        and now.status is :sent(id)
+        and id.batch == batch
+        and contents.get(id.index) is some(:core(core))
+        and core.hole == hole
+        and core.span == now.span)
   }
 }
 
 fn pack(state: State, batch: Str, samples: [NewSample]) -> Packing {
-  claim if succeeds { result.is_from(state) }
+  claim if succeeds { result.is_from(state, batch) }
 
   var packing = Packing {}
   for index, sample in samples {
-    invariant packing.is_from(state)
+    invariant packing.is_from(state, batch)
 
     content = bag(state, edit packing.logs, sample, SampleId { batch, index }) catch e {
       fail error.with_field(e, "samples[{index}]")

@@ -41,6 +41,13 @@ pub spec fn Hole.has_grades_of(self, earlier: Hole) -> Bool {
   }
 }
 
+// An interval is waiting for this sample, or has its grade.
+pub spec fn Hole.names(self, batch: Str, index: Int) -> Bool {
+  any interval in @intervals {
+    interval.status is :sent(id) | :accepted(id, _) and id.batch == batch and id.index == index
+  }
+}
+
 pub type LogError = overlaps(Span, Span) | too_long | not_logged | already_sent | already_accepted
 
 // Adds all of these intervals, which may be in any order, or none of them.
@@ -97,8 +104,6 @@ fn Hole.find_free(self, from_cm: Int) -> Size {
 
 // Records that the interval which begins at this depth has gone to a laboratory.
 pub fn Hole.send(edit self, from_cm: Int, sample: SampleId) -> Span {
-  claim @has_grades_of(old self)
-
   at = @find_free(from_cm)
   @intervals[at].status = :sent(sample)
   @intervals[at].span
@@ -107,7 +112,7 @@ pub fn Hole.send(edit self, from_cm: Int, sample: SampleId) -> Span {
 // Closes each interval that's waiting for this batch. `grades` has an item for each of the batch's
 // samples, which is none if it has to be tested again.
 pub fn Hole.settle(edit self, batch: Str, grades: [Grade?]) {
-  claim @has_grades_of(old self)
+  claim @is_settled(old self, batch, grades)
 
   @intervals = @intervals.map(interval => {
     if interval.status is :sent(id) and id.batch == batch {
@@ -119,6 +124,20 @@ pub fn Hole.settle(edit self, batch: Str, grades: [Grade?]) {
       interval
     }
   })
+}
+
+pub spec fn Hole.is_settled(self, earlier: Hole, batch: Str, grades: [Grade?]) -> Bool {
+  @intervals.size == earlier.intervals.size and every at, was in earlier.intervals {
+    now = @intervals[at]
+    if was.status is :sent(id) and id.batch == batch {
+      now.span == was.span
+        and id.index < grades.size
+        and now.status
+          == if grades[id.index] is some(grade) { :accepted(id, grade) } else { :retest(id) }
+    } else {
+      now == was
+    }
+  }
 }
 
 // Takes out an interval that was logged by mistake.

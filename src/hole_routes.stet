@@ -80,17 +80,17 @@ fn show_hole(_: Geologist, request: Request, name: Str) -> HoleView {
 data NewInterval is Json { from_cm: Depth, to_cm: Depth, rock: Rock }
   where from_cm < to_cm, "to_cm must be deeper than from_cm"
 
+fn NewInterval.unsampled(self) -> Interval {
+  Interval { span: Span { from_cm: @from_cm, to_cm: @to_cm }, rock: @rock }
+}
+
 data NewIntervals is Json { intervals: List<NewInterval> }
 
 fn log_intervals(by: Geologist, request: Request, name: Str, new: NewIntervals) -> Response {
-  intervals = new.intervals.map(given => {
-    Interval { span: Span { from_cm: given.from_cm, to_cm: given.to_cm }, rock: given.rock }
-  })
-
   database.write(request, by.caller, (state, tx) => {
     require_role(tx, :geologist)
     var hole = error.found(state.holes.get(name))
-    hole.log(intervals) catch e { fail refusal(e) }
+    hole.log(new.intervals.map(given => given.unsampled())) catch e { fail refusal(e) }
     state.holes.put(name, hole)
     Created(hole_view(name, hole)).respond()
   })

@@ -2,7 +2,7 @@
 import error
 import server/http { Request, Response }
 import server/verbs { Verbs }
-import ./acceptance { Outcome }
+import ./acceptance { Outcome, all_earned }
 import ./access { Geologist, Senior, require_role }
 import ./batch { Batch, Step }
 import ./hole { Hole }
@@ -43,9 +43,8 @@ fn accept(by: Senior, request: Request, name: Str) -> Response {
     if batch.stage is not :reported { fail wrong_stage(batch) }
 
     holes = holes_once_accepted(state, name, batch)
-    for hole_name, hole in holes { state.holes.put(hole_name, hole) }
     batch.move_to(:accepted, tx.user_id, tx.now)
-    state.batches.put(name, batch)
+    state.save_batch(name, batch, holes)
     http.json_of(200, Report(name, batch, holes, limits_of(state)))
   })
 }
@@ -58,26 +57,36 @@ fn cancel(by: Senior, request: Request, name: Str) -> Response {
     var batch = error.found(state.batches.get(name))
     if not batch.is_open() { fail wrong_stage(batch) }
 
-    no_grades = List<Grade?>.filled(batch.samples.size, none)
-    for hole_name in batch.holes() {
-      if not state.holes.update(hole_name, hole => hole.settle(name, no_grades)) {
-        panic("a hole is never removed")
-      }
-    }
-
+    holes = holes_once_canceled(state, name, batch)
     batch.move_to(:canceled, tx.user_id, tx.now)
-    state.batches.put(name, batch)
+    state.save_batch(name, batch, holes)
     http.empty(204)
   })
 }
 
 // The logs of the batch's holes, by name, with its passing results joined to them.
 fn holes_once_accepted(state: State, name: Str, batch: Batch) -> Map<Text, Hole> {
+  claim state.settles_to(result, name, batch, all_earned(batch.samples))
+
   outcome = Outcome(name, batch)
   var holes = Map<Text, Hole>()
   for hole_name in batch.holes() {
     var hole = state.holes.get(hole_name) else panic("a hole is never removed")
     outcome.apply(edit hole)
+    holes[hole_name] = hole
+  }
+
+  holes
+}
+
+fn holes_once_canceled(state: State, name: Str, batch: Batch) -> Map<Text, Hole> {
+  claim state.settles_to(result, name, batch, List<Grade?>.filled(batch.samples.size, none))
+
+  no_grades = List<Grade?>.filled(batch.samples.size, none)
+  var holes = Map<Text, Hole>()
+  for hole_name in batch.holes() {
+    var hole = state.holes.get(hole_name) else panic("a hole is never removed")
+    hole.settle(name, no_grades)
     holes[hole_name] = hole
   }
 

@@ -1,12 +1,16 @@
 // The stored data, and the rules that every change has to follow.
+part agreement
+
 import server/saved_state { Tx }
 import server/store
+import ./acceptance { earned }
 import ./access { Role }
 import ./batch { Batch, Control, Core, Stage }
 import ./controls { Material }
-import ./hole { Hole, Interval, SampleId, Status }
+import ./hole { Hole, Interval, SampleId, Span, Status }
 import ./layers { Limits }
 import ./quality
+import ./units
 
 pub data BatchIndexes { waiting_for: store.Index<Text> }  // by the laboratory's id
 
@@ -27,6 +31,29 @@ pub type State {
 pub State is store.Tables
 
 pub const database = saved_state.Database<State>.new()
+
+// Saves a batch along with the logs that it has changed, which are keyed by their holes' names.
+pub fn State.save_batch(edit self, name: Str, batch: Batch, logs: Map<Text, Hole>) {
+  claim @has_saved(old self, name, batch, logs)
+
+  for hole, log in logs { @holes.put(hole, log) }
+  @batches.put(name, batch)
+}
+
+pub spec fn State.has_saved(
+  self,
+  before: State,
+  name: Str,
+  batch: Batch,
+  logs: Map<Text, Hole>,
+) -> Bool {
+  (every key: Text {
+    @holes.row(key) == (logs.get(key) else before.holes.row(key))
+  })
+    and every key: Text {
+      @batches.row(key) == if key == name { some(batch) } else { before.batches.row(key) }
+    }
+}
 
 pub State is saved_state.Stored {
   keeps_members = true
@@ -105,6 +132,11 @@ pub State is saved_state.Stored {
     })
 
     tx.guard_rule("an interval is marked as sent just while it's in an open batch", is_marked)
+
+    if not tx.skips_proof {
+      proved require if before.agrees() { after.logs_are_backed() }
+      proved require if before.agrees() { after.samples_are_logged() }
+    }
   }
 }
 
