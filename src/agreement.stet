@@ -50,7 +50,17 @@ pub spec fn State.samples_are_logged(self) -> Bool {
   }
 }
 
-pub spec fn State.agrees(self) -> Bool { @logs_are_backed() and @samples_are_logged() }
+pub spec fn State.batches_have_controls(self) -> Bool {
+  every name: Text {
+    if @batches.row(name) is some(batch) {
+      any sample in batch.samples { sample.content is :control(_) }
+    }
+  }
+}
+
+pub spec fn State.agrees(self) -> Bool {
+  @logs_are_backed() and @samples_are_logged() and @batches_have_controls()
+}
 
 pub proof fn a_new_state_agrees() { claim State {}.agrees() }
 
@@ -68,4 +78,57 @@ pub spec fn State.settles_to(
     and every hole, log in logs {
       @holes.row(hole) is some(saved) and log.is_settled(saved, name, grades)
     }
+}
+
+// ## The harms that this rules out
+
+// A log has a grade that nobody measured there, or that no control vouches for.
+pub proof fn no_grade_is_invented(state: State, name: Text, interval: Interval) {
+  require state.agrees() and state.holes.row(name) is some(hole) and hole.intervals.has(interval)
+
+  claim if interval.status is :accepted(id, grade) {
+    state.batches.row(id.batch) is some(batch)
+      and has_sample(batch, id.index, name, interval.span)
+      and batch.samples[id.index].measured == grade
+      and not quality.is_held(batch.samples, id.index)
+      and any sample in batch.samples { quality.is_passing_control(sample) }
+  }
+
+  if interval.status is :accepted(id, _) and state.batches.row(id.batch) is some(batch) {
+    quality.nothing_passes_unless_a_control_does(batch.samples, id.index)
+  }
+}
+
+// A result passed and was accepted, but its log doesn't have it.
+pub proof fn no_grade_is_lost(state: State, name: Text, batch: Batch, index: Size) {
+  require state.agrees() and state.batches.row(name) == batch and batch.stage is :accepted
+  require index < batch.samples.size
+
+  claim if batch.samples[index].content is :core(core)
+      and earned(batch.samples, index) is some(grade) {
+    state.holes.row(core.hole) is some(hole) and any interval in hole.intervals {
+      interval.span == core.span and interval.status is :accepted(_, logged) and logged == grade
+    }
+  }
+}
+
+// Two samples that are open or graded, in one batch or in two, share a centimeter.
+pub proof fn no_rock_is_counted_twice(
+  state: State,
+  one: SampleId,
+  other: SampleId,
+  hole: Text,
+  cm: Int,
+) {
+  require state.agrees() and state.counts(one, hole, cm) and state.counts(other, hole, cm)
+
+  claim one == other
+}
+
+spec fn State.counts(self, id: SampleId, hole: Str, cm: Int) -> Bool {
+  @batches.row(id.batch) is some(batch)
+    and needs_log(batch, id.index)
+    and batch.samples.get(id.index)?.content is some(:core(core))
+    and core.hole == hole
+    and core.span.covers(cm)
 }

@@ -7,7 +7,7 @@ pub type Verdict = passed(Grade) | held(Size) | no_result
 
 // ## The rule, in the words of SPEC.md
 
-spec fn is_passing_control(sample: Sample) -> Bool {
+pub spec fn is_passing_control(sample: Sample) -> Bool {
   sample.content is :control(control) and control.material.is_met_by(sample.measured)
 }
 

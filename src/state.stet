@@ -133,9 +133,14 @@ pub State is saved_state.Stored {
 
     tx.guard_rule("an interval is marked as sent just while it's in an open batch", is_marked)
 
+    // The last three rules rely on the logs and the batches agreeing before the change.
     if not tx.skips_proof {
       proved require if before.agrees() { after.logs_are_backed() }
       proved require if before.agrees() { after.samples_are_logged() }
+      proved require if before.agrees() { after.batches_have_controls() }
+      proved require if before.agrees() { is_earned }
+      proved require if before.agrees() { is_logged }
+      proved require if before.agrees() { is_marked }
     }
   }
 }
@@ -171,6 +176,8 @@ fn keeps_grades(earlier: Hole, later: Hole) -> Bool {
 // Whether an accepted batch has a sample from just this depth of this hole, which passed with the
 // interval's grade.
 fn State.has_accepted(self, hole: Str, interval: Interval) -> Bool {
+  claim result == (interval.status is :accepted(_, _) and @backs(hole, interval))
+
   :accepted(id, grade) = interval.status else return false
   @batches.read(id.batch, batch => {
     batch.stage is :accepted
@@ -205,6 +212,8 @@ fn State.marks_follow(self, hole: Str, earlier: Hole, later: Hole) -> Bool {
 
 // Whether the interval's mark names a sample in an open batch, from just this depth of this hole.
 fn State.is_waiting(self, hole: Str, interval: Interval) -> Bool {
+  claim result == (interval.status is :sent(_) and @backs(hole, interval))
+
   :sent(id) = interval.status else return false
   @batches.read(id.batch, batch => {
     batch.is_open()
