@@ -1,5 +1,7 @@
-// The laboratory's routes. They mustn't show which samples are controls, nor whether any passed, so
-// they use a batch only through `worksheet` and `record_results`.
+// The laboratory's routes. They mustn't show which samples are controls, nor whether any passed. So
+// each handler only passes its inputs to a function that's proved not to, and new logic goes there.
+part blindness
+
 import error
 import json { Json }
 import server/http { Request, Response }
@@ -27,25 +29,39 @@ fn own_batch(state: State, lab: Str, name: Str) -> Batch {
 data Waiting is Json { name: Text }
 
 fn list_waiting(lab: Laboratory, request: Request, wanted: Wanted) -> Listing<Waiting> {
-  database.read(request, state => {
-    waiting = state.batches.all_with_key(it => it.waiting_for, lab.caller.id)
-    listing(waiting.page(wanted.from, wanted.limit, (name, _) => Waiting { name }))
-  })
+  database.read(request, state => waiting_for(state, lab.caller.id, wanted))
+}
+
+fn waiting_for(state: State, lab: Str, wanted: Wanted) -> Listing<Waiting> {
+  claim every item in result.items {
+    state.batches.row(item.name) is some(batch) and batch.lab == lab and batch.stage is :at_lab
+  }
+
+  waiting = state.batches.all_with_key(it => it.waiting_for, lab)
+  listing(waiting.page(wanted.from, wanted.limit, (name, _) => Waiting { name }))
 }
 
 fn show_worksheet(lab: Laboratory, name: Str) -> Worksheet {
-  worksheet(name, own_batch(database.state(), lab.caller.id, name))
+  own_worksheet(database.state(), lab.caller.id, name)
+}
+
+fn own_worksheet(state: State, lab: Str, name: Str) -> Worksheet {
+  worksheet(name, own_batch(state, lab, name))
 }
 
 data Upload is Json { results: List<Result> }
 
 fn upload(lab: Laboratory, request: Request, name: Str, sent: Upload) -> Response {
   database.write(request, lab.caller, (state, tx) => {
-    var batch = own_batch(state, tx.user_id, name)
-    record_results(name, edit batch, sent.results, tx.now) catch e { fail refusal(e) }
-    state.batches.put(name, batch)
-    http.empty(204)
+    save_upload(edit state, tx.user_id, name, sent.results, tx.now)
   })
+}
+
+fn save_upload(edit state: State, lab: Str, name: Str, results: [Result], at: Moment) -> Response {
+  var batch = own_batch(state, lab, name)
+  record_results(name, edit batch, results, at) catch e { fail refusal(e) }
+  state.batches.put(name, batch)
+  http.empty(204)
 }
 
 fn refusal(reason: UploadError) -> error.Error {

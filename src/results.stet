@@ -49,6 +49,9 @@ pub fn record_results(name: Str, edit batch: Batch, results: [Result], at: Momen
     == ((old batch).stage is :at_lab and names_each_once(results, worksheet(name, old batch).codes))
   claim if fails { batch == old batch } else { batch.stage is :reported }
 
+  // The reason for a refusal comes from the worksheet alone.
+  claim if fails reason { grades_for(worksheet(name, old batch), results) fails reason }
+
   // Nothing changes about what's in the bags, or who has them.
   claim batch.lab == (old batch).lab and batch.samples.size == (old batch).samples.size
   claim every index, sample in batch.samples {
@@ -64,11 +67,14 @@ pub fn record_results(name: Str, edit batch: Batch, results: [Result], at: Momen
     }
   }
 
-  if batch.stage is not :at_lab { fail UploadError.not_waiting }
-
-  grades = grades_in_order(codes(name, batch.samples.size), results)
+  grades = grades_for(worksheet(name, batch), results)
   for index, grade in grades { batch.samples[index].measured = grade }
   batch.move_to(:reported, batch.lab, at)
+}
+
+fn grades_for(sheet: Worksheet, results: [Result]) -> List<Grade?> {
+  if not sheet.is_waiting { fail UploadError.not_waiting }
+  grades_in_order(sheet.codes, results)
 }
 
 // Returns the grade for each code. The results may be in any order, but have to name every code
