@@ -443,9 +443,9 @@ fn open_mine_with_results() -> Team {
 
 fn accept(senior: TestClient, batch: Str) -> Reply { senior.post("/batches/{batch}/accept", "") }
 
-// Each of KH-1's intervals, as its grade if it has one, or else as its status.
-fn grades_in_log(geologist: TestClient) -> Text {
-  log = geologist.get("/holes/KH-1")
+// Each of the hole's intervals, as its grade if it has one, or else as its status.
+fn grades_in_log(geologist: TestClient, hole: Str = "KH-1") -> Text {
+  log = geologist.get("/holes/{hole}")
   List
     .filled_by(log.int_at("intervals.size"), i => {
       status = log.text_at("intervals.{i}.status")
@@ -604,6 +604,197 @@ test "when a batch is accepted and canceled at once, only one happens" with scen
     expect statuses == [200, 409] or statuses == [409, 204]
     expect grades_in_log(senior)
       == if statuses[0] == 200 { log_after_b1 } else { "retest ".repeat(8).trim() }
+  })
+}
+
+// ## Against a plain model
+// The proofs would pass a server that refused everything. This says just what each request gets.
+
+type Slot = Int where 0 <= it < 8  // KH-1's top four intervals, and then KH-2's
+type Place = Int where 0 <= it < 4
+type Reading = good | bad | lost
+type Cores = List<(Slot, Reading)> where 1 <= it.size <= 4
+
+// `then` is how far the batch is taken as soon as it's sent.
+type Then = wait | upload | accept
+data Shipment { cores: Cores, blank: (Place, Reading), reference: (Place, Reading), then: Then }
+
+// Here a Place picks a batch, counting back from the newest.
+type Action =
+  | send(Shipment)
+  | upload(Place)
+  | accept(Place)
+  | cancel(Place)
+  | remove(Slot)
+  | log(Slot)
+  | crash
+
+type Actions = List<Action> where it.size <= 24
+
+// A control has no slot, and `word` is the sample as `send_batch` takes it.
+data ModelBag { word: Text, slot: Slot?, reading: Reading, grade: Text }
+data ModelBatch { name: Text, bags: List<ModelBag>, stage: Text = "at_lab" }
+
+// `log` has each slot's status or grade, or "" once it's been removed.
+data Model { log: List<Text>, batches: List<ModelBatch> = [] }
+
+fn hole_of(slot: Slot) -> Text { "KH-{slot / 4 + 1}" }
+fn top_of(slot: Slot) -> Int { slot % 4 * 50 }
+
+fn Shipment.bags(self) -> List<ModelBag> {
+  var bags = @cores.map(((slot, reading)) => {
+    grade = match reading {
+      :good => "2{slot}.00"
+      :bad => "{slot}.50"
+      :lost => "null"
+    }
+
+    ModelBag { word: "{hole_of(slot)}@{top_of(slot)}", slot, reading, grade }
+  })
+
+  for (word, (place, reading), passing) in [
+    ("SAND", @blank, "0.10"),
+    ("ORE", @reference, "29.50"),
+  ] {
+    grade = match reading {
+      :good => passing
+      :bad => "29.49"
+      :lost => "null"
+    }
+
+    bags.insert(min(place, bags.size), ModelBag { word, slot: none, reading, grade })
+  }
+
+  bags
+}
+
+// Cuts the batch at its passing controls, and holds each piece that has another control in it.
+fn ModelBatch.slots_to_retest(self) -> List<Slot> {
+  var slots = List<Slot>()
+  for piece in @bags.split_where(bag => bag.slot is none and bag.reading is :good) {
+    is_held = piece.any(bag => bag.slot is none)
+    for bag in piece {
+      if bag.slot is some(slot) and (is_held or bag.reading is :lost) { slots.push(slot) }
+    }
+  }
+
+  slots
+}
+
+fn Model.send(edit self, team: Team, shipment: Shipment) {
+  batch = ModelBatch { name: "B{@batches.size}", bags: shipment.bags() }
+  slots = shipment.cores.map(core => core.0)
+  is_free = slots.all(slot => {
+    (@log[slot] == "unsampled" or @log[slot] == "retest")
+      and slots.count(other => other == slot) == 1
+  })
+
+  reply = send_batch(team.geologist, batch.name, batch.bags.map(bag => bag.word).join(" "))
+  if not is_free {
+    expect reply.text_at("field").starts_with("samples[")
+    return
+  }
+
+  expect reply.status() == 201
+  for slot in slots { @log[slot] = "sent" }
+  @batches.push(batch)
+  if shipment.then is not :wait { @upload(team, @batches.size - 1) }
+  if shipment.then is :accept { @accept(team, @batches.size - 1) }
+}
+
+fn Model.upload(edit self, team: Team, at: Size) {
+  edit batch = @batches[at]
+  status = upload(team.lab, batch.name, batch.bags.map(bag => bag.grade).join(" ")).status()
+  expect status == if batch.stage == "at_lab" { 204 } else { 409 }
+  if status == 204 { batch.stage = "reported" }
+}
+
+fn Model.accept(edit self, team: Team, at: Size) {
+  edit batch = @batches[at]
+  preview = team.geologist.get("/batches/{batch.name}/report")
+  report = accept(team.senior, batch.name)
+  expect report.status() == if batch.stage == "reported" { 200 } else { 409 }
+  if report.status() != 200 { return }
+
+  batch.stage = "accepted"
+  retests = batch.slots_to_retest()
+  for bag in batch.bags {
+    slot = bag.slot else continue
+    @log[slot] = if retests.has(slot) { "retest" } else { bag.grade }
+  }
+
+  expect report.body == preview.body.replace(`"reported"`, `"accepted"`)
+  expect report.int_at("retest.size") == retests.size
+  for i, slot in retests {
+    expect report.text_at("retest.{i}.hole") == hole_of(slot)
+    expect report.int_at("retest.{i}.from_cm") == top_of(slot)
+  }
+
+  holes = ["KH-1", "KH-2"].filter(hole => batch.bags.any(bag => bag.word.starts_with(hole)))
+  layers = holes.map(hole => team.geologist.get("/holes/{hole}/layers").body)
+  expect report.json_at("holes") == "[{layers.join(",")}]"
+}
+
+fn Model.cancel(edit self, team: Team, at: Size) {
+  edit batch = @batches[at]
+  status = cancel(team.senior, batch.name).status()
+  expect status == if batch.stage == "at_lab" or batch.stage == "reported" { 204 } else { 409 }
+  if status != 204 { return }
+
+  batch.stage = "canceled"
+  for bag in batch.bags { @log[bag.slot else continue] = "retest" }
+}
+
+fn Model.act(edit self, team: Team, action: Action) {
+  match action {
+    :send(shipment) => @send(team, shipment)
+    :upload(back) => @upload(team, @pick(back) else return)
+    :accept(back) => @accept(team, @pick(back) else return)
+    :cancel(back) => @cancel(team, @pick(back) else return)
+    :remove(slot) => {
+      status = team.geologist.delete("/holes/{hole_of(slot)}/intervals/{top_of(slot)}").status()
+      expect status == match @log[slot] {
+        "" => 404
+        "unsampled" | "retest" => 204
+        else => 409
+      }
+
+      if status == 204 { @log[slot] = "" }
+    }
+    :log(slot) => {
+      status =
+        log_spans(team.geologist, hole_of(slot), [(top_of(slot), top_of(slot) + 50)]).status()
+      expect status == if @log[slot] == "" { 201 } else { 409 }
+      if status == 201 { @log[slot] = "unsampled" }
+    }
+    :crash => {
+      kill()
+      start([])
+    }
+  }
+}
+
+fn Model.pick(self, back: Place) -> Size? {
+  if @batches.is_empty() { none } else { @batches.size - 1 - back % @batches.size }
+}
+
+test "the server agrees with a plain model of the logs and batches" (
+  first: Shipment,
+  actions: Actions,
+) with scenarios {
+  set_time_limit(5m)
+  with_server(() => {
+    team = open_mine()
+    add_hole(team.geologist, "KH-2", 8)
+    var model = Model { log: List<Text>.filled(8, "unsampled") }
+    for action in [Action.send(first)] + actions {
+      model.act(team, action)
+      for hole in 0..2 {
+        logged = model.log[hole * 4..hole * 4 + 4].filter(status => status != "")
+        expect grades_in_log(team.geologist, hole_of(hole * 4))
+          == (logged.join(" ") + " unsampled".repeat(4)).trim()
+      }
+    }
   })
 }
 
