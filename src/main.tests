@@ -253,6 +253,23 @@ test "a batch that's refused sends nothing" with scenarios {
   })
 }
 
+test "when two geologists send the same interval at once, only one batch has it" with scenarios {
+  with_server(() => {
+    Team { senior, geologist, .. } = open_mine()
+    people = [senior, geologist]
+    statuses = simulate(only: [], () => {
+      tasks.map_index(
+        2,
+        i => send_batch(people[i], "B{i}", "SAND KH-1@{i * 50} KH-1@100 ORE").status(),
+      )
+    })
+
+    expect statuses.sorted() == [201, 409]
+    top = if statuses[0] == 201 { "sent unsampled sent" } else { "unsampled sent sent" }
+    expect grades_in_log(geologist) == top + " unsampled".repeat(5)
+  })
+}
+
 // ## The laboratory
 
 // Each word of `grades` is for the next code in the batch. They're sent from last to first.
@@ -607,6 +624,25 @@ test "when a batch is accepted and canceled at once, only one happens" with scen
   })
 }
 
+test "an upload that races a cancel is kept just if it was confirmed" with scenarios {
+  with_server(() => {
+    Team { senior, geologist, lab, .. } = open_mine()
+    _ = send_batch(geologist, "B1", layout_b1)
+    statuses = simulate(only: [], () => {
+      tasks.map_index(
+        2,
+        i => (if i == 0 { upload(lab, "B1", grades_b1) } else { cancel(senior, "B1") }).status(),
+      )
+    })
+
+    expect statuses == [204, 204] or statuses == [409, 204]
+    batch = geologist.get("/batches/B1")
+    expect batch.text_at("stage") == "canceled"
+    expect batch.contains(`"measured":24.00`) == (statuses[0] == 204)
+    expect grades_in_log(geologist) == "retest ".repeat(8).trim()
+  })
+}
+
 // ## Against a plain model
 // The proofs would pass a server that refused everything. This says just what each request gets.
 
@@ -817,6 +853,12 @@ fn set_up_mine(name: Str) -> Customer {
   }
 
   expect upload(lab, "{id}-1", "0 27 30").status() == 204
+
+  // These would succeed later, or for the right person, so the search can save a batch and an
+  // upload.
+  expect send_batch(geologist, "{id}-2", "{id}SAND {id}@400 {id}ORE", "{name}lab").status() == 404
+  expect log_spans(geologist, id, [(400, 450)]).status() == 201
+  expect upload(geologist, "{id}-0", "0 27 35").status() == 403
   Customer {
     people: [admin, senior, geologist, lab],
     refused: [
