@@ -44,8 +44,9 @@ fn accept(by: Senior, request: Request, name: Str) -> Response {
 
     holes = holes_once_accepted(state, name, batch)
     batch.move_to(:accepted, tx.user_id, tx.now)
+    report = Report(name, batch, holes, limits_of(state))
     state.save_batch(name, batch, holes)
-    http.json_of(200, Report(name, batch, holes, limits_of(state)))
+    http.json_of(200, report)
   })
 }
 

@@ -33,10 +33,10 @@ pub State is store.Tables
 pub const database = saved_state.Database<State>.new()
 
 // Saves a batch along with the logs that it has changed, which are keyed by their holes' names.
-pub fn State.save_batch(edit self, name: Str, batch: Batch, logs: Map<Text, Hole>) {
-  claim @has_saved(old self, name, batch, logs)
+pub fn State.save_batch(edit self, name: Str, batch: Batch, take logs: Map<Text, Hole>) {
+  claim @has_saved(old self, name, batch, old logs)
 
-  for hole, log in logs { @holes.put(hole, log) }
+  for hole, log in take logs { @holes.put(hole, log) }
   @batches.put(name, batch)
 }
 
@@ -207,7 +207,10 @@ fn status_owed(batch: Batch, id: SampleId) -> Status {
 
 fn State.marks_follow(self, hole: Str, earlier: Hole, later: Hole) -> Bool {
   later.intervals.all(interval => interval.status is not :sent(_) or @is_waiting(hole, interval))
-    and earlier.intervals.all(interval => not @is_waiting(hole, interval) or later.has(interval))
+    and every at, interval in earlier.intervals {
+      // Most intervals are still where they were, which is the quickest thing to test.
+      later.intervals.get(at) == interval or not @is_waiting(hole, interval) or later.has(interval)
+    }
 }
 
 // Whether the interval's mark names a sample in an open batch, from just this depth of this hole.
