@@ -27,6 +27,10 @@ pub type MixError = no_core | no_blank | no_reference | too_many_holes
 
 // Without both kinds of control, a batch's results would pass without having been checked.
 pub fn Batch.new(lab: Str, contents: [Content], by: Str, at: Moment) -> Batch {
+  claim if succeeds {
+    result.lab == lab and result.samples.map(sample => sample.content) == contents
+  }
+
   if not contents.any(content => content is :core(_)) { fail MixError.no_core }
   if not contents.any(content => content is :control(Control { material: :blank(_), .. })) {
     fail MixError.no_blank

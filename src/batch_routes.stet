@@ -83,12 +83,29 @@ spec fn adds_marks(saved: Hole, log: Hole, hole: Str, batch: Str, contents: [Con
   }
 }
 
+// A control is judged by the material that a senior geologist registered under its name.
+spec fn NewSample.asks_for(self, content: Content, state: State) -> Bool {
+  match self {
+    :core(asked) =>
+      content is :core(core) and core.hole == asked.hole and core.span.from_cm == asked.from_cm
+    :control(asked) => content is :control(control)
+      and control.name == asked.material
+      and state.materials.row(asked.material) == control.material
+  }
+}
+
 fn pack(state: State, batch: Str, samples: [NewSample]) -> Packing {
   claim if succeeds { result.is_from(state, batch) }
+  claim if succeeds {
+    result.contents.size == samples.size
+      and every at, sample in samples { sample.asks_for(result.contents[at], state) }
+  }
 
   var packing = Packing {}
   for index, sample in samples {
     invariant packing.is_from(state, batch)
+    invariant packing.contents.size == index
+    invariant every at in 0..index { samples[at].asks_for(packing.contents[at], state) }
 
     content = bag(state, edit packing.logs, sample, SampleId { batch, index }) catch e {
       fail error.with_field(e, "samples[{index}]")
