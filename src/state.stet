@@ -36,7 +36,19 @@ pub const database = saved_state.Database<State>.new()
 pub fn State.save_batch(edit self, name: Str, batch: Batch, take logs: Map<Text, Hole>) {
   claim @has_saved(old self, name, batch, old logs)
 
-  for hole, log in take logs { @holes.put(hole, log) }
+  spec entries = logs.entry_list()
+  spec var done = 0
+  for hole, log in take logs {
+    invariant 0 <= done <= entries.size
+    invariant every entry in entries[..done] { @holes.row(entry.key) == entry.value }
+    invariant every key: Text {
+      (old logs).has(key) or @holes.row(key) == (old @holes).row(key)
+    }
+
+    @holes.put(hole, log)
+    spec done += 1
+  }
+
   @batches.put(name, batch)
 }
 
