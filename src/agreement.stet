@@ -80,9 +80,9 @@ pub spec fn State.settles_to(
     }
 }
 
-// ## The harms that this rules out
+// ## What this rules out
 
-// A log has a grade that nobody measured there, or that no control vouches for.
+// The harm: a log has a grade that nobody measured there, or that no control vouches for.
 pub proof fn no_grade_is_invented(state: State, name: Text, interval: Interval) {
   require state.agrees() and state.holes.row(name) is some(hole) and hole.intervals.has(interval)
 
@@ -94,12 +94,13 @@ pub proof fn no_grade_is_invented(state: State, name: Text, interval: Interval) 
       and any sample in batch.samples { quality.is_passing_control(sample) }
   }
 
+  // Every saved batch has a control, which is what this lemma requires.
   if interval.status is :accepted(id, _) and state.batches.row(id.batch) is some(batch) {
     quality.nothing_passes_unless_a_control_does(batch.samples, id.index)
   }
 }
 
-// A result passed and was accepted, but its log doesn't have it.
+// The harm: a result passed and was accepted, but its log doesn't have it.
 pub proof fn no_grade_is_lost(state: State, name: Text, batch: Batch, index: Size) {
   require state.agrees() and state.batches.row(name) == batch and batch.stage is :accepted
   require index < batch.samples.size
@@ -112,7 +113,7 @@ pub proof fn no_grade_is_lost(state: State, name: Text, batch: Batch, index: Siz
   }
 }
 
-// Two samples that are open or graded, in one batch or in two, share a centimeter.
+// The harm: two samples that are open or graded, in one batch or in two, share a centimeter.
 pub proof fn no_rock_is_counted_twice(
   state: State,
   one: SampleId,

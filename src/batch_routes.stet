@@ -105,7 +105,6 @@ fn pack(state: State, batch: Str, samples: [NewSample]) -> Packing {
   for index, sample in samples {
     invariant packing.is_from(state, batch)
     invariant packing.contents.size == index
-    invariant every at in 0..index { samples[at].asks_for(packing.contents[at], state) }
 
     content = bag(state, edit packing.logs, sample, SampleId { batch, index }) catch e {
       fail error.with_field(e, "samples[{index}]")

@@ -50,7 +50,5 @@ pub fn uploading_is_blind(
   first = outcome(() => save_upload(edit one, lab, name, results, at))
   second = outcome(() => save_upload(edit other, lab, name, results, at))
   prove (first is :replied(_)) == (second is :replied(_))
-  prove look_alike(one, other, lab)
-  prove identical(first, second)
   proof_only(identical(first, second) and look_alike(one, other, lab))
 }

@@ -141,7 +141,6 @@ pub fn find(hole: Hole, limits: Limits) -> List<Layer> {
     spec above = best_of(choices, end)
     spec below = worth_of(layers, hole, limits)
 
-    invariant end <= choices.size
     invariant is_way(layers, hole, limits) and (layers.size == 0 or end <= layers[0].start)
     invariant above.surplus + below.surplus == best.surplus
     invariant above.thickness + below.thickness == best.thickness

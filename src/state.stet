@@ -39,7 +39,6 @@ pub fn State.save_batch(edit self, name: Str, batch: Batch, take logs: Map<Text,
   spec entries = logs.entry_list()
   spec var done = 0
   for hole, log in take logs {
-    invariant 0 <= done <= entries.size
     invariant every entry in entries[..done] { @holes.row(entry.key) == entry.value }
     invariant every key: Text {
       (old logs).has(key) or @holes.row(key) == (old @holes).row(key)

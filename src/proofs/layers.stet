@@ -119,7 +119,6 @@ proof fn no_way_is_better(choices: [Choice], hole: Hole, limits: Limits, way: [L
   if count == 0 { return }
   prove is_best_choice(choices, hole, limits, count)
   if way.last() is some(last) and last.end == count {
-    prove is_candidate(hole, limits, last.start, count)
     surplus_adds_up(hole, limits, last.start, count)
     no_way_is_better(choices, hole, limits, way[..way.size - 1], last.start)
   } else {
@@ -134,6 +133,4 @@ proof fn layers_are_few(way: [Layer], hole: Hole, limits: Limits) {
 
   prove every i in 0..way.size { i <= way[i].start }
   prove every i in 0..hole.intervals.size { i <= hole.intervals[i].span.from_cm }
-
-  if way.last() is some(last) { prove last.start <= hole.intervals[last.start].span.from_cm }
 }
