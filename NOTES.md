@@ -32,12 +32,14 @@ SPEC.md is a brief, so each of these was decided here. The owner may want anothe
 5. The laboratory can't tell a control from a drill sample.
 6. Only a senior geologist accepts a batch, and only once.
 7. A result that's been uploaded, or a grade that's been accepted, is never changed or lost.
+8. The intervals that are marked as sent match the drill samples of open batches, one for one.
+9. Each drill sample of an accepted batch is either graded in its log or listed for a retest.
+10. Every batch has at least one drill sample, one blank and one reference.
 
 ## Other rules
 
 - A sample is one whole logged interval. An interval includes its top and stops short of its bottom.
 - An interval is in one open batch at a time, and can't be removed while it is, or once it's accepted.
-- A batch needs at least one drill sample, one blank and one reference.
 - A result that's just at a control's limit passes, and so does a layer that's just at the mine's.
 - A control with no result fails. A drill sample with no result is listed for a retest.
 - An upload names each of the batch's codes once, or none of it is saved. A result below the

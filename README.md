@@ -87,27 +87,54 @@ An error has an `error` code and a `message`. A write may be repeated safely wit
 ## What's proved, and what isn't
 
 **Proved, for every input:**
-- A hole's intervals never overlap, so no centimeter has two grades.
+- A hole's intervals never overlap.
 - A blank or a reference passes just when its result is in range. A sample is held just when a
   control has failed and no passing control lies between them.
-- Joining a batch to a log gives each of its intervals the result of the sample that it's marked
-  with, unless that's held or missing, and then marks it for a retest. Other intervals keep their
-  depths and grades.
-- Matching an upload to a batch's codes gives each code a grade that was sent for it.
-- A layer's grade is its samples' grades weighted by length, to the nearest hundredth. A hole's
-  layers share no interval.
-- The sheet of codes that a laboratory gets is the same whichever samples are controls.
+- A batch is packed with the samples that were asked for, in order, and its controls get the
+  registered materials' limits.
+- An upload is taken just when its batch is waiting and it names each code once, and no others. Each
+  sample then gets the grade that was sent for its code.
+- In a report, each drill sample either has a passing result or is listed once for a retest, and
+  never both. A retest has its sample's code and depths, and the true reason.
+- Each layer in a report, or in a hole's list, is continuous, has a grade for every centimeter, and
+  meets both limits before rounding. Its grade is weighted by length, to the nearest hundredth.
+- A hole's layers share no interval, and no other way to draw them is better: by phosphate above the
+  limit, then thickness, then fewest layers. So any layer that could be mined overlaps one that's
+  reported. The search never panics.
+- When a laboratory reads a batch or uploads to it, the reply or refusal depends on nothing saved but
+  whether the batch is its own, how many bags it has and whether it's waiting. Its list names only
+  its own waiting batches.
 
-**Checked on every call,** which fails and saves nothing if the check does:
-- Each layer that's reported is continuous, has an accepted grade for every centimeter, and meets
-  both limits before rounding. In a preview, that counts the batch's passing results as accepted.
-- A grade in a log is the passing result of a sample from just that depth, in an accepted batch.
-- An uploaded result, an accepted grade and a control material never change.
-- Only a batch's own laboratory reports on it, and only a senior or an admin accepts it, once.
+Those proofs are about the functions that the handlers call. That a handler passes them the right
+caller, rows and limits, and saves or sends what they return, is only tested, as is the JSON.
+
+**Proved, for every route that saves anything,** including any that's added later:
+- Only a geologist or above changes a log or sends a batch. Only a senior or an admin adds a
+  material, sets the limits, or accepts or cancels a batch, and only its own laboratory reports on
+  it. A batch never repeats a step or goes back.
+- A material, a batch's laboratory and samples, an uploaded result and an accepted grade are never
+  changed or removed.
+- Every batch has a drill sample, a blank and a reference.
+- The intervals that are marked as sent match the drill samples of open batches, one for one. No two
+  samples that are open or graded share a centimeter.
+- A grade in a log was measured for just that depth of that hole, wasn't held, and comes from an
+  accepted batch in which a control passed.
+- Accepting a batch puts every passing result in its log, and marks its other intervals for a
+  retest. Canceling marks them all.
+
+The last three rely on the logs and the batches agreeing before the change (src/agreement.stet).
+That's proved of a new server and of each change, but data that an earlier version saved isn't
+searched for a mismatch. The rules in src/state.stet also run on every change, which saves nothing if
+one is broken. The proofs trust Stet's store, and its sign-in to say who is calling. Except for the
+search for layers, they don't rule out a panic, which fails the request and saves nothing.
 
 **Only tested:**
-- That no layer is missed, and that the best way to draw them is taken. The search is compared with
-  a model that tries every way.
-- The list of retests and the rest of each reply, and that valid input isn't refused.
-- Who may use each route, and that nothing else that a laboratory is sent gives a control away.
+- That a fair request succeeds. The server is compared with a plain model, over generated series of
+  logging, sending, uploading, accepting, canceling and crashing.
+- That a tie between two ways to draw layers goes to the upper one. The depths and grades are
+  compared with a model that tries every way.
+- Who may read each route, and the replies that aren't named above.
+- That nothing else gives a control or a decision away to a laboratory, such as its list of batches
+  or another route's refusal. Two servers whose bags or decisions differ have to send it the same
+  bytes. How long a reply takes isn't compared.
 - Requests that race, crashes and disk faults during acceptance, and the largest batch.
