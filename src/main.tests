@@ -319,6 +319,20 @@ test "an upload has to name each of the batch's codes once" with scenarios {
   })
 }
 
+test "an upload that leaves out its grades is refused, and can be sent again" with scenarios {
+  with_server(() => {
+    Team { geologist, lab, .. } = open_mine()
+    _ = send_batch(geologist, "B1", "SAND KH-1@50 ORE")
+    refused = lab.post(
+      "/lab/batches/B1/results",
+      `{"results":[{"code":"B1-0001","grade":0},{"code":"B1-0002"},{"code":"B1-0003"}]}`,
+    )
+
+    expect refused.status() == 400 and refused.text_at("field") == "results[1].grade"
+    expect upload(lab, "B1", "0 27 30").status() == 204
+  })
+}
+
 test "only a batch's own laboratory sees it or reports on it" with scenarios {
   with_server(() => {
     Team { admin, geologist, .. } = open_mine()
