@@ -105,12 +105,16 @@ test "a hole's name is used once, even after a crash" with scenarios {
   })
 }
 
-fn log_spans(geologist: TestClient, hole: Str, spans: [(Int, Int)]) -> Reply {
+fn new_intervals(spans: [(Int, Int)]) -> Text {
   intervals = spans.map(((from_cm, to_cm)) => {
     json.object().put("from_cm", from_cm).put("to_cm", to_cm).put("rock", "phosphate").finish()
   })
 
-  geologist.post("/holes/{hole}/intervals", "\{\"intervals\":[{intervals.join(",")}]}")
+  "\{\"intervals\":[{intervals.join(",")}]}"
+}
+
+fn log_spans(geologist: TestClient, hole: Str, spans: [(Int, Int)]) -> Reply {
+  geologist.post("/holes/{hole}/intervals", new_intervals(spans))
 }
 
 // Adds a hole that's logged from the surface in `count` intervals of 50 cm.
@@ -198,16 +202,17 @@ fn open_mine() -> Team {
 }
 
 // Each word of `layout` is a sample: a material's name, or a hole and a depth as in KH-1@50.
-fn send_batch(geologist: TestClient, name: Str, layout: Str, lab: Str = "lab") -> Reply {
+fn new_batch(name: Str, layout: Str, lab: Str) -> Text {
   samples = layout.words().map(word => match word.cut('@') {
     (hole, some(depth)) => "\{\"type\":\"core\",\"hole\":\"{hole}\",\"from_cm\":{depth}}"
     (material, none) => "\{\"type\":\"control\",\"material\":\"{material}\"}"
   })
 
-  geologist.post(
-    "/batches",
-    "\{\"name\":\"{name}\",\"laboratory\":\"{lab}\",\"samples\":[{samples.join(",")}]}",
-  )
+  "\{\"name\":\"{name}\",\"laboratory\":\"{lab}\",\"samples\":[{samples.join(",")}]}"
+}
+
+fn send_batch(geologist: TestClient, name: Str, layout: Str, lab: Str = "lab") -> Reply {
+  geologist.post("/batches", new_batch(name, layout, lab))
 }
 
 test "a batch's samples get codes in order, and the log shows what's been sent" with scenarios {
@@ -654,6 +659,58 @@ test "an upload that races a cancel is kept just if it was confirmed" with scena
     expect batch.text_at("stage") == "canceled"
     expect batch.contains(`"measured":24.00`) == (statuses[0] == 204)
     expect grades_in_log(geologist) == "retest ".repeat(8).trim()
+  })
+}
+
+// ## Incomplete requests
+
+// Every way to leave one field out of this JSON, at any depth.
+fn with_a_field_missing(whole: json.Tree) -> List<json.Tree> {
+  var found = List<json.Tree>()
+  match whole {
+    :object(fields) => for at, name in fields.names {
+      var changed = copy whole
+      for value in with_a_field_missing(fields.values[at]) {
+        _ = changed.put(name, value)
+        found.push(changed)
+      }
+
+      _ = changed.remove(name)
+      found.push(changed)
+    }
+    :list(items) => for at, item in items {
+      for value in with_a_field_missing(item) {
+        found.push(:list(items[..at] + [value] + items[at + 1..]))
+      }
+    }
+    else => {}
+  }
+
+  found
+}
+
+// Little that's saved here can be changed later, so none of it may come from a default.
+test "a write is refused if any of its fields is left out" with scenarios {
+  with_server(() => {
+    Team { admin, senior, geologist, lab } = add_team()
+    for (client, method, path, body) in [
+      (admin, "POST", "/accounts", new_account("rival", "laboratory")),
+      (admin, "PUT", "/accounts/rival/password", `{"password":"a new secret"}`),
+      (senior, "PUT", "/limits", limits),
+      (senior, "POST", "/materials", sand),
+      (senior, "POST", "/materials", ore),
+      (geologist, "POST", "/holes", `{"name":"KH-1"}`),
+      (geologist, "POST", "/holes/KH-1/intervals", new_intervals([(0, 50)])),
+      (geologist, "POST", "/batches", new_batch("B1", "SAND KH-1@0 ORE", "lab")),
+      (lab, "POST", "/lab/batches/B1/results", results_for("B1", "0 null 30")),
+      (lab, "PUT", "/password", `{"old_password":"lab password","password":"a new secret"}`),
+    ] {
+      for partial in with_a_field_missing(json.parse(body).tree()) {
+        expect client.call(method, path, partial.json()).status() == 400
+      }
+
+      expect client.call(method, path, body).status() < 300
+    }
   })
 }
 
