@@ -42,8 +42,8 @@ SPEC.md is a brief, so each of these was decided here. The owner may want anothe
 - An interval is in one open batch at a time, and can't be removed while it is, or once it's accepted.
 - A result that's just at a control's limit passes, and so does a layer that's just at the mine's.
 - A control with no result fails. A drill sample with no result is listed for a retest.
-- An upload names each of the batch's codes once, or none of it is saved. A result below the
-  detection limit has to be sent as a number, such as 0.
+- An upload names each of the batch's codes once, with a grade or a null, or none of it is saved. A
+  result below the detection limit has to be sent as a number, such as 0.
 - A laboratory sees only its own batches, and isn't told whether they passed or were accepted.
 - A retest is an ordinary batch. The held result stays in its old batch, and is never averaged in.
 - Canceling a batch marks all of its intervals for a retest.

@@ -11,6 +11,7 @@ import ./batch { Batch }
 import ./paging { Listing, Wanted, listing }
 import ./results { Result, UploadError, Worksheet, record_results, worksheet }
 import ./state { State, database }
+import ./units { Grade }
 
 pub fn add_routes(edit router: http.Router<Text>) {
   router.read("GET /lab/batches", list_waiting)
@@ -49,11 +50,25 @@ fn own_worksheet(state: State, lab: Str, name: Str) -> Worksheet {
   worksheet(name, own_batch(state, lab, name))
 }
 
-data Upload is Json { results: List<Result> }
+// `grade` is none if it was left out, and `some(none)` if it's null.
+data SentResult { code: Text, grade: Grade?? }
+data Upload is Json { results: List<SentResult> }
+
+// An upload is final, so a sample only counts as lost if the laboratory says so.
+fn Upload.checked_results(self) -> List<Result> {
+  var results = List<Result>()
+  for at, sent in @results {
+    grade = error.check_field("results[{at}].grade", sent.grade, "is needed, or null for no result")
+    results.push(Result { code: sent.code, grade })
+  }
+
+  results
+}
 
 fn upload(lab: Laboratory, request: Request, name: Str, sent: Upload) -> Response {
+  results = sent.checked_results()
   database.write(request, lab.caller, (state, tx) => {
-    save_upload(edit state, tx.user_id, name, sent.results, tx.now)
+    save_upload(edit state, tx.user_id, name, results, tx.now)
   })
 }
 

@@ -28,7 +28,6 @@ fn codes(batch: Str, count: Size) -> List<Text> {
 
 // `grade` is none if the laboratory lost the sample, or couldn't measure it.
 pub data Result { code: Text, grade: Grade? }
-pub Result is Json
 
 // `left_out` holds a place in the batch, and the other two a place in the upload.
 pub type UploadError = not_waiting | unknown_code(Size) | repeated_code(Size) | left_out(Size)
