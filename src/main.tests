@@ -66,6 +66,15 @@ test "a disabled account is shut out" with scenarios {
   })
 }
 
+test "an admin who has left can be shut out by another" with scenarios {
+  with_server(() => {
+    admin = log_in("admin")
+    leaver = add_person(admin, "leaver", "admin")
+    expect admin.delete("/accounts/leaver").status() == 204
+    expect leaver.put("/limits", limits).status() == 401
+  })
+}
+
 test "changing a password takes the old one, and ends the old sessions" with scenarios {
   with_server(() => {
     lab = add_team().lab
