@@ -6,9 +6,13 @@ import server/request_search
 import server/scenarios { Reply, TestClient, anonymous, as_user, kill, start }
 import server/two_worlds
 
-const admin_settings: List<Text> = ["ADMIN_NAME=admin", "ADMIN_PASSWORD=admin password"]
+fn settings_for_admin(name: Str) -> List<Text> {
+  ["ADMIN_NAME={name}", "ADMIN_PASSWORD={name} password"]
+}
 
-fn with_server(scenario: fn()) { scenarios.run(main, settings: admin_settings, scenario) }
+fn with_server(scenario: fn()) {
+  scenarios.run(main, settings: settings_for_admin("admin"), scenario)
+}
 
 fn try_login(name: Str, password: Str) -> Reply {
   anonymous().post("/login", json.object().put("name", name).put("password", password).finish())
@@ -72,6 +76,50 @@ test "an admin who has left can be shut out by another" with scenarios {
     leaver = add_person(admin, "leaver", "admin")
     expect admin.delete("/accounts/leaver").status() == 204
     expect leaver.put("/limits", limits).status() == 401
+  })
+}
+
+fn restart_with_admin(name: Str) -> TestClient {
+  start(settings_for_admin(name))
+  log_in(name)
+}
+
+// The first admin comes from the settings, and so does the one who shuts everyone out.
+test "every account can be shut out, whatever its role and however it was added" with scenarios {
+  domain = each("", "@example.com")
+  with_server(() => {
+    first = restart_with_admin("first{domain}")
+    var people: List<(Text, TestClient)> = [("first{domain}", first)]
+    for role in Role.all {
+      name = "new-{role.name}{domain}"
+      people.push((name, add_person(first, name, role.name)))
+    }
+
+    rescuer = restart_with_admin("rescuer")
+    for (name, person) in people {
+      expect rescuer.delete("/accounts/{name}").status() == 204
+      expect person.post("/logout", "").status() == 401
+    }
+
+    // Settings that were left behind don't let anyone back in.
+    start(settings_for_admin("first{domain}"))
+    for (name, _) in people { expect try_login(name, "{name} password").status() == 403 }
+  })
+}
+
+test "when two admins disable each other at once, one is left" with scenarios {
+  with_server(() => {
+    admin = log_in("admin")
+    admins = [admin, add_person(admin, "other", "admin")]
+    targets = ["other", "admin"]
+    statuses = simulate(only: [], () => {
+      tasks.map_index(2, i => admins[i].delete("/accounts/{targets[i]}").status())
+    })
+
+    expect statuses.count(status => status == 204) == 1
+    for i, client in admins {
+      expect client.get("/accounts").status() == if statuses[i] == 204 { 200 } else { 401 }
+    }
   })
 }
 
