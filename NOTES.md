@@ -57,5 +57,6 @@ SPEC.md is a brief, so each of these was decided here. The owner may want anothe
 - A hole, a batch or a material is named with 1 to 40 capital letters, digits or hyphens.
 - A hole has up to 1,000 intervals, down to 10 km, each with up to 200 bytes about its rock. A batch
   has up to 1,000 samples, from up to 100 holes.
-- The admin sets people's passwords, so could log in as any of them. An account's role is fixed, and
-  a disabled account stays so.
+- An account's role is fixed, and a disabled account stays so.
+- An admin can disable any account but their own, so one admin is always left.
+- An admin can replace anyone's password but an admin's, and so could log in as them.

@@ -14,6 +14,9 @@ A senior geologist accepts the batch, and gets the layers and a list of samples 
 
 It listens on 127.0.0.1:8080, and saves its data in data/. `HOST`, `PORT` and `DATA` change those.
 
+If an admin's password is lost or stolen, start it with a new `ADMIN_NAME`. That adds another admin,
+who can disable the first.
+
 ## An example
 
 Depths are whole centimeters, and grades are percent P2O5 with up to two decimal places.

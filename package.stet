@@ -8,3 +8,5 @@ limits src/main.stet
   may edit ($DATA or data) including $MORE_DATA
   // No route may excuse itself from the proofs of `State.rules`.
   nobody may use saved_state.Tx.skip_proof
+  // So that one admin can disable another.
+  only src/accounts may use members.allowed_by_app

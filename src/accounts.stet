@@ -86,7 +86,12 @@ fn reset_password(
 fn disable_account(admin: Admin, request: Request, name: http.WithSlashes) -> Response {
   database.write(request, admin, (_, tx) => {
     member = error.found(tx.members.by_name(name.text))
-    members.disable(edit tx, member.id, members.as_staff(admin), database)
+    if member.id == tx.user_id {
+      fail error.forbidden("An admin can't disable their own account.")
+    }
+
+    // `as_staff` wouldn't cover another admin, and no role is higher.
+    members.disable(edit tx, member.id, members.allowed_by_app(), database)
     http.empty(204)
   })
 }
