@@ -1,6 +1,7 @@
 // Runs the largest input that the limits allow through the built server: a batch of 1,000 samples
 // from 100 holes, each with 1,000 intervals, and every name and description at its longest. It then
-// kills the server, and checks that the report is still the same.
+// kills the server, and checks that the report is still the same. On the way, it sends the widest
+// batch that has to be refused.
 import exec
 import json
 import settings
@@ -62,14 +63,12 @@ fn add_hole(admin: web.Client, name: Str) {
   _ = call(admin, "POST", "/holes/{name}/intervals", "\{\"intervals\":[{intervals.join(",")}]}")
 }
 
-// Sends these intervals, each a hole's number and an index, reports on them and accepts the batch.
-// Every other interval is ore, which makes the most layers. Returns the report.
-fn assay(admin: web.Client, lab: web.Client, name: Str, intervals: [(Int, Int)]) -> Text {
+// A blank, a reference, and then these intervals, each a hole's number and an index.
+fn new_batch(name: Str, intervals: [(Int, Int)]) -> Text {
   var samples: List<Text> = [
     `{"type":"control","material":"SAND"}`,
     `{"type":"control","material":"ORE"}`,
   ]
-  var grades: List<Int> = [0, 30]
   for (hole, i) in intervals {
     samples.push(
       json.object()
@@ -78,6 +77,16 @@ fn assay(admin: web.Client, lab: web.Client, name: Str, intervals: [(Int, Int)])
         .put("from_cm", i * 1_000)
         .finish()
     )
+  }
+
+  "\{\"name\":\"{name}\",\"laboratory\":\"lab\",\"samples\":[{samples.join(",")}]}"
+}
+
+// Sends these intervals, reports on them and accepts the batch. Every other interval is ore, which
+// makes the most layers in unbroken rock. Returns the report.
+fn assay(admin: web.Client, lab: web.Client, name: Str, intervals: [(Int, Int)]) -> Text {
+  var grades: List<Int> = [0, 30]
+  for (_, i) in intervals {
     grades.push(if i % 2 == 0 { 30 } else { 5 })
   }
 
@@ -85,11 +94,20 @@ fn assay(admin: web.Client, lab: web.Client, name: Str, intervals: [(Int, Int)])
     json.object().put("code", "{name}-{(i + 1).zero_pad(4)}").put("grade", grades[i]).finish()
   })
 
-  batch = "\{\"name\":\"{name}\",\"laboratory\":\"lab\",\"samples\":[{samples.join(",")}]}"
-  _ = call(admin, "POST", "/batches", batch)
+  _ = call(admin, "POST", "/batches", new_batch(name, intervals))
   _ = call(lab, "POST", "/lab/batches/{name}/results", "\{\"results\":[{results.join(",")}]}")
   _ = call(admin, "GET", "/batches/{name}/report")
   call(admin, "POST", "/batches/{name}/accept")
+}
+
+// Each of the batch's 998 drill samples is from another full hole.
+fn try_too_many_holes(admin: web.Client) {
+  for hole in hole_count..998 { add_hole(admin, long_name("H", hole)) }
+  batch = new_batch("WIDE", List.filled_by(998, hole => (hole, 0)))
+  request = web.Request { method: "POST", body: :bytes("application/json", batch) }
+  :response(reply) = admin.send("/batches", request) else panic("the server didn't answer")
+  code = reply.json().at("error").text()
+  if code != "too_many_holes" { panic("a batch with too many holes got {code}") }
 }
 
 fn main() {
@@ -119,6 +137,7 @@ fn main() {
     last.extend(intervals[..left_for_last])
   }
 
+  try_too_many_holes(admin)
   name = long_name("B", hole_count)
   report = assay(admin, lab, name, last[2..])
   layer_count = report.count(`"thickness_cm":1000,"grade":30.00`)
