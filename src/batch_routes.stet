@@ -96,6 +96,7 @@ spec fn NewSample.asks_for(self, content: Content, state: State) -> Bool {
 
 fn pack(state: State, batch: Str, samples: [NewSample]) -> Packing {
   claim if succeeds { result.is_from(state, batch) }
+  claim if succeeds { result.logs.size <= max_holes }
   claim if succeeds {
     result.contents.size == samples.size
       and every at, sample in samples { sample.asks_for(result.contents[at], state) }
@@ -105,6 +106,9 @@ fn pack(state: State, batch: Str, samples: [NewSample]) -> Packing {
   for index, sample in samples {
     invariant packing.is_from(state, batch)
     invariant packing.contents.size == index
+
+    // Even a batch that's refused never has more logs than this in memory.
+    invariant packing.logs.size <= max_holes
 
     content = bag(state, edit packing.logs, sample, SampleId { batch, index }) catch e {
       fail error.with_field(e, "samples[{index}]")

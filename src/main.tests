@@ -315,6 +315,16 @@ test "a batch that's refused sends nothing" with scenarios {
   })
 }
 
+test "a batch may cover 100 holes, and no more" with scenarios {
+  with_server(() => {
+    geologist = open_mine().geologist
+    for i in 0..=100 { add_hole(geologist, "H{i}", 2) }
+    layout = "SAND ORE " + List.filled_by(100, i => "H{i}@0").join(" ")
+    expect send_batch(geologist, "B1", "{layout} H100@0").text_at("error") == "too_many_holes"
+    expect send_batch(geologist, "B1", "{layout} H0@50").status() == 201
+  })
+}
+
 test "when two geologists send the same interval at once, only one batch has it" with scenarios {
   with_server(() => {
     Team { senior, geologist, .. } = open_mine()
