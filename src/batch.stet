@@ -23,7 +23,7 @@ pub data Step { stage: Stage, by: Text, at: Moment }
 // `lab` is the id of the laboratory's account.
 pub data Batch { lab: Text, samples: List<Sample>, stage: Stage, history: List<Step> }
 
-pub type MixError = no_core | no_blank | no_reference | too_many_holes
+pub type MixError = no_core | no_blank | no_reference
 
 // Without both kinds of control, a batch's results would pass without having been checked.
 pub fn Batch.new(lab: Str, contents: [Content], by: Str, at: Moment) -> Batch {
@@ -41,9 +41,7 @@ pub fn Batch.new(lab: Str, contents: [Content], by: Str, at: Moment) -> Batch {
   }
 
   samples = contents.map(content => Sample { content })
-  batch = Batch { lab, samples, stage: :at_lab, history: [Step { stage: :at_lab, by, at }] }
-  if batch.holes().size > max_holes { fail MixError.too_many_holes }
-  batch
+  Batch { lab, samples, stage: :at_lab, history: [Step { stage: :at_lab, by, at }] }
 }
 
 pub fn Batch.move_to(edit self, stage: Stage, by: Str, at: Moment) {

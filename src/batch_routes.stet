@@ -125,6 +125,10 @@ fn bag(state: State, edit logs: Map<Text, Hole>, sample: NewSample, id: SampleId
   match sample {
     :core(NewCore { hole: name, from_cm }) => {
       if not logs.has(name) {
+        if logs.size >= max_holes {
+          fail error.bad_request("A batch may cover {max_holes} holes.", code: "too_many_holes")
+        }
+
         logs[name] = state.holes.get(name)
           else fail error.new(404, "No hole has that name.", code: "not_found")
       }
@@ -146,8 +150,6 @@ fn mix_refusal(reason: MixError) -> error.Error {
     :no_core => error.bad_request("A batch needs a sample from a hole.", code: "no_core")
     :no_blank => error.bad_request("A batch needs a blank.", code: "no_blank")
     :no_reference => error.bad_request("A batch needs a reference.", code: "no_reference")
-    :too_many_holes =>
-      error.bad_request("A batch may cover {max_holes} holes.", code: "too_many_holes")
   }
 }
 
