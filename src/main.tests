@@ -781,6 +781,30 @@ test "a write is refused if any of its fields is left out" with scenarios {
   })
 }
 
+// ## Repeated requests
+
+// This includes the replies that are kept for repeats.
+fn stored_size() -> Int { scenarios.stored_rows().sum(row => row.value.size) }
+
+fn with_key(client: TestClient, key: Str) -> TestClient {
+  client.with_header("idempotency-key", key)
+}
+
+test "a hole's hundredth interval takes about as much room as its first" with scenarios {
+  with_server(() => {
+    geologist = add_team().geologist
+    add_hole(geologist, "KH-1", 0)
+    empty = stored_size()
+    expect log_spans(with_key(geologist, "first"), "KH-1", [(0, 1)]).status() == 201
+    first = stored_size() - empty
+
+    expect log_spans(geologist, "KH-1", List.filled_by(98, i => (i + 1, i + 2))).status() == 201
+    before = stored_size()
+    expect log_spans(with_key(geologist, "last"), "KH-1", [(99, 100)]).status() == 201
+    expect stored_size() - before < 2 * first
+  })
+}
+
 // ## Against a plain model
 // The proofs would pass a server that refused everything. This says just what each request gets.
 
