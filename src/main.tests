@@ -805,6 +805,41 @@ test "a hole's hundredth interval takes about as much room as its first" with sc
   })
 }
 
+// Makes each kind of write that touches a hole, and repeats it. Returns the room that each took.
+fn room_for_writes(team: Team, hole: Str) -> List<Int> {
+  Team { senior, geologist, lab, .. } = team
+  var sizes = List<Int>()
+  for (client, method, path, body) in [
+    (geologist, "POST", "/batches", new_batch("{hole}-1", "SAND {hole}@0 ORE", "lab")),
+    (senior, "POST", "/batches/{hole}-1/cancel", ""),
+    (geologist, "DELETE", "/holes/{hole}/intervals/0", ""),
+    (geologist, "POST", "/holes/{hole}/intervals", new_intervals([(0, 50)])),
+    (geologist, "POST", "/holes/{hole}/intervals", new_intervals([])),
+    (geologist, "POST", "/batches", new_batch("{hole}-2", "SAND {hole}@0 ORE", "lab")),
+    (lab, "POST", "/lab/batches/{hole}-2/results", results_for("{hole}-2", "0 27 30")),
+    (senior, "POST", "/batches/{hole}-2/accept", ""),
+  ] {
+    keyed = with_key(client, "{hole}-{sizes.size}")
+    before = stored_size()
+    first = keyed.call(method, path, body)
+    repeat = keyed.call(method, path, body)
+    expect first.status() < 300 and repeat.status() == first.status() and repeat.body == first.body
+    expect repeat.contains("x-already-done") and not first.contains("x-already-done")
+    sizes.push(stored_size() - before)
+  }
+
+  sizes
+}
+
+test "a write can be repeated, and takes no more room in a long log than in a short one"
+    with scenarios {
+  with_server(() => {
+    team = open_mine()
+    add_hole(team.geologist, "KH-2", 100)
+    expect room_for_writes(team, "KH-1") == room_for_writes(team, "KH-2")
+  })
+}
+
 // ## Against a plain model
 // The proofs would pass a server that refused everything. This says just what each request gets.
 
