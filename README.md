@@ -85,7 +85,9 @@ can, and an admin all that a senior can. Only a laboratory can use `/lab`.
 
 A list is `{"items":[…],"next":…}`, and takes `?limit=` and `?from=`, which is the last page's `next`.
 An error has an `error` code and a `message`. A write may be repeated safely with an
-`Idempotency-Key` header.
+`Idempotency-Key` header, for a day. The repeat gets the first reply, or 409 `already_done` if that
+wasn't kept, as for a request with a password or a report of over 1 MiB. Adding to a log always
+replies with the whole log as it is now.
 
 ## What's proved, and what isn't
 

@@ -86,14 +86,21 @@ fn NewInterval.unsampled(self) -> Interval {
 
 data NewIntervals is Json { intervals: List<NewInterval> }
 
+// A write's response is stored for its repeats, so the whole log is only added to it afterward.
 fn log_intervals(by: Geologist, request: Request, name: Str, new: NewIntervals) -> Response {
-  database.write(request, by.caller, (state, tx) => {
+  written = database.write(request, by.caller, (state, tx) => {
     require_role(tx, :geologist)
     var hole = error.found(state.holes.get(name))
     hole.log(new.intervals.map(given => given.unsampled())) catch e { fail refusal(e) }
     state.holes.put(name, hole)
-    Created(hole_view(name, hole)).respond()
+    http.empty(204)
   })
+
+  if written.status != 204 { return written }
+
+  saved = database.state().holes.get(name) else panic("a hole is never removed")
+  response = Created(hole_view(name, saved)).respond()
+  if written.is_repeat { response.as_repeat() } else { response }
 }
 
 fn remove_interval(by: Geologist, request: Request, name: Str, from_cm: Depth) -> Response {
