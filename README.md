@@ -92,7 +92,8 @@ replies with the whole log as it is now.
 ## What's proved, and what isn't
 
 **Proved, for every input:**
-- A hole's intervals never overlap.
+- A hole's intervals never overlap. Sending, accepting or canceling a batch leaves their depths and
+  rock as they were, and removing one takes out just the one that was asked for.
 - A blank or a reference passes just when its result is in range. A sample is held just when a
   control has failed and no passing control lies between them.
 - A batch is packed with the samples that were asked for, in order, and its controls get the

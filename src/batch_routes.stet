@@ -75,6 +75,8 @@ spec fn adds_marks(saved: Hole, log: Hole, hole: Str, batch: Str, contents: [Con
     now = log.intervals[at]
     now == was
       or (was.status is :unsampled | :retest(_)
+        and now.span == was.span
+        and now.rock == was.rock
         and now.status is :sent(id)
         and id.batch == batch
         and contents.get(id.index) is some(:core(core))

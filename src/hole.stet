@@ -131,6 +131,7 @@ pub spec fn Hole.is_settled(self, earlier: Hole, batch: Str, grades: [Grade?]) -
     now = @intervals[at]
     if was.status is :sent(id) and id.batch == batch {
       now.span == was.span
+        and now.rock == was.rock
         and id.index < grades.size
         and now.status
           == if grades[id.index] is some(grade) { :accepted(id, grade) } else { :retest(id) }
@@ -143,6 +144,12 @@ pub spec fn Hole.is_settled(self, earlier: Hole, batch: Str, grades: [Grade?]) -
 // Takes out an interval that was logged by mistake.
 pub fn Hole.remove(edit self, from_cm: Int) {
   claim @has_grades_of(old self)
+  claim if succeeds {
+    any at, interval in old @intervals {
+      interval.span.from_cm == from_cm
+        and @intervals == (old @intervals)[..at] + (old @intervals)[at + 1..]
+    }
+  }
 
   _ = @intervals.remove(@find_free(from_cm))
 }
