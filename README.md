@@ -95,7 +95,7 @@ replies with the whole log as it is now.
 - A hole's intervals never overlap. Sending, accepting or canceling a batch leaves their depths and
   rock as they were, and removing one takes out just the one that was asked for.
 - A blank or a reference passes just when its result is in range. A sample is held just when a
-  control has failed and no passing control lies between them.
+  control has failed and no passing control lies between them. A sample's `check` says the same.
 - A batch is packed with the samples that were asked for, in order, and its controls get the
   registered materials' limits.
 - An upload is taken just when its batch is waiting and it names each code once, and no others. Each

@@ -4,6 +4,7 @@ import json { Json }
 import server/http { Created, Reply, Request, Response }
 import server/members
 import server/verbs { Verbs }
+import ./acceptance { earned }
 import ./access { Geologist, Role, require_role }
 import ./batch {
   Batch, Content, Control, Core, MixError, Sample, Stage, code_of, max_holes, max_samples,
@@ -226,6 +227,17 @@ fn sample_view(name: Str, batch: Batch, index: Size) -> SampleView {
 }
 
 fn check_of(batch: Batch, index: Size) -> Check {
+  require index < batch.samples.size
+
+  // What a senior geologist is shown before accepting is what accepting will do.
+  claim if batch.samples[index].content is :core(_) {
+    (result is :passed) == (earned(batch.samples, index) is not none)
+      and (result is :held) == quality.is_held(batch.samples, index)
+      and result is not :failed
+  } else {
+    result == if quality.is_passing_control(batch.samples[index]) { :passed } else { :failed }
+  }
+
   sample = batch.samples[index]
   if sample.content is :control(_) {
     return if quality.has_failed(sample) { :failed } else { :passed }
