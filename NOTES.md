@@ -35,6 +35,7 @@ SPEC.md is a brief, so each of these was decided here. The owner may want anothe
 8. The intervals that are marked as sent match the drill samples of open batches, one for one.
 9. Each drill sample of an accepted batch is either graded in its log or listed for a retest.
 10. Every batch has at least one drill sample, one blank and one reference.
+11. A batch's history says who took each step, and when, and is never rewritten.
 
 ## Other rules
 

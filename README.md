@@ -117,7 +117,7 @@ caller, rows and limits, and saves or sends what they return, is only tested, as
 **Proved, for every route that saves anything,** including any that's added later:
 - Only a geologist or above changes a log or sends a batch. Only a senior or an admin adds a
   material, sets the limits, or accepts or cancels a batch, and only its own laboratory reports on
-  it. A batch never repeats a step or goes back.
+  it. A batch never repeats a step or goes back, and its history keeps who took each one, and when.
 - A material, a batch's laboratory and samples, an uploaded result and an accepted grade are never
   changed or removed.
 - Every batch has a drill sample, a blank and a reference.

@@ -5,7 +5,7 @@ import server/saved_state { Tx }
 import server/store
 import ./acceptance { earned }
 import ./access { Role }
-import ./batch { Batch, Control, Core, Stage }
+import ./batch { Batch, Control, Core, Stage, Step }
 import ./controls { Material }
 import ./hole { Hole, Interval, SampleId, Span, Status }
 import ./layers { Limits }
@@ -144,7 +144,14 @@ pub State is saved_state.Stored {
 
     tx.guard_rule("an interval is marked as sent just while it's in an open batch", is_marked)
 
-    // The last three rules rely on the logs and the batches agreeing before the change.
+    is_recorded = batches.all_changes(before.batches, (_, was, now) => {
+      now is some(batch) and adds_step(was, batch, tx.user_id, tx.now)
+    })
+
+    kept_history = tx.keeps_rule("a batch's history says who took each step, and when", is_recorded)
+    proved require kept_history
+
+    // The three guarded rules rely on the logs and the batches agreeing before the change.
     if not tx.skips_proof {
       proved require if before.agrees() { after.logs_are_backed() }
       proved require if before.agrees() { after.samples_are_logged() }
@@ -176,6 +183,12 @@ fn keeps_samples(earlier: Batch, later: Batch) -> Bool {
   if earlier.lab != later.lab { return false }
   if later.stage is not :reported { return earlier.samples == later.samples }
   earlier.samples.map(sample => sample.content) == later.samples.map(sample => sample.content)
+}
+
+fn adds_step(was: Batch?, now: Batch, by: Str, at: Moment) -> Bool {
+  step = Step { stage: now.stage, by, at }
+  earlier = was else return now.history == [step]
+  now.history == earlier.history + [step]
 }
 
 fn keeps_grades(earlier: Hole, later: Hole) -> Bool {

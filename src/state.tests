@@ -54,7 +54,7 @@ fn with_batch(stage: Stage) -> State {
 // The log follows the batch, as it would in a route.
 fn rule_broken_by_move(was: Stage, now: Stage, role: Role) -> Text? {
   broken_rule(with_batch(was), role, state => {
-    _ = state.batches.update("B1", row => { row.stage = now })
+    _ = state.batches.update("B1", row => row.move_to(now, role.name, Moment.epoch()))
     if now is :accepted { give_grade(edit state, 28) }
     if now is :canceled { give_grade(edit state, none) }
   })
@@ -114,6 +114,7 @@ test "a new batch has a drill sample, a blank and a reference" {
     state.holes.put("H", sent.holes.get("H") else panic("it has that hole"))
     var new = sent.batches.get("B1") else panic("it has that batch")
     if left_out < 3 { _ = new.samples.remove(left_out) }
+    new.move_to(:at_lab, "geologist", Moment.epoch())
     state.batches.put("B1", new)
   })
 
@@ -217,6 +218,28 @@ test "an interval is marked as sent just while it's in an open batch" {
   expect rule_broken_by_log(stage, [(0, 51, own)]) == rule
   for stray in [own, mark("B1", 0), mark("B1", 3), mark("B2", 1)] {
     expect rule_broken_by_log(stage, [(0, 50, own), (50, 90, stray)]) == rule
+  }
+}
+
+test "a batch's history says who took each step, and when" {
+  sent = Step { stage: :at_lab, by: "geologist", at: Moment.epoch() }
+  canceled = Step { stage: :canceled, by: "senior", at: Moment.epoch() }
+  histories: List<List<Step>> = [
+    [sent],
+    [canceled],
+    [Step { ..sent, by: "admin" }, canceled],
+    [sent, Step { ..canceled, by: "admin" }],
+    [sent, Step { ..canceled, stage: :accepted }],
+    [sent, Step { ..canceled, at: Moment.epoch() + 1s }],
+  ]
+
+  var start = with_batch(:at_lab)
+  _ = start.batches.update("B1", row => { row.history = [sent] })
+  for history in histories {
+    expect broken_rule(start, :senior, state => {
+      _ = state.batches.update("B1", row => { row = Batch { ..row, stage: :canceled, history } })
+      give_grade(edit state, none)
+    }) == "a batch's history says who took each step, and when"
   }
 }
 
