@@ -13,13 +13,23 @@ SPEC.md is a brief, so each of these was decided here. The owner may want anothe
    of the batch. A batch needn't begin or end with a control, since that would tell the laboratory
    where two of them are.
 3. **Does a passing blank end the hold of a failed reference?** Yes. The spec says "passing
-   controls", of either kind, though a blank says little about calibration.
+   controls", of either kind, though a blank says little about calibration. So samples between two
+   passing blanks are accepted even if the batch's only reference reads three times too high. The
+   alternative is to hold out to the nearest passing control of the same kind.
 4. **Does the laboratory run samples in the order that they're numbered?** That's assumed, and
    "between" means in that order.
 5. **What is a grade?** Percent P2O5, from 0 to 100, with at most two decimal places. Nothing is
    converted, so a mine that works in BPL has to use it everywhere.
 6. **Can a result be corrected?** No. Before acceptance, a senior geologist can cancel the batch and
    have it sent again. An accepted grade is final.
+7. **Should an admin be able to act as a laboratory?** They can, by replacing its password. One
+   person can then send a batch, report on it and accept it, and its history names the laboratory.
+   Ruling that out would take passwords that are reset by mail, or admins who can't see batches.
+8. **Should an old report drop the retests that have since been done?** It doesn't. Its retests are
+   those of that batch, while its layers follow today's grades, so a layer may cross one of them. A
+   hole's log shows which are still to do.
+9. **Should there be a limit on what one geologist stores?** There's none on the number of holes or
+   batches, and neither can be removed, so a runaway script could fill the server.
 
 ## Rules that must always hold
 

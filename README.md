@@ -140,6 +140,8 @@ search for layers, they don't rule out a panic, which fails the request and save
 - That a tie between two ways to draw layers goes to the upper one. The depths and grades are
   compared with a model that tries every way.
 - Who may read each route, and the replies that aren't named above.
+- That any account can be shut out, that a write is refused if a field is left out, and that a write
+  to a hole or a batch can be repeated.
 - That nothing else gives a control or a decision away to a laboratory, such as its list of batches
   or another route's refusal. Two servers whose bags or decisions differ have to send it the same
   bytes. How long a reply takes isn't compared.
