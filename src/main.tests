@@ -523,13 +523,17 @@ const layout_b1 =
 
 const grades_b1 = "0.02 24 28 30.2 31 1.5 29 29.6 26 30 4 null"
 
+fn checks_in(geologist: TestClient, name: Str) -> Text {
+  batch = geologist.get("/batches/{name}")
+  List.filled_by(batch.int_at("samples.size"), i => batch.text_at("samples.{i}.check")).join(" ")
+}
+
 test "a batch shows which controls failed, and which samples they hold" with scenarios {
   with_server(() => {
     Team { geologist, lab, .. } = open_mine()
     _ = send_batch(geologist, "B1", layout_b1)
     _ = upload(lab, "B1", grades_b1)
-    batch = geologist.get("/batches/B1")
-    expect List.filled_by(12, i => batch.text_at("samples.{i}.check")).join(" ")
+    expect checks_in(geologist, "B1")
       == "passed passed passed passed held failed held passed passed passed passed no_result"
   })
 }
@@ -555,6 +559,28 @@ fn grades_in_log(geologist: TestClient, hole: Str = "KH-1") -> Text {
       if status == "accepted" { log.json_at("intervals.{i}.grade") } else { status }
     })
     .join(" ")
+}
+
+// The report's retests, as in "0002 held by 0001, 0005 no_result".
+fn retests_in(report: Reply) -> Text {
+  body = json.parse(report.body)
+  retests = body.at("retest").items().map(retest => {
+    cause = if retest.at("failed_control").opt_text() is some(code) { " by {code}" } else { "" }
+    "{retest.at("code").text()} {retest.at("reason").text()}{cause}"
+  })
+
+  retests.join(", ").replace("{report.text_at("batch")}-", "")
+}
+
+// The layers of the report's first hole, as in "0 to 100 at 25.00, 300 to 400 at 28.00".
+fn layers_in(report: Reply) -> Text {
+  layers = List.filled_by(report.int_at("holes.0.layers.size"), i => {
+    layer = "holes.0.layers.{i}"
+    span = "{report.int_at("{layer}.from_cm")} to {report.int_at("{layer}.to_cm")}"
+    "{span} at {report.json_at("{layer}.grade")}"
+  })
+
+  layers.join(", ")
 }
 
 const log_after_b1 = "24.00 28.00 retest retest 26.00 30.00 4.00 retest"
@@ -726,6 +752,53 @@ test "an upload that races a cancel is kept just if it was confirmed" with scena
     expect batch.text_at("stage") == "canceled"
     expect batch.contains(`"measured":24.00`) == (statuses[0] == 204)
     expect grades_in_log(geologist) == "retest ".repeat(8).trim()
+  })
+}
+
+// ## Data from when a passing blank ended a failed reference's hold
+
+// The last build with that rule wrote these files. They have the accounts admin and lab, the usual
+// limits and materials, and five batches, each from its own hole of the same name. ACCEPTED,
+// REPORTED, CANCELED and AT-LAB are at those stages, with SAND 0, 60, 60, SAND 0, ORE 90. MIXED was
+// accepted with ORE 36, 24, SAND 0, 25, null, SAND 0, 26, SAND 1. Every interval is 100 cm.
+const old_data: [(Str, [u8])] = embed "../test/old-data/"
+
+fn with_old_data(scenario: fn(TestClient)) {
+  scenarios.run(main, autostart: false, () => {
+    for (name, contents) in old_data { scenarios.write_file("data/{name}", contents) }
+
+    // Tests use a faster hash, so none of the saved passwords match.
+    admin = restart_with_admin("new-admin")
+    expect admin.put("/accounts/lab/password", `{"password":"lab password"}`).status() == 204
+    scenario(admin)
+  })
+}
+
+test "a batch that was accepted under the old rule stays as it was decided" with scenarios {
+  with_old_data(admin => {
+    report = admin.get("/batches/ACCEPTED/report")
+    expect checks_in(admin, "ACCEPTED") == "passed passed passed passed failed"
+    expect retests_in(report) == "" and layers_in(report) == "0 to 200 at 60.00"
+    expect admin.get("/holes/ACCEPTED/layers").body == report.json_at("holes.0")
+
+    expect checks_in(admin, "MIXED") == "failed held passed passed no_result passed held failed"
+    expect retests_in(admin.get("/batches/MIXED/report"))
+      == "0002 held by 0001, 0005 no_result, 0007 held by 0008"
+    expect grades_in_log(admin, "MIXED") == "retest 25.00 retest retest"
+  })
+}
+
+test "a hole with grades from the old rule can still be logged, sent and accepted" with scenarios {
+  with_old_data(admin => {
+    expect log_spans(admin, "ACCEPTED", [(200, 300)]).status() == 201
+    expect send_batch(admin, "B2", "SAND ACCEPTED@200 ORE").status() == 201
+    expect upload(log_in("lab"), "B2", "0 30 30").status() == 204
+    expect layers_in(accept(admin, "B2")) == "0 to 300 at 50.00"
+
+    kill()
+    start([])
+    expect grades_in_log(admin, "ACCEPTED") == "60.00 60.00 30.00"
+    expect retests_in(admin.get("/batches/ACCEPTED/report")) == ""
   })
 }
 
