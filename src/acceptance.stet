@@ -1,42 +1,42 @@
 // What accepting a batch does to the logs of its holes.
-import ./batch { Batch, Sample }
+import ./batch { Batch }
 import ./hole { Hole }
 import ./quality
 import ./units { Grade }
 
-// A batch's name, and the grade that each of its samples has earned.
-pub type Outcome { batch: Text, samples: List<Sample>, grades: List<Grade?> }
-  claim @grades.size == @samples.size
-  claim every at in 0..@samples.size { @grades[at] == earned(@samples, at) }
+// A batch, its name, and the grade that each of its samples has earned.
+pub type Outcome { name: Text, batch: Batch, grades: List<Grade?> }
+  claim @grades.size == @batch.samples.size
+  claim every at in 0..@batch.samples.size { @grades[at] == earned(@batch, at) }
 
 // Only rock that was measured, and isn't held, has a grade.
-pub spec fn earned(samples: [Sample], at: Int) -> Grade? {
-  if 0 <= at < samples.size
-      and samples[at].content is :core(_)
-      and not quality.is_held(samples, at) {
-    samples[at].measured
+pub spec fn earned(batch: Batch, at: Int) -> Grade? {
+  if 0 <= at < batch.samples.size
+      and batch.samples[at].content is :core(_)
+      and not quality.is_held(batch, at) {
+    batch.samples[at].measured
   } else {
     none
   }
 }
 
-pub spec fn all_earned(samples: [Sample]) -> [Grade?] {
-  range_list(0, samples.size).map(at => earned(samples, at))
+pub spec fn all_earned(batch: Batch) -> [Grade?] {
+  range_list(0, batch.samples.size).map(at => earned(batch, at))
 }
 
 pub fn Outcome.new(name: Str, batch: Batch) -> Outcome {
-  claim result.batch == name and result.samples == batch.samples
+  claim result.name == name and result.batch == batch
 
-  grades = List.filled_by(batch.samples.size, at => passing_grade(batch.samples, at))
-  Outcome { batch: name, samples: batch.samples, grades }
+  grades = List.filled_by(batch.samples.size, at => passing_grade(batch, at))
+  Outcome { name, batch, grades }
 }
 
-fn passing_grade(samples: [Sample], at: Size) -> Grade? {
-  require at < samples.size
+fn passing_grade(batch: Batch, at: Size) -> Grade? {
+  require at < batch.samples.size
 
-  claim result == earned(samples, at)
+  claim result == earned(batch, at)
 
-  if samples[at].content is :core(_) and quality.verdict(samples, at) is :passed(grade) {
+  if batch.samples[at].content is :core(_) and quality.verdict(batch, at) is :passed(grade) {
     grade
   } else {
     none
@@ -46,7 +46,7 @@ fn passing_grade(samples: [Sample], at: Size) -> Grade? {
 // Joins the passing results to their depths in this hole, and marks the batch's other intervals for
 // a retest.
 pub fn Outcome.apply(self, edit hole: Hole) {
-  claim hole.is_settled(old hole, @batch, all_earned(@samples))
+  claim hole.is_settled(old hole, @name, all_earned(@batch))
 
-  hole.settle(@batch, @grades)
+  hole.settle(@name, @grades)
 }

@@ -20,14 +20,14 @@ pub spec fn State.backs(self, hole: Str, interval: Interval) -> Bool {
     :accepted(id, grade) => @batches.row(id.batch) is some(batch)
       and batch.stage is :accepted
       and has_sample(batch, id.index, hole, interval.span)
-      and earned(batch.samples, id.index) == grade
+      and earned(batch, id.index) == grade
   }
 }
 
 // The sample is waiting for a decision, or has been accepted with a grade.
 pub spec fn needs_log(batch: Batch, index: Int) -> Bool {
   batch.stage is :at_lab | :reported
-    or (batch.stage is :accepted and earned(batch.samples, index) is not none)
+    or (batch.stage is :accepted and earned(batch, index) is not none)
 }
 
 pub spec fn State.logs_are_backed(self) -> Bool {
@@ -90,13 +90,13 @@ pub proof fn no_grade_is_invented(state: State, name: Text, interval: Interval) 
     state.batches.row(id.batch) is some(batch)
       and has_sample(batch, id.index, name, interval.span)
       and batch.samples[id.index].measured == grade
-      and not quality.is_held(batch.samples, id.index)
+      and not quality.is_held(batch, id.index)
       and any sample in batch.samples { quality.is_passing_control(sample) }
   }
 
   // Every saved batch has a control, which is what this lemma requires.
   if interval.status is :accepted(id, _) and state.batches.row(id.batch) is some(batch) {
-    quality.nothing_passes_unless_a_control_does(batch.samples, id.index)
+    quality.nothing_passes_unless_a_control_does(batch, id.index)
   }
 }
 
@@ -105,8 +105,7 @@ pub proof fn no_grade_is_lost(state: State, name: Text, batch: Batch, index: Siz
   require state.agrees() and state.batches.row(name) == batch and batch.stage is :accepted
   require index < batch.samples.size
 
-  claim if batch.samples[index].content is :core(core)
-      and earned(batch.samples, index) is some(grade) {
+  claim if batch.samples[index].content is :core(core) and earned(batch, index) is some(grade) {
     state.holes.row(core.hole) is some(hole) and any interval in hole.intervals {
       interval.span == core.span and interval.status is :accepted(_, logged) and logged == grade
     }

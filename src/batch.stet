@@ -20,8 +20,19 @@ pub Stage is Json
 // Who moved a batch to a stage, by their account's id, and when.
 pub data Step { stage: Stage, by: Text, at: Moment }
 
-// `lab` is the id of the laboratory's account.
-pub data Batch { lab: Text, samples: List<Sample>, stage: Stage, history: List<Step> }
+// How far a failed reference's hold runs: to a passing control of either kind, which is the old
+// rule, or to a passing reference.
+pub type HoldRule = to_any_control | to_reference
+
+// `lab` is the id of the laboratory's account. `accepted_under` is none until the batch is
+// accepted, and in one that was accepted before the rule changed, so read it through `hold_rule`.
+pub data Batch {
+  lab: Text,
+  samples: List<Sample>,
+  stage: Stage,
+  history: List<Step>,
+  accepted_under: HoldRule? = none,
+}
 
 pub type MixError = no_core | no_blank | no_reference
 
@@ -45,8 +56,14 @@ pub fn Batch.new(lab: Str, contents: [Content], by: Str, at: Moment) -> Batch {
 }
 
 pub fn Batch.move_to(edit self, stage: Stage, by: Str, at: Moment) {
+  if stage is :accepted { @accepted_under = @hold_rule() }
   @stage = stage
   @history.push(Step { stage, by, at })
+}
+
+// An accepted batch stays as it was decided. Any other goes by today's rule, however old it is.
+pub fn Batch.hold_rule(self) -> HoldRule {
+  if @stage is :accepted { @accepted_under else :to_any_control } else { :to_reference }
 }
 
 pub fn Batch.is_open(self) -> Bool { @stage is :at_lab | :reported }

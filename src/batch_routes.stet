@@ -231,8 +231,8 @@ fn check_of(batch: Batch, index: Size) -> Check {
 
   // What a senior geologist is shown before accepting is what accepting will do.
   claim if batch.samples[index].content is :core(_) {
-    (result is :passed) == (earned(batch.samples, index) is not none)
-      and (result is :held) == quality.is_held(batch.samples, index)
+    (result is :passed) == (earned(batch, index) is not none)
+      and (result is :held) == quality.is_held(batch, index)
       and result is not :failed
   } else {
     result == if quality.is_passing_control(batch.samples[index]) { :passed } else { :failed }
@@ -243,7 +243,7 @@ fn check_of(batch: Batch, index: Size) -> Check {
     return if quality.has_failed(sample) { :failed } else { :passed }
   }
 
-  match quality.verdict(batch.samples, index) {
+  match quality.verdict(batch, index) {
     :passed(_) => :passed
     :held(_) => :held
     :no_result => :no_result

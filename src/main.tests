@@ -755,6 +755,108 @@ test "an upload that races a cancel is kept just if it was confirmed" with scena
   })
 }
 
+// ## A failed reference
+
+const low = `{"name":"LOW","expected":{"type":"reference","grade":15.00,"tolerance":0.30}}`
+
+// Sends and reports a batch B1, such as "SAND 0, 60, ORE 90". A bare result is for the next 100 cm
+// of a new hole, KH-2.
+fn report_bags(team: Team, bags: Str) {
+  add_hole(team.geologist, "KH-2", 0)
+  var layout = "", grades = "", depth = 0
+  for bag in bags.split(',') {
+    match bag.trim().cut(' ') {
+      (material, some(grade)) => {
+        layout.add("{material} ")
+        grades.add("{grade} ")
+      }
+      (grade, none) => {
+        expect log_spans(team.geologist, "KH-2", [(depth, depth + 100)]).status() == 201
+        layout.add("KH-2@{depth} ")
+        grades.add("{grade} ")
+        depth += 100
+      }
+    }
+  }
+
+  expect send_batch(team.geologist, "B1", layout).status() == 201
+  expect upload(team.lab, "B1", grades).status() == 204
+}
+
+data Decision { checks: Text, retests: Text, layers: Text, log: Text }
+
+// Accepts a batch that's from one hole. It has to show the same before that, and after a restart.
+fn decide(senior: TestClient, batch: Str) -> Decision {
+  checks = checks_in(senior, batch)
+  preview = senior.get("/batches/{batch}/report")
+  report = accept(senior, batch)
+  expect report.body == preview.body.replace(`"reported"`, `"accepted"`)
+
+  kill()
+  start([])
+  expect checks_in(senior, batch) == checks
+  expect senior.get("/batches/{batch}/report").body == report.body
+  log = grades_in_log(senior, report.text_at("holes.0.hole"))
+  Decision { checks, retests: retests_in(report), layers: layers_in(report), log }
+}
+
+fn expect_decision(bags: Str, expected: Decision) {
+  with_server(() => {
+    team = open_mine()
+    expect team.senior.post("/materials", low).status() == 201
+    report_bags(team, bags)
+    expect decide(team.senior, "B1") == expected
+  })
+}
+
+const both_held = Decision {
+  checks: "passed held held passed failed",
+  retests: "0002 held by 0005, 0003 held by 0005",
+  layers: "",
+  log: "retest retest",
+}
+
+test "passing blanks don't vouch for samples when the only reference fails" with scenarios {
+  expect_decision("SAND 0, 60, 60, SAND 0, ORE 90", both_held)
+}
+
+test "a failed reference's hold runs past blanks, to the passing references" with scenarios {
+  expect_decision("ORE 30, 25, SAND 0, 26, ORE 36, 27, SAND 0, 28, ORE 30.5, 29", Decision {
+    checks: "passed held passed held failed held passed held passed passed",
+    retests: "0002 held by 0005, 0004 held by 0005, 0006 held by 0005, 0008 held by 0005",
+    layers: "400 to 500 at 29.00",
+    log: "retest retest retest retest 29.00",
+  })
+}
+
+test "a passing reference ends a failed blank's hold" with scenarios {
+  expect_decision("SAND 0, 25, ORE 30, 26, SAND 0.11, 27, ORE 30, 28, SAND 0", Decision {
+    checks: "passed passed passed held failed held passed passed passed",
+    retests: "0004 held by 0005, 0006 held by 0005",
+    layers: "0 to 100 at 25.00, 300 to 400 at 28.00",
+    log: "25.00 retest retest 28.00",
+  })
+}
+
+test "a lost reference holds even a lost sample, until any reference passes" with scenarios {
+  expect_decision("ORE null, 25, SAND 0, null, LOW 15, 27", Decision {
+    checks: "failed held passed held passed passed",
+    retests: "0002 held by 0001, 0004 held by 0001",
+    layers: "200 to 300 at 27.00",
+    log: "retest retest 27.00",
+  })
+}
+
+test "a retest names the nearest control that holds it, looking before it first" with scenarios {
+  bags = "ORE 36, SAND 0, 25, SAND 1, 26, ORE 30, 27, SAND 0, 28, SAND 1, ORE 29.49"
+  expect_decision(bags, Decision {
+    checks: "failed passed held failed held passed held passed held failed failed",
+    retests: "0003 held by 0001, 0005 held by 0004, 0007 held by 0011, 0009 held by 0010",
+    layers: "",
+    log: "retest retest retest retest",
+  })
+}
+
 // ## Data from when a passing blank ended a failed reference's hold
 
 // The last build with that rule wrote these files. They have the accounts admin and lab, the usual
@@ -799,6 +901,15 @@ test "a hole with grades from the old rule can still be logged, sent and accepte
     start([])
     expect grades_in_log(admin, "ACCEPTED") == "60.00 60.00 30.00"
     expect retests_in(admin.get("/batches/ACCEPTED/report")) == ""
+  })
+}
+
+test "an old batch that wasn't accepted goes by the new rule" with scenarios {
+  with_old_data(admin => {
+    expect decide(admin, "REPORTED") == both_held
+    expect upload(log_in("lab"), "AT-LAB", "0 60 60 0 90").status() == 204
+    expect decide(admin, "AT-LAB") == both_held
+    expect checks_in(admin, "CANCELED") == both_held.checks
   })
 }
 
@@ -974,17 +1085,19 @@ fn Shipment.bags(self) -> List<ModelBag> {
   bags
 }
 
-// Cuts the batch at its passing controls, and holds each piece that has another control in it.
+// Cuts the batch at its passing controls, and holds each piece that has a blank in it. Then it cuts
+// the batch at just its passing references, and holds each piece that has a reference in it.
 fn ModelBatch.slots_to_retest(self) -> List<Slot> {
-  var slots = List<Slot>()
+  var held = List<ModelBag>()
   for piece in @bags.split_where(bag => bag.slot is none and bag.reading is :good) {
-    is_held = piece.any(bag => bag.slot is none)
-    for bag in piece {
-      if bag.slot is some(slot) and (is_held or bag.reading is :lost) { slots.push(slot) }
-    }
+    if piece.any(bag => bag.word == "SAND") { held.extend(piece) }
   }
 
-  slots
+  for piece in @bags.split_where(bag => bag.word == "ORE" and bag.reading is :good) {
+    if piece.any(bag => bag.word == "ORE") { held.extend(piece) }
+  }
+
+  @bags.filter(bag => held.has(bag) or bag.reading is :lost).filter_map(bag => bag.slot)
 }
 
 fn Model.send(edit self, team: Team, shipment: Shipment) {

@@ -1,4 +1,4 @@
-import ./batch { Content, Control, Core }
+import ./batch { Content, Core }
 import ./controls { Blank, Reference }
 import ./hole { Span }
 
@@ -21,17 +21,22 @@ fn sample_of(symbol: Char) -> Sample {
   }
 }
 
-// Returns the same layout, with `h` for each core sample that's held.
-fn with_holds(layout: Str) -> Text {
+fn batch_of(layout: Str, rule: HoldRule) -> Batch {
   samples = layout.char_list().map(symbol => sample_of(symbol))
+  Batch { lab: "lab", samples, stage: :accepted, history: [], accepted_under: rule }
+}
+
+// Returns the same layout, with `h` for each core sample that's held.
+fn with_holds(layout: Str, rule: HoldRule = :to_reference) -> Text {
+  batch = batch_of(layout, rule)
   var marked = ""
   for at, symbol in layout.char_list() {
-    if samples[at].content is :control(_) {
+    if batch.samples[at].content is :control(_) {
       marked.push_char(symbol)
       continue
     }
 
-    marked.add(match verdict(samples, at) {
+    marked.add(match verdict(batch, at) {
       :passed(_) => "."
       :held(_) => "h"
       :no_result => "?"
@@ -42,14 +47,30 @@ fn with_holds(layout: Str) -> Text {
 }
 
 test "a failed control holds the samples between the passing controls on either side" {
-  expect with_holds("..b..R...r..") == "..bhhRhhhr.."
-  expect with_holds("r.B.R.b.r.B.r") == "rhBhRhb.rhBhr"
-  expect with_holds(".bRb.") == ".bRb."
+  rule = each(HoldRule.all)
+  expect with_holds("..b..B...r..", rule) == "..bhhBhhhr.."
+  expect with_holds("..r..R...r..", rule) == "..rhhRhhhr.."
+  expect with_holds(".rBb.", rule) == ".rBb."
+}
+
+test "only a passing reference ends a failed reference's hold" {
+  expect with_holds("..b..R...r..") == "hhbhhRhhhr.."
+  expect with_holds("r.B.R.b.r.B.r") == "rhBhRhbhrhBhr"
+  expect with_holds(".bRb.") == "hbRbh"
+  expect with_holds(".bBRBb?") == "hbBRBbh"
+}
+
+test "under the old rule, a passing blank ends it too" {
+  expect with_holds("..b..R...r..", :to_any_control) == "..bhhRhhhr.."
+  expect with_holds("r.B.R.b.r.B.r", :to_any_control) == "rhBhRhb.rhBhr"
+  expect with_holds(".bRb.", :to_any_control) == ".bRb."
+  expect with_holds("..b.R..", :to_any_control) == "..bhRhh"
+  expect with_holds("b.L.r.", :to_any_control) == "bhLhr."
 }
 
 test "with no passing control on one side, the hold runs to the end of the batch" {
   expect with_holds("..B.r..") == "hhBhr.."
-  expect with_holds("..b.R..") == "..bhRhh"
+  expect with_holds("..b.R..") == "hhbhRhh"
   expect with_holds(".B.R.") == "hBhRh"
 }
 

@@ -1,7 +1,7 @@
 // What a batch comes to: the layers in its holes, and the samples to retest.
 import json { Json }
 import ./acceptance { earned }
-import ./batch { Batch, Core, Sample, Stage, code_of, is_code_of }
+import ./batch { Batch, Core, Stage, code_of, is_code_of }
 import ./hole { Hole, SampleId, Span }
 import ./layers { Layer, Limits }
 import ./quality
@@ -9,7 +9,8 @@ import ./units { Depth, Percent }
 
 pub type Reason = held | no_result
 
-// `failed_control` is the code of a control that holds the sample.
+// `failed_control` is the code of the nearest control that holds the sample, looking before it
+// first.
 pub data Retest {
   code: Text,
   hole: Text,
@@ -62,7 +63,7 @@ pub Report is Json
 
 // `holes` are the batch's, with its passing results joined to them.
 pub fn Report.new(name: Str, batch: Batch, holes: Map<Text, Hole>, limits: Limits) -> Report {
-  claim lists_retests(result.retest, name, batch.samples)
+  claim lists_retests(result.retest, name, batch)
   claim result.limits == limits and result.holes.size == holes.size
   claim every i, entry in holes.entry_list() {
     result.holes[i].shows(entry.key, entry.value, limits)
@@ -78,48 +79,48 @@ pub fn Report.new(name: Str, batch: Batch, holes: Map<Text, Hole>, limits: Limit
 }
 
 // The places of the drill samples that earn no grade, among the batch's first `count` samples.
-spec fn ungraded(samples: [Sample], count: Int) -> [Int] {
+spec fn ungraded(batch: Batch, count: Int) -> [Int] {
   range_list(0, count)
-    .filter(at => samples.get(at)?.content is some(:core(_)) and earned(samples, at) is none)
+    .filter(at => batch.samples.get(at)?.content is some(:core(_)) and earned(batch, at) is none)
 }
 
 // The retest has this sample's code and depths, and the true reason.
-spec fn Retest.describes(self, batch: Str, samples: [Sample], at: Int) -> Bool {
-  0 <= at < samples.size
-    and samples[at].content is :core(core)
-    and is_code_of(@code, batch, at)
+spec fn Retest.describes(self, name: Str, batch: Batch, at: Int) -> Bool {
+  0 <= at < batch.samples.size
+    and batch.samples[at].content is :core(core)
+    and is_code_of(@code, name, at)
     and @hole == core.hole
     and @from_cm == core.span.from_cm
     and @to_cm == core.span.to_cm
     and match @reason {
-      :held => @failed_control is some(code) and any control in 0..samples.size {
-        quality.holds(samples, control, at) and is_code_of(code, batch, control)
+      :held => @failed_control is some(code) and any control in 0..batch.samples.size {
+        quality.is_blamed(batch, control, at) and is_code_of(code, name, control)
       }
       :no_result => @failed_control is none
-        and samples[at].measured is none
-        and not quality.is_held(samples, at)
+        and batch.samples[at].measured is none
+        and not quality.is_held(batch, at)
     }
 }
 
 // Each drill sample either earns a grade or is listed once, and never both. No control is listed.
-spec fn lists_retests(listed: [Retest], batch: Str, samples: [Sample]) -> Bool {
-  places = ungraded(samples, samples.size)
+spec fn lists_retests(listed: [Retest], name: Str, batch: Batch) -> Bool {
+  places = ungraded(batch, batch.samples.size)
   listed.size == places.size
-    and every i in 0..listed.size { listed[i].describes(batch, samples, places[i]) }
+    and every i in 0..listed.size { listed[i].describes(name, batch, places[i]) }
 }
 
 fn retests(name: Str, batch: Batch) -> List<Retest> {
-  claim lists_retests(result, name, batch.samples)
+  claim lists_retests(result, name, batch)
 
   var found = List<Retest>()
   for index, sample in batch.samples {
-    spec places = ungraded(batch.samples, index)
+    spec places = ungraded(batch, index)
 
     invariant found.size == places.size
-    invariant every i in 0..found.size { found[i].describes(name, batch.samples, places[i]) }
+    invariant every i in 0..found.size { found[i].describes(name, batch, places[i]) }
 
     :core(Core { hole, span }) = sample.content else continue
-    (reason, failed_control): (Reason, Text?) = match quality.verdict(batch.samples, index) {
+    (reason, failed_control): (Reason, Text?) = match quality.verdict(batch, index) {
       :passed(_) => continue
       :held(control) => (:held, code_of(SampleId { batch: name, index: control }))
       :no_result => (:no_result, none)

@@ -67,7 +67,7 @@ fn cancel(by: Senior, request: Request, name: Str) -> Response {
 
 // The logs of the batch's holes, by name, with its passing results joined to them.
 fn holes_once_accepted(state: State, name: Str, batch: Batch) -> Map<Text, Hole> {
-  claim state.settles_to(result, name, batch, all_earned(batch.samples))
+  claim state.settles_to(result, name, batch, all_earned(batch))
 
   outcome = Outcome(name, batch)
   var holes = Map<Text, Hole>()

@@ -206,7 +206,7 @@ fn State.has_accepted(self, hole: Str, interval: Interval) -> Bool {
   @batches.read(id.batch, batch => {
     batch.stage is :accepted
       and batch.samples.get(id.index)?.content == :core(Core { hole, span: interval.span })
-      and quality.verdict(batch.samples, id.index) == :passed(grade)
+      and quality.verdict(batch, id.index) == :passed(grade)
   }) == true
 }
 
@@ -224,7 +224,7 @@ fn State.logs_follow(self, name: Str, batch: Batch) -> Bool {
 fn status_owed(batch: Batch, id: SampleId) -> Status {
   match batch.stage {
     :at_lab | :reported => :sent(id)
-    :accepted if quality.verdict(batch.samples, id.index) is :passed(grade) => :accepted(id, grade)
+    :accepted if quality.verdict(batch, id.index) is :passed(grade) => :accepted(id, grade)
     :accepted | :canceled => :retest(id)
   }
 }
