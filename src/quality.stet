@@ -110,3 +110,39 @@ pub proof fn nothing_passes_unless_a_control_does(batch: Batch, at: Size) {
     any sample in batch.samples { is_passing_control(sample) }
   }
 }
+
+// The harm: a grade is accepted on the word of blanks, though a reference read wrong.
+pub proof fn only_a_reference_clears_a_reference(batch: Batch, at: Size, failed: Size) {
+  // `State.rules` proves this of every batch that's saved.
+  require batch.stage is not :accepted or batch.accepted_under == :to_reference
+  require at < batch.samples.size and batch.samples[at].content is :core(_)
+  require failed < batch.samples.size
+  require is_reference(batch.samples[failed]) and not is_passing_control(batch.samples[failed])
+
+  claim if verdict(batch, at) is :passed(_) {
+    any i, sample in batch.samples {
+      (failed < i < at or at < i < failed) and is_reference(sample) and is_passing_control(sample)
+    }
+  }
+}
+
+// The old rule, in the words of SPEC.md. It shares nothing with `holds` that has since changed.
+spec fn used_to_hold(samples: [Sample], control: Int, at: Int) -> Bool {
+  0 <= control < samples.size
+    and is_failed_control(samples[control])
+    and every i in 0..samples.size {
+      if control < i < at or at < i < control { not is_passing_control(samples[i]) }
+    }
+}
+
+// The harm: the new rule lets through a sample that the old one held.
+pub proof fn no_old_hold_is_lifted(batch: Batch, control: Int, at: Int) {
+  claim if used_to_hold(batch.samples, control, at) { holds(batch, control, at) }
+}
+
+// The harm: a batch that was accepted under the old rule is judged again.
+pub proof fn an_old_decision_stands(batch: Batch, control: Int, at: Int) {
+  require batch.stage is :accepted and batch.accepted_under is none
+
+  claim holds(batch, control, at) == used_to_hold(batch.samples, control, at)
+}

@@ -151,6 +151,14 @@ pub State is saved_state.Stored {
     kept_history = tx.keeps_rule("a batch's history says who took each step, and when", is_recorded)
     proved require kept_history
 
+    // Without this record, a batch would pass for one that was accepted under the old rule.
+    is_current = batches.all_changes(before.batches, (_, _, now) => {
+      now is some(batch) and (batch.stage is not :accepted or batch.accepted_under == :to_reference)
+    })
+
+    kept_current = tx.keeps_rule("a batch is accepted under today's rule for holds", is_current)
+    proved require kept_current
+
     // The three guarded rules rely on the logs and the batches agreeing before the change.
     if not tx.skips_proof {
       proved require if before.agrees() { after.logs_are_backed() }

@@ -243,6 +243,26 @@ test "a batch's history says who took each step, and when" {
   }
 }
 
+test "a batch is accepted under today's rule for holds" {
+  records: List<batch.HoldRule?> = [none, :to_any_control]
+  for record in records {
+    expect broken_rule(with_batch(:reported), :senior, state => {
+      _ = state.batches.update("B1", row => {
+        row.move_to(:accepted, "senior", Moment.epoch())
+        row.accepted_under = record
+      })
+
+      give_grade(edit state, 28)
+    }) == "a batch is accepted under today's rule for holds"
+  }
+}
+
+test "a batch that was accepted under the old rule can't be put under the new one" {
+  expect broken_rule(with_batch(:accepted), :admin, state => {
+    _ = state.batches.update("B1", row => { row.accepted_under = :to_reference })
+  }) == "a batch moves forward, each step by the right person"
+}
+
 test "only a senior geologist sets the limits" {
   limits = Limits { min_grade: 20, min_thickness_cm: 100 }
   expect broken_rule(State {}, :senior, state => { state.limits = limits }) is none
