@@ -7,6 +7,9 @@ A geologist logs a hole, and sends some of its intervals to a laboratory in a ba
 blanks and references. The laboratory sees only the codes on the bags, and uploads a grade for each.
 A senior geologist accepts the batch, and gets the layers and a list of samples to retest.
 
+A failed blank holds the samples out to the nearest passing control on each side. A failed reference
+holds them out to the nearest passing reference, since a blank says nothing about calibration.
+
 ## Running it
 
     stet build
@@ -16,6 +19,14 @@ It listens on 127.0.0.1:8080, and saves its data in data/. `HOST`, `PORT` and `D
 
 If an admin's password is lost or stolen, start it with a new `ADMIN_NAME`. That adds another admin,
 who can disable the first.
+
+An admin is trusted. One can replace a laboratory's password, and so report in its name.
+
+There's no limit on the number of holes or batches, and neither can be removed.
+
+Earlier versions let a passing blank end a failed reference's hold. A batch that they accepted stays
+as it was decided, and every other goes by today's rule. Once this version has accepted a batch, they
+won't start on its data, so take a backup first if you may want to go back.
 
 ## An example
 
@@ -94,14 +105,18 @@ replies with the whole log as it is now.
 **Proved, for every input:**
 - A hole's intervals never overlap. Sending, accepting or canceling a batch leaves their depths and
   rock as they were, and removing one takes out just the one that was asked for.
-- A blank or a reference passes just when its result is in range. A sample is held just when a
-  control has failed and no passing control lies between them. A sample's `check` says the same.
+- A blank or a reference passes just when its result is in range. A sample is held just when a blank
+  has failed with no passing control between them, or a reference has with no passing reference
+  between them. A sample's `check` says the same. Whatever the old rule held is still held.
+- The one exception is a batch that an earlier version accepted. It has just the holds of the old
+  rule, which any passing control ends.
 - A batch is packed with the samples that were asked for, in order, and its controls get the
   registered materials' limits.
 - An upload is taken just when its batch is waiting and it names each code once, and no others. Each
   sample then gets the grade that was sent for its code.
 - In a report, each drill sample either has a passing result or is listed once for a retest, and
-  never both. A retest has its sample's code and depths, and the true reason.
+  never both. A retest has its sample's code and depths, and the true reason. If it's held, it names
+  the nearest control before it that holds it, or if there's none, the nearest after it that does.
 - Each layer in a report, or in a hole's list, is continuous, has a grade for every centimeter, and
   meets both limits before rounding. Its grade is weighted by length, to the nearest hundredth.
 - A hole's layers share no interval, and no other way to draw them is better: by phosphate above the
@@ -121,6 +136,7 @@ caller, rows and limits, and saves or sends what they return, is only tested, as
 - A material, a batch's laboratory and samples, an uploaded result and an accepted grade are never
   changed or removed.
 - Every batch has a drill sample, a blank and a reference.
+- No batch is accepted under the old rule any more, and one that's been accepted never changes.
 - The intervals that are marked as sent match the drill samples of open batches, one for one. No two
   samples that are open or graded share a centimeter.
 - A grade in a log was measured for just that depth of that hole, wasn't held, and comes from an
@@ -139,6 +155,8 @@ search for layers, they don't rule out a panic, which fails the request and save
   logging, sending, uploading, accepting, canceling and crashing.
 - That a tie between two ways to draw layers goes to the upper one. The depths and grades are
   compared with a model that tries every way.
+- That data from before the rule changed still opens, and that its batches are read as they should be.
+  test/old-data has a folder that the last such version wrote.
 - Who may read each route, and the replies that aren't named above.
 - That any account can be shut out, that a write is refused if a field is left out, and that a write
   to a hole or a batch can be repeated.
