@@ -9,7 +9,7 @@ None.
 1. No sample near a failed control is accepted: all those between the passing controls on either
    side of it are held, and listed for a retest.
 2. No centimeter of a hole is counted twice.
-3. Rock that has no passing result has no grade, and no layer crosses it.
+3. Rock that has no passing result has no grade, and no layer crosses it, however thin it is.
 4. A layer's grade is its samples' grades weighted by length, and it meets the mine's limits before
    any rounding.
 5. The laboratory can't tell a control from a drill sample.
@@ -23,6 +23,9 @@ None.
 12. No sample is accepted unless a passing reference lies between it and each failed reference of its
     batch. A batch that was accepted before this rule stays as it was decided, with the same grades,
     checks and retests.
+13. While `max_waste_cm` and `min_parting_cm` are set, no layer has more unbroken waste than the mine
+    takes, and no wholly graded parting between two layers is thinner than it strips.
+14. No way to draw a hole that keeps every limit is better than the one reported.
 
 ## Other rules
 
@@ -39,7 +42,8 @@ None.
 - "Between", "before" and "after" go by the order of the codes.
 - A sample is held if any failed control holds it, even if it has no result. Its retest names the
   nearest control before it that holds it, or if there's none, the nearest after it that does.
-- A result that's just at a control's limit passes, and so does a layer that's just at the mine's.
+- A result that's just at a control's limit passes, and so does a layer, a run of waste or a parting
+  that's just at the mine's.
 - A control with no result fails. A drill sample with no result is listed for a retest.
 - An upload names each of the batch's codes once, with a grade or a null, or none of it is saved. A
   result below the detection limit has to be sent as a number, such as 0.
@@ -50,15 +54,31 @@ None.
 - Canceling a batch marks all of its intervals for a retest.
 - A material can't be edited, so nobody can loosen a control after it has failed. A new lot or
   tolerance needs a new name.
-- The mine has one pair of limits, and no batch is previewed or accepted until they're set.
+- The mine has one set of limits, and no batch is previewed or accepted until its grade and thickness
+  are set.
+- `max_waste_cm` (0 to 1,000,000) and `min_parting_cm` (1 to 1,000,000) are given together or not at
+  all, and null counts as left out. The second is at most one more than the first. Limits that are
+  put without them clear them, and a reply shows them only while they're set.
+- Waste is a graded interval under the grade limit. Rock is ungraded if it's unlogged or has no
+  accepted grade, though a preview counts its own batch's passing results.
+- Waste intervals that touch add up, at a layer's top or bottom as in its middle. Waste outside the
+  layer doesn't count.
+- A parting runs from one layer's bottom to the next one's top, whatever its grades. If any
+  centimeter of it is ungraded, it may be of any thickness.
 - A report's layers cover the whole of each hole, and follow today's limits and accepted grades, even
   for an old batch. They leave out other batches that haven't been accepted.
 - An old report lists that batch's own retests, whether or not they've since been done, so one of its
   layers may cross one. A hole's log shows which are still to do.
-- A layer may take in a sample that's under the grade limit, if its own grade and thickness meet the
-  limits. Layers are drawn in the way that has the most phosphate above the grade limit.
+- A layer is made of whole intervals, and may take in waste if it still meets the limits. Layers are
+  drawn in the way that has the most phosphate above the grade limit. That may join two beds, strip
+  some ore with a thin parting, or give up a bed that lies too near a better one.
 - Of two ways to draw layers with as much phosphate above the limit, the thicker is taken, then the
   one with fewer layers, then the upper one. A layer's grade is rounded half up.
+- A layer's `waste_cm` is all of its waste. It's open above or below if the next centimeter on that
+  side is ungraded. So it's open where the log ends, but never above depth 0.
+- A hole's `ore_cm` is its layers' thicknesses, waste included. Its `strip_cm` is all other rock from
+  depth 0 to the lowest layer's bottom, graded or not. `strip_ratio` is the second over the first,
+  rounded half up to two places. A hole with no layers has two zeros and no ratio.
 - A hole, a batch or a material is named with 1 to 40 capital letters, digits or hyphens.
 - A hole has up to 1,000 intervals, down to 10 km, each with up to 200 bytes about its rock. A batch
   has up to 1,000 samples, from up to 100 holes.
