@@ -86,6 +86,21 @@ pub fn Hole.has(self, interval: Interval) -> Bool {
   @find(interval.span.from_cm) is some(at) and @intervals[at] == interval
 }
 
+pub spec fn Hole.has_grade_at(self, cm: Int) -> Bool {
+  any interval in @intervals {
+    interval.span.covers(cm) and interval.status is :accepted(_, _)
+  }
+}
+
+// Whether this centimeter is rock that's unlogged or has no grade. There's none above the surface.
+pub fn Hole.is_ungraded(self, cm: Int) -> Bool {
+  claim result == (cm >= 0 and not @has_grade_at(cm))
+
+  at = @intervals.partition_point(interval => interval.span.to_cm <= cm)
+  interval = @intervals.get(at) else return cm >= 0
+  cm >= 0 and (cm < interval.span.from_cm or interval.status is not :accepted(_, _))
+}
+
 // Returns none unless an interval has just this top and this bottom.
 pub fn Hole.status_at(self, span: Span) -> Status? {
   interval = @intervals[try @find(span.from_cm)]

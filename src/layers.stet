@@ -29,6 +29,17 @@ spec fn phosphate_in(intervals: [Interval]) -> Int {
   })
 }
 
+spec fn counts_as_waste(interval: Interval, limits: Limits) -> Bool {
+  interval.status is :accepted(_, grade) and grade.units < limits.min_grade.units
+}
+
+pub spec fn waste_in(layer: Layer, hole: Hole, limits: Limits) -> Int {
+  if layer.start > layer.end or layer.end > hole.intervals.size { return 0 }
+  hole.intervals[layer.start..layer.end].sum(interval => {
+    if counts_as_waste(interval, limits) { interval.span.to_cm - interval.span.from_cm } else { 0 }
+  })
+}
+
 spec fn is_minable(layer: Layer, hole: Hole, limits: Limits) -> Bool {
   if layer.start >= layer.end or layer.end > hole.intervals.size { return false }
 
@@ -198,6 +209,20 @@ fn measure(hole: Hole, start: Size, end: Size, limits: Limits) -> Layer? {
   }
 
   Layer { start, end, span, grade: Percent.units((2 * phosphate + thickness) / (2 * thickness)) }
+}
+
+fn Limits.is_waste(self, interval: Interval) -> Bool {
+  interval.status is :accepted(_, grade) and grade < @min_grade
+}
+
+pub fn Layer.waste_cm(self, hole: Hole, limits: Limits) -> Int {
+  claim result == waste_in(self, hole, limits)
+
+  hole.intervals[@start..@end].sum(interval => if limits.is_waste(interval) {
+    interval.span.length()
+  } else {
+    0
+  })
 }
 
 // ## Searching

@@ -647,8 +647,8 @@ test "whatever fails, a batch is accepted whole or not at all" with scenarios {
 
 // ## Layers
 
-const upper_layer = `{"from_cm":0,"to_cm":100,"thickness_cm":100,"grade":26.00}`
-const lower_layer = `{"from_cm":200,"to_cm":300,"thickness_cm":100,"grade":28.00}`
+const upper_layer = `{"from_cm":0,"to_cm":100,"thickness_cm":100,"grade":26.00,"waste_cm":0,"open_above":false,"open_below":true}`
+const lower_layer = `{"from_cm":200,"to_cm":300,"thickness_cm":100,"grade":28.00,"waste_cm":0,"open_above":true,"open_below":false}`
 
 test "a preview shows the layers that accepting gives, and saves nothing" with scenarios {
   with_server(() => {
@@ -674,11 +674,11 @@ test "a retest joins two layers, and the layers follow the limits" with scenario
     _ = upload(lab, "B2", "30 29 27 0")
     expect geologist.get("/batches/B1/report").int_at("holes.0.layers.size") == 2
     expect accept(senior, "B2").json_at("holes.0.layers")
-      == `[{"from_cm":0,"to_cm":300,"thickness_cm":300,"grade":27.33}]`
+      == `[{"from_cm":0,"to_cm":300,"thickness_cm":300,"grade":27.33,"waste_cm":0,"open_above":false,"open_below":false}]`
 
     expect senior.put("/limits", `{"min_grade":28,"min_thickness_cm":150}`).status() == 200
     expect geologist.get("/holes/KH-1/layers").json_at("layers")
-      == `[{"from_cm":50,"to_cm":300,"thickness_cm":250,"grade":28.00}]`
+      == `[{"from_cm":50,"to_cm":300,"thickness_cm":250,"grade":28.00,"waste_cm":100,"open_above":false,"open_below":false}]`
   })
 }
 
@@ -697,6 +697,80 @@ test "nothing is accepted until a senior geologist has set the limits" with scen
     expect geologist.get("/limits").body == limits
     expect accept(senior, "B1").status() == 200
   })
+}
+
+// ## Waste and stripping
+
+// Logs a new hole from `top` down, with beds such as "150 at 30, 5 at null". It then sends and
+// reports them in a batch of the same name, whose controls pass.
+fn report_beds(team: Team, hole: Str, beds: Str, top: Int = 0) {
+  var spans = List<(Int, Int)>(), layout = "SAND ORE", grades = "0 30", depth = top
+  for bed in beds.split(',') {
+    [cm, _, grade] = bed.words().list() else panic("a bed has three words")
+    length = cm.to_int() else panic("a bed begins with its length")
+    spans.push((depth, depth + length))
+    layout.add(" {hole}@{depth}")
+    grades.add(" {grade}")
+    depth += length
+  }
+
+  add_hole(team.geologist, hole, 0)
+  expect log_spans(team.geologist, hole, spans).status() == 201
+  expect send_batch(team.geologist, hole, layout).status() == 201
+  expect upload(team.lab, hole, grades).status() == 204
+}
+
+// A hole's layers, as in "0 to 140 at 20.57, 50 of waste, open below; 200 to 300 at 30.00".
+fn drawing(hole_json: Str) -> Text {
+  hole = json.parse(hole_json)
+  parts = hole.at("layers").items().map(layer => {
+    var text = "{layer.at("from_cm").int()} to {layer.at("to_cm").int()}"
+    text.add(" at {layer.at("grade").json()}")
+    if layer.at("waste_cm").int() != 0 { text.add(", {layer.at("waste_cm").int()} of waste") }
+    if layer.at("open_above").bool() { text.add(", open above") }
+    if layer.at("open_below").bool() { text.add(", open below") }
+    text
+  })
+
+  parts.join("; ")
+}
+
+// The preview, the acceptance, the later report and the hole's own list all have to agree.
+fn expect_drawing(mine_limits: Str, beds: Str, expected: Str, top: Int = 0) {
+  with_server(() => {
+    team = open_mine()
+    expect team.senior.put("/limits", mine_limits).status() == 200
+    report_beds(team, "KH-2", beds, top)
+    preview = team.geologist.get("/batches/KH-2/report").json_at("holes.0")
+    expect drawing(preview) == expected
+    expect accept(team.senior, "KH-2").json_at("holes.0") == preview
+    expect team.geologist.get("/batches/KH-2/report").json_at("holes.0") == preview
+    expect team.geologist.get("/holes/KH-2/layers").body == preview
+  })
+}
+
+test "a layer's waste adds up, and rock that's just at the grade limit isn't waste" with scenarios {
+  expect_drawing(
+    limits,
+    "10 at 5, 30 at 40, 10 at 19.99, 20 at 20, 15 at 0, 30 at 40, 10 at 5",
+    "10 to 115 at 28.57, 25 of waste",
+  )
+}
+
+test "a layer is open where the next centimeter is unlogged or has no grade" with scenarios {
+  expect_drawing(limits, "100 at 30", "0 to 100 at 30.00, open below")
+  expect_drawing(limits, "100 at 30, 1 at 0", "1 to 101 at 30.00, open above", top: 1)
+  expect_drawing(
+    limits,
+    "1 at null, 100 at 30, 1 at 0, 1 at null, 1 at 0, 100 at 30, 1 at null",
+    "1 to 101 at 30.00, open above; 104 to 204 at 30.00, open below",
+  )
+  expect_drawing(
+    limits,
+    "100 at 30",
+    "999900 to 1000000 at 30.00, open above, open below",
+    top: 999_900,
+  )
 }
 
 // ## Canceling

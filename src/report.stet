@@ -20,15 +20,42 @@ pub data Retest {
   failed_control: Text?,
 }
 
-pub data LayerView { from_cm: Depth, to_cm: Depth, thickness_cm: Int, grade: Percent }
+pub data LayerView {
+  from_cm: Depth,
+  to_cm: Depth,
+  thickness_cm: Int,
+  grade: Percent,
+  waste_cm: Int,
+  open_above: Bool,
+  open_below: Bool,
+}
+
 pub data HoleLayers { hole: Text, layers: List<LayerView> }
 pub HoleLayers is Json
 
-spec fn LayerView.shows(self, layer: Layer) -> Bool {
+spec fn LayerView.shows(self, layer: Layer, hole: Hole, limits: Limits) -> Bool {
   @from_cm == layer.span.from_cm
     and @to_cm == layer.span.to_cm
     and @thickness_cm == @to_cm - @from_cm
     and @grade == layer.grade
+    and @waste_cm == layers.waste_in(layer, hole, limits)
+    and @open_above == (@from_cm > 0 and not hole.has_grade_at(@from_cm - 1))
+    and @open_below == not hole.has_grade_at(@to_cm)
+}
+
+fn LayerView.new(layer: Layer, hole: Hole, limits: Limits) -> LayerView {
+  claim result.shows(layer, hole, limits)
+
+  Span { from_cm, to_cm } = layer.span
+  LayerView {
+    from_cm,
+    to_cm,
+    thickness_cm: layer.span.length(),
+    grade: layer.grade,
+    waste_cm: layer.waste_cm(hole, limits),
+    open_above: hole.is_ungraded(from_cm - 1),
+    open_below: hole.is_ungraded(to_cm),
+  }
 }
 
 // These are the depths and grades of a best way to draw the hole's layers.
@@ -36,18 +63,14 @@ spec fn HoleLayers.shows(self, name: Str, hole: Hole, limits: Limits) -> Bool {
   @hole == name and any way: List<Layer> {
     layers.is_best_way(way, hole, limits)
       and @layers.size == way.size
-      and every i in 0..way.size { @layers[i].shows(way[i]) }
+      and every i in 0..way.size { @layers[i].shows(way[i], hole, limits) }
   }
 }
 
 pub fn HoleLayers.new(name: Str, hole: Hole, limits: Limits) -> HoleLayers {
   claim result.shows(name, hole, limits)
 
-  views = layers.find(hole, limits).map(layer => {
-    Span { from_cm, to_cm } = layer.span
-    LayerView { from_cm, to_cm, thickness_cm: layer.span.length(), grade: layer.grade }
-  })
-
+  views = layers.find(hole, limits).map(layer => LayerView(layer, hole, limits))
   HoleLayers { hole: name, layers: views }
 }
 
