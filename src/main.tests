@@ -720,7 +720,8 @@ fn report_beds(team: Team, hole: Str, beds: Str, top: Int = 0) {
   expect upload(team.lab, hole, grades).status() == 204
 }
 
-// A hole's layers, as in "0 to 140 at 20.57, 50 of waste, open below; 200 to 300 at 30.00".
+// A hole's layers, and then its ore_cm, strip_cm and any strip_ratio, as in
+// "0 to 140 at 20.57, 50 of waste, open below; 200 to 300 at 30.00 (240, 60, 0.25)".
 fn drawing(hole_json: Str) -> Text {
   hole = json.parse(hole_json)
   parts = hole.at("layers").items().map(layer => {
@@ -732,7 +733,9 @@ fn drawing(hole_json: Str) -> Text {
     text
   })
 
-  parts.join("; ")
+  var figures = "{hole.at("ore_cm").int()}, {hole.at("strip_cm").int()}"
+  if hole_json.contains("strip_ratio") { figures.add(", {hole.at("strip_ratio").json()}") }
+  "{parts.join("; ")} ({figures})".trim()
 }
 
 // The preview, the acceptance, the later report and the hole's own list all have to agree.
@@ -753,24 +756,51 @@ test "a layer's waste adds up, and rock that's just at the grade limit isn't was
   expect_drawing(
     limits,
     "10 at 5, 30 at 40, 10 at 19.99, 20 at 20, 15 at 0, 30 at 40, 10 at 5",
-    "10 to 115 at 28.57, 25 of waste",
+    "10 to 115 at 28.57, 25 of waste (105, 10, 0.10)",
   )
 }
 
 test "a layer is open where the next centimeter is unlogged or has no grade" with scenarios {
-  expect_drawing(limits, "100 at 30", "0 to 100 at 30.00, open below")
-  expect_drawing(limits, "100 at 30, 1 at 0", "1 to 101 at 30.00, open above", top: 1)
+  expect_drawing(limits, "100 at 30", "0 to 100 at 30.00, open below (100, 0, 0.00)")
+  expect_drawing(
+    limits,
+    "100 at 30, 1 at 0",
+    "1 to 101 at 30.00, open above (100, 1, 0.01)",
+    top: 1,
+  )
   expect_drawing(
     limits,
     "1 at null, 100 at 30, 1 at 0, 1 at null, 1 at 0, 100 at 30, 1 at null",
-    "1 to 101 at 30.00, open above; 104 to 204 at 30.00, open below",
+    "1 to 101 at 30.00, open above; 104 to 204 at 30.00, open below (200, 4, 0.02)",
   )
   expect_drawing(
     limits,
     "100 at 30",
-    "999900 to 1000000 at 30.00, open above, open below",
+    "999900 to 1000000 at 30.00, open above, open below (100, 999900, 9999.00)",
     top: 999_900,
   )
+}
+
+test "a hole strips all other rock above its lowest layer's bottom, graded or not" with scenarios {
+  expect_drawing(
+    limits,
+    "5 at null, 100 at 30, 10 at 0, 100 at 30, 500 at 0",
+    "15 to 115 at 30.00, open above; 125 to 225 at 30.00 (200, 25, 0.13)",
+    top: 10,
+  )
+  expect_drawing(
+    limits,
+    "201 at 30, 1 at 0",
+    "25 to 226 at 30.00, open above (201, 25, 0.12)",
+    top: 25,
+  )
+}
+
+test "a hole with no layers has no ore, nothing to strip and no ratio" with scenarios {
+  with_server(() => {
+    expect open_mine().geologist.get("/holes/KH-1/layers").body
+      == `{"hole":"KH-1","layers":[],"ore_cm":0,"strip_cm":0}`
+  })
 }
 
 // ## Canceling

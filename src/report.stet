@@ -30,7 +30,17 @@ pub data LayerView {
   open_below: Bool,
 }
 
-pub data HoleLayers { hole: Text, layers: List<LayerView> }
+pub type Ratio = Decimal(2)
+
+// `strip_cm` is all the other rock above the lowest layer's bottom. With no ore, there's no ratio.
+pub data HoleLayers {
+  hole: Text,
+  layers: List<LayerView>,
+  ore_cm: Int,
+  strip_cm: Int,
+  strip_ratio: Ratio?,
+}
+
 pub HoleLayers is Json
 
 spec fn LayerView.shows(self, layer: Layer, hole: Hole, limits: Limits) -> Bool {
@@ -58,20 +68,44 @@ fn LayerView.new(layer: Layer, hole: Hole, limits: Limits) -> LayerView {
   }
 }
 
-// These are the depths and grades of a best way to draw the hole's layers.
+// These are the layers of a best way to draw the hole, and the figures that follow from them.
 spec fn HoleLayers.shows(self, name: Str, hole: Hole, limits: Limits) -> Bool {
-  @hole == name and any way: List<Layer> {
+  @hole == name and @adds_up() and any way: List<Layer> {
     layers.is_best_way(way, hole, limits)
       and @layers.size == way.size
       and every i in 0..way.size { @layers[i].shows(way[i], hole, limits) }
   }
 }
 
+// The rock above the first of these layers, and between each of them and the next.
+spec fn rock_between(views: [LayerView]) -> Int {
+  last = views.last() else return 0
+  above = views[..views.size - 1]
+  rock_between(above) + last.from_cm - (above.last()?.to_cm else 0)
+}
+
+spec fn HoleLayers.adds_up(self) -> Bool {
+  @ore_cm == @layers.sum(view => view.thickness_cm)
+    and @strip_cm == rock_between(@layers)
+    and if @strip_ratio is some(ratio) {
+      // It's strip_cm / ore_cm to the nearest hundredth, and a half goes up.
+      -@ore_cm < 2 * (ratio.units * @ore_cm - 100 * @strip_cm) <= @ore_cm
+    } else {
+      @layers.size == 0
+    }
+}
+
 pub fn HoleLayers.new(name: Str, hole: Hole, limits: Limits) -> HoleLayers {
   claim result.shows(name, hole, limits)
 
   views = layers.find(hole, limits).map(layer => LayerView(layer, hole, limits))
-  HoleLayers { hole: name, layers: views }
+  lowest = views.last()
+    else return HoleLayers { hole: name, layers: views, ore_cm: 0, strip_cm: 0, strip_ratio: none }
+
+  ore_cm = views.sum(view => view.thickness_cm)
+  strip_cm = lowest.to_cm - ore_cm
+  strip_ratio = Ratio.units((200 * strip_cm + ore_cm) / (2 * ore_cm))
+  HoleLayers { hole: name, layers: views, ore_cm, strip_cm, strip_ratio }
 }
 
 pub data Report {
