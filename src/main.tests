@@ -803,6 +803,80 @@ test "a hole with no layers has no ore, nothing to strip and no ratio" with scen
   })
 }
 
+// ## The limits on waste and partings
+
+// The usual grade and thickness, and these two as they're written.
+fn limits_with(max_waste: Str, min_parting: Str) -> Text {
+  limits.replace("}", ",\"max_waste_cm\":{max_waste},\"min_parting_cm\":{min_parting}}")
+}
+
+const digging_limits = limits_with("50", "30")
+
+test "the limits on waste and partings are shown while they're set, and outlast a restart"
+    with scenarios {
+  with_server(() => {
+    Team { senior, geologist, .. } = open_mine_with_results()
+    for (given, shown) in [
+      (limits_with("50", "51"), limits_with("50", "51")),
+      (limits_with("null", "null"), limits),
+      (limits_with("0", "1"), limits_with("0", "1")),
+      (limits, limits),
+      (limits_with("1000000", "1000000"), limits_with("1000000", "1000000")),
+    ] {
+      reply = senior.put("/limits", given)
+      expect reply.status() == 200 and reply.body == shown
+
+      kill()
+      start([])
+      expect geologist.get("/limits").body == shown
+      expect geologist.get("/batches/B1/report").json_at("limits") == shown
+    }
+
+    expect accept(senior, "B1").json_at("limits") == limits_with("1000000", "1000000")
+  })
+}
+
+test "limits on waste and partings that don't fit together change nothing" with scenarios {
+  with_server(() => {
+    Team { senior, geologist, .. } = add_team()
+    expect senior.put("/limits", digging_limits).status() == 200
+    for refused in [
+      limits_with("50", "52"),
+      limits_with("50", "0"),
+      limits_with("-1", "1"),
+      limits_with("50.5", "30"),
+      limits_with("50", "30.5"),
+      limits_with("1000001", "30"),
+      limits_with("1000000", "1000001"),
+      limits_with("50", "null"),
+      limits_with("null", "1"),
+      limits.replace("}", `,"max_waste_cm":50}`),
+      limits.replace("}", `,"min_parting_cm":30}`),
+    ] {
+      expect senior.put("/limits", refused).status() == 400
+      expect geologist.get("/limits").body == digging_limits
+    }
+
+    expect geologist.put("/limits", limits_with("50", "51")).status() == 403
+    expect geologist.get("/limits").body == digging_limits
+  })
+}
+
+// The last build without those two limits wrote these files. They have the usual limits, and a hole
+// KH-1 with 150 at 30, 5 at 19.9 and 150 at 30 from 1,000 cm down, accepted in a batch B1.
+const old_limits: [(Str, [u8])] = embed "../test/old-limits/"
+
+const two_beds =
+  "1000 to 1150 at 30.00, open above; 1155 to 1305 at 30.00, open below (300, 1005, 3.35)"
+
+test "limits that were saved before open with the new two unset" with scenarios {
+  with_old_data(old_limits, admin => {
+    expect admin.get("/limits").body == limits
+    expect drawing(admin.get("/holes/KH-1/layers").body) == two_beds
+    expect drawing(admin.get("/batches/B1/report").json_at("holes.0")) == two_beds
+  })
+}
+
 // ## Canceling
 
 fn cancel(senior: TestClient, batch: Str) -> Reply { senior.post("/batches/{batch}/cancel", "") }
@@ -969,9 +1043,9 @@ test "a retest names the nearest control that holds it, looking before it first"
 // accepted with ORE 36, 24, SAND 0, 25, null, SAND 0, 26, SAND 1. Every interval is 100 cm.
 const old_data: [(Str, [u8])] = embed "../test/old-data/"
 
-fn with_old_data(scenario: fn(TestClient)) {
+fn with_old_data(files: [(Str, [u8])], scenario: fn(TestClient)) {
   scenarios.run(main, autostart: false, () => {
-    for (name, contents) in old_data { scenarios.write_file("data/{name}", contents) }
+    for (name, contents) in files { scenarios.write_file("data/{name}", contents) }
 
     // Tests use a faster hash, so none of the saved passwords match.
     admin = restart_with_admin("new-admin")
@@ -981,7 +1055,7 @@ fn with_old_data(scenario: fn(TestClient)) {
 }
 
 test "a batch that was accepted under the old rule stays as it was decided" with scenarios {
-  with_old_data(admin => {
+  with_old_data(old_data, admin => {
     report = admin.get("/batches/ACCEPTED/report")
     expect checks_in(admin, "ACCEPTED") == "passed passed passed passed failed"
     expect retests_in(report) == "" and layers_in(report) == "0 to 200 at 60.00"
@@ -995,7 +1069,7 @@ test "a batch that was accepted under the old rule stays as it was decided" with
 }
 
 test "a hole with grades from the old rule can still be logged, sent and accepted" with scenarios {
-  with_old_data(admin => {
+  with_old_data(old_data, admin => {
     expect log_spans(admin, "ACCEPTED", [(200, 300)]).status() == 201
     expect send_batch(admin, "B2", "SAND ACCEPTED@200 ORE").status() == 201
     expect upload(log_in("lab"), "B2", "0 30 30").status() == 204
@@ -1009,7 +1083,7 @@ test "a hole with grades from the old rule can still be logged, sent and accepte
 }
 
 test "an old batch that wasn't accepted goes by the new rule" with scenarios {
-  with_old_data(admin => {
+  with_old_data(old_data, admin => {
     expect decide(admin, "REPORTED") == both_held
     expect upload(log_in("lab"), "AT-LAB", "0 60 60 0 90").status() == 204
     expect decide(admin, "AT-LAB") == both_held
@@ -1052,6 +1126,7 @@ test "a write is refused if any of its fields is left out" with scenarios {
       (admin, "POST", "/accounts", new_account("rival", "laboratory")),
       (admin, "PUT", "/accounts/rival/password", `{"password":"a new secret"}`),
       (senior, "PUT", "/limits", limits),
+      (senior, "PUT", "/limits", digging_limits),
       (senior, "POST", "/materials", sand),
       (senior, "POST", "/materials", ore),
       (geologist, "POST", "/holes", `{"name":"KH-1"}`),
@@ -1328,7 +1403,7 @@ test "the server agrees with a plain model of the logs and batches" (
 fn set_up_mine(name: Str) -> Customer {
   Team { admin, senior, geologist, lab } = add_team(name)
   id = name.upper_ascii()
-  expect senior.put("/limits", limits).status() == 200
+  for given in [limits, digging_limits] { expect senior.put("/limits", given).status() == 200 }
   add_hole(geologist, id, 8)
   for material in [sand, ore] {
     expect senior.post("/materials", material.replace(`"name":"`, `"name":"` + id)).status() == 201

@@ -1,0 +1,2 @@
+
+544332202 7481 17 2 4253
