@@ -53,6 +53,23 @@ pub spec fn waste_in(layer: Layer, hole: Hole, limits: Limits) -> Int {
   })
 }
 
+// No run of waste in `intervals[start..end]` is thicker than the mine takes.
+spec fn has_thin_waste(hole: Hole, limits: Limits, start: Int, end: Int) -> Bool {
+  most = limits.max_waste_cm else return true
+  every upper in start..end {
+    every lower in upper..end {
+      if is_all_waste(hole, limits, upper, lower + 1) {
+        hole.intervals[lower].span.to_cm - hole.intervals[upper].span.from_cm <= most
+      }
+    }
+  }
+}
+
+spec fn is_all_waste(hole: Hole, limits: Limits, start: Int, end: Int) -> Bool {
+  0 <= start <= end <= hole.intervals.size
+    and every i in start..end { counts_as_waste(hole.intervals[i], limits) }
+}
+
 spec fn is_minable(layer: Layer, hole: Hole, limits: Limits) -> Bool {
   if layer.start >= layer.end or layer.end > hole.intervals.size { return false }
 
@@ -64,6 +81,7 @@ spec fn is_minable(layer: Layer, hole: Hole, limits: Limits) -> Bool {
     and layer.span.to_cm == intervals[intervals.size - 1].span.to_cm
     and thickness >= limits.min_thickness_cm
     and phosphate >= limits.min_grade.units * thickness
+    and has_thin_waste(hole, limits, layer.start, layer.end)
     // Its grade is phosphate / thickness, to the nearest hundredth.
     and -thickness < 2 * (layer.grade.units * thickness - phosphate) <= thickness
 }
@@ -186,9 +204,10 @@ pub fn find(hole: Hole, limits: Limits) -> List<Layer> {
   layers
 }
 
-// Returns none unless these intervals make a minable layer.
+// Returns none unless these intervals, whose waste is thin enough, make a minable layer.
 fn measure(hole: Hole, start: Size, end: Size, limits: Limits) -> Layer? {
   require start < end <= hole.intervals.size
+  proved require has_thin_waste(hole, limits, start, end)
 
   claim never panics
   claim if is_candidate(hole, limits, start, end)
@@ -264,6 +283,38 @@ fn Top.with_layer_to(self, depth: Int, surplus: Int) -> Score {
 // `start` is that layer's first interval.
 data Choice { start: Size?, best: Score }
 
+// For each interval, returns the first one from which a layer could run down through it. If no
+// layer can take it in, that's the one below it.
+fn first_starts(hole: Hole, limits: Limits) -> List<Size> {
+  claim never panics
+  claim result.size == hole.intervals.size and are_first_starts(result, hole, limits)
+
+  intervals = hole.intervals
+  var firsts = List<Size>(), first: Size = 0
+  var waste: Size = 0  // where the waste at that layer's bottom begins
+  for at, interval in intervals {
+    // No layer crosses a gap in the log, or an interval without a grade.
+    if at > 0 and intervals[at - 1].span.to_cm != interval.span.from_cm {
+      (first, waste) = (at, at)
+    }
+
+    if interval.status is not :accepted(_, _) { first = at + 1 }
+    if not limits.is_waste(interval) { waste = at + 1 }
+
+    // A layer may start partway down a run of waste that's too thick to take whole.
+    if limits.max_waste_cm is some(most) {
+      while waste <= at and interval.span.to_cm - intervals[waste].span.from_cm > most {
+        waste += 1
+        first = waste
+      }
+    }
+
+    firsts.push(first)
+  }
+
+  firsts
+}
+
 // Returns a choice for each interval.
 //
 // One pass is enough, since of two places to start a layer, the same one is better wherever it
@@ -273,10 +324,10 @@ fn best_choices(hole: Hole, limits: Limits) -> List<Choice> {
   claim result.size == hole.intervals.size and are_best_choices(result, hole, limits)
 
   intervals = hole.intervals
+  firsts = first_starts(hole, limits)
   var choices = List<Choice>(), tops = List<Top>(), best = Score {}, surplus = 0
   var start: Size? = none  // the best of those that are far enough up for a thick enough layer
   var untried: Size = 0
-  spec var first = 0  // where the unbroken rock above this interval begins
   for at, interval in intervals {
     invariant choices.size == at and tops.size == at
     invariant are_best_choices(choices, hole, limits)
@@ -296,11 +347,7 @@ fn best_choices(hole: Hole, limits: Limits) -> List<Choice> {
         and top.best.surplus <= best.surplus
     }
 
-    invariant is_unbroken(hole, first, at)
-      and (first == 0
-        or intervals[first - 1].status is not :accepted(_, _)
-        or has_gap_above(hole, first))
-    invariant is_best_start(start, tops, first, untried)
+    invariant is_best_start(start, tops, firsts.get(at - 1) else 0, untried)
     invariant if start is some(chosen) {
       bottom_of(hole, at - 1) - top_of(hole, chosen) >= limits.min_thickness_cm
     }
@@ -309,18 +356,12 @@ fn best_choices(hole: Hole, limits: Limits) -> List<Choice> {
     tops.push(Top { depth: from_cm, best, surplus })
     choices.push(Choice { start: none, best })
 
-    // No layer crosses a gap in the log, or an interval without a grade.
-    if at > 0 and intervals[at - 1].span.to_cm != from_cm {
-      (start, untried) = (none, at)
-      spec first = at
-    }
+    // If the best start is now too far up, those below it are tried again. They're all in one run
+    // of waste, where the lowest is best, so none is tried a third time.
+    first = firsts[at]
+    if start is not some(chosen) or chosen < first { (start, untried) = (none, first) }
 
-    :accepted(_, grade) = interval.status else {
-      (start, untried) = (none, at + 1)
-      spec first = at + 1
-      continue
-    }
-
+    :accepted(_, grade) = interval.status else continue
     surplus += interval.span.length() * (grade.units - limits.min_grade.units)
     while untried <= at and to_cm - tops[untried].depth >= limits.min_thickness_cm {
       invariant is_best_start(start, tops, first, untried)

@@ -20,9 +20,11 @@ fn hole_of(beds: [Bed]) -> Hole {
   hole
 }
 
-// The layers of at least 20% and 100 cm.
-fn layers_in(beds: [Bed]) -> Text {
-  layers = find(hole_of(beds), Limits { min_grade: 20, min_thickness_cm: 100 })
+const usual = Limits { min_grade: 20, min_thickness_cm: 100 }
+const digging = Limits { ..usual, max_waste_cm: 50, min_parting_cm: 30 }
+
+fn layers_in(beds: [Bed], limits: Limits = usual) -> Text {
+  layers = find(hole_of(beds), limits)
   layers.map(layer => "{layer.span.from_cm}-{layer.span.to_cm} at {layer.grade}").join(", ")
 }
 
@@ -62,6 +64,20 @@ test "an empty hole has no layers, and the deepest has room for the richest" {
   expect layers_in([:graded(1_000_000, 100)]) == "0-1000000 at 100.00"
 }
 
+test "waste that touches adds up, and may be just at the limit" {
+  expect layers_in([:graded(30, 40), :graded(25, 5), :graded(25, 15), :graded(30, 40)], digging)
+    == "0-110 at 26.36"
+  expect layers_in([:graded(30, 40), :graded(25, 5), :graded(26, 15), :graded(30, 40)], digging)
+    == ""
+}
+
+test "waste at a layer's top or bottom counts, and waste outside it doesn't" {
+  expect layers_in([:graded(51, 19), :graded(49, 40), :graded(51, 19)], digging) == ""
+  expect layers_in([:graded(99, 19), :graded(50, 10), :graded(50, 40)], digging)
+    == "99-199 at 25.00"
+  expect layers_in([:graded(50, 40), :graded(50, 10), :graded(99, 19)], digging) == "0-100 at 25.00"
+}
+
 // ## A slow model, which tries every way to draw layers, a centimeter at a time
 
 type Small = Int where 1 <= it <= 4
@@ -85,8 +101,12 @@ fn best_of_every_way(beds: [Bed], top: Int, limits: Limits) -> Way {
   }
 
   var best = best_of_every_way(beds[1..], below, limits), centimeters = List<Int>()
+  var unbroken_waste = 0
   for last, bed in beds {
     :graded(length, grade) = bed else break
+    unbroken_waste = if grade < limits.min_grade { unbroken_waste + length } else { 0 }
+    if limits.max_waste_cm is some(most) and unbroken_waste > most { break }
+
     centimeters.grow_by(length, grade.units)
     thickness = centimeters.size
     surplus = centimeters.sum(units => units - limits.min_grade.units)
@@ -120,6 +140,7 @@ test "no other way to draw the layers is better" (
   drawn: FewBeds,
   grade: SmallLimit,
   thickness: SmallLimit,
+  waste: SmallLimit,
 ) {
   limits = Limits { min_grade: Percent.units(grade - 1), min_thickness_cm: thickness }
   beds: List<Bed> = drawn.map(bed => match bed {
@@ -130,6 +151,7 @@ test "no other way to draw the layers is better" (
   })
 
   expect_best_way(beds, limits)
+  expect_best_way(beds, Limits { ..limits, max_waste_cm: waste - 1, min_parting_cm: 1 })
 }
 
 // Generated holes seldom have ties. Here every grade is at the limit or next to it, so most do.

@@ -862,6 +862,25 @@ test "limits on waste and partings that don't fit together change nothing" with 
   })
 }
 
+test "a run of waste is broken by rock that's just at the grade limit" with scenarios {
+  expect_drawing(
+    digging_limits,
+    "40 at 30, 40 at 15, 10 at 20, 40 at 15, 70 at 30",
+    "25 to 225 at 23.50, 80 of waste, open above, open below (200, 25, 0.13)",
+    top: 25,
+  )
+}
+
+test "a layer takes in no more unbroken waste than the mine does" with scenarios {
+  beds = "90 at 32, 50 at 0, 50 at 0, 90 at 32"
+  expect_drawing(
+    limits_with("100", "30"),
+    beds,
+    "0 to 280 at 20.57, 100 of waste, open below (280, 0, 0.00)",
+  )
+  expect_drawing(limits_with("49", "30"), beds, "(0, 0)")
+}
+
 // The last build without those two limits wrote these files. They have the usual limits, and a hole
 // KH-1 with 150 at 30, 5 at 19.9 and 150 at 30 from 1,000 cm down, accepted in a batch B1.
 const old_limits: [(Str, [u8])] = embed "../test/old-limits/"

@@ -12,10 +12,25 @@ spec fn has_gap_above(hole: Hole, at: Int) -> Bool { bottom_of(hole, at - 1) != 
 spec fn top_of(hole: Hole, at: Int) -> Int { hole.intervals.get(at)?.span.from_cm else 0 }
 spec fn bottom_of(hole: Hole, at: Int) -> Int { hole.intervals.get(at)?.span.to_cm else 0 }
 
+// They're a minable layer, if they're thick enough and their grade is high enough.
+spec fn can_dig(hole: Hole, limits: Limits, start: Int, end: Int) -> Bool {
+  is_unbroken(hole, start, end) and has_thin_waste(hole, limits, start, end)
+}
+
+spec fn is_first_start(first: Int, hole: Hole, limits: Limits, end: Int) -> Bool {
+  0 <= first <= end
+    and every start in 0..end { can_dig(hole, limits, start, end) == (first <= start) }
+}
+
+spec fn are_first_starts(firsts: [Size], hole: Hole, limits: Limits) -> Bool {
+  (every at, first in firsts { is_first_start(first, hole, limits, at + 1) })
+    and every at in 1..firsts.size { firsts[at - 1] <= firsts[at] }
+}
+
 // They're a minable layer, if their grade is high enough.
 spec fn is_candidate(hole: Hole, limits: Limits, start: Int, end: Int) -> Bool {
   start < end
-    and is_unbroken(hole, start, end)
+    and can_dig(hole, limits, start, end)
     and bottom_of(hole, end - 1) - top_of(hole, start) >= limits.min_thickness_cm
 }
 
