@@ -86,10 +86,19 @@ spec fn is_minable(layer: Layer, hole: Hole, limits: Limits) -> Bool {
     and -thickness < 2 * (layer.grade.units * thickness - phosphate) <= thickness
 }
 
-// A way to draw a hole's layers: from the top down, each is minable, and none shares an interval.
+// One layer may stop short of interval `end`, and the next begin at interval `start`. They share no
+// interval, and the parting between them is thick enough to strip or isn't wholly graded.
+spec fn can_part(hole: Hole, limits: Limits, end: Int, start: Int) -> Bool {
+  0 < end <= start < hole.intervals.size
+    and (limits.min_parting_cm is not some(least)
+      or hole.intervals[start].span.from_cm - hole.intervals[end - 1].span.to_cm >= least
+      or not is_continuous(hole.intervals[end - 1..start + 1]))
+}
+
+// A way to draw a hole's layers: from the top down, each is minable, and clear of the one above.
 spec fn is_way(layers: [Layer], hole: Hole, limits: Limits) -> Bool {
   (every layer in layers { is_minable(layer, hole, limits) })
-    and every i in 1..layers.size { layers[i - 1].end <= layers[i].start }
+    and every i in 1..layers.size { can_part(hole, limits, layers[i - 1].end, layers[i].start) }
 }
 
 spec data Worth { surplus: Int, thickness: Int, layer_count: Int }
@@ -124,20 +133,29 @@ pub spec fn is_best_way(layers: [Layer], hole: Hole, limits: Limits) -> Bool {
   }
 }
 
-// The harm: rock that could be mined as a layer isn't reported, even in part.
+// The harm: rock that could be mined as a layer isn't reported, even in part, though no layer that
+// is reported lies too near it.
 pub proof fn no_layer_is_missed(layers: [Layer], hole: Hole, limits: Limits, minable: Layer) {
   require is_best_way(layers, hole, limits) and is_minable(minable, hole, limits)
 
-  claim any layer in layers { layer.start < minable.end and minable.start < layer.end }
+  claim any layer in layers { is_in_the_way(layer, minable, hole, limits) }
 
   // Otherwise adding it would make a better way.
-  if layers.all(layer => layer.start >= minable.end or minable.start >= layer.end) {
+  if layers.all(layer => not is_in_the_way(layer, minable, hole, limits)) {
     at = layers.find_where(layer => layer.start >= minable.end) else layers.size
     more = layers[..at] + [minable] + layers[at..]
     layers_are_few(layers, hole, limits)
     prove is_way(more, hole, limits)
     prove worth_of(more, hole, limits).exceeds(worth_of(layers, hole, limits))
   }
+}
+
+// They overlap, or are nearer than the mine can strip.
+spec fn is_in_the_way(layer: Layer, other: Layer, hole: Hole, limits: Limits) -> Bool {
+  (layer.start < other.end and other.start < layer.end)
+    or (limits.min_parting_cm is not none
+      and not can_part(hole, limits, layer.end, other.start)
+      and not can_part(hole, limits, other.end, layer.start))
 }
 
 // The harm: a layer takes in rock that nobody has measured.
@@ -170,12 +188,13 @@ pub fn find(hole: Hole, limits: Limits) -> List<Layer> {
   claim never panics
   claim is_best_way(result, hole, limits)
 
-  choices = best_choices(hole, limits)
+  ends = last_ends(hole, limits)
+  choices = best_choices(hole, limits, ends)
   spec best = best_of(choices, choices.size)
   prove every other: List<Layer> {
     if is_way(other, hole, limits) { not worth_of(other, hole, limits).exceeds(best) }
   } by {
-    no_way_is_better(choices, hole, limits, other, choices.size)
+    no_way_is_better(choices, hole, limits, ends, other, choices.size)
   }
 
   var layers = List<Layer>(), end = hole.intervals.size
@@ -183,19 +202,19 @@ pub fn find(hole: Hole, limits: Limits) -> List<Layer> {
     spec above = best_of(choices, end)
     spec below = worth_of(layers, hole, limits)
 
-    invariant is_way(layers, hole, limits) and (layers.size == 0 or end <= layers[0].start)
+    invariant is_way(layers, hole, limits) and (layers.size == 0 or end <= ends[layers[0].start])
     invariant above.surplus + below.surplus == best.surplus
     invariant above.thickness + below.thickness == best.thickness
     invariant above.layer_count + below.layer_count == best.layer_count
 
-    prove is_best_choice(choices, hole, limits, end)
+    prove is_best_choice(choices, hole, limits, ends, end)
     if choices[end - 1].start is some(start) {
       proof surplus_adds_up(hole, limits, start, end)
       layers.insert(
         0,
         measure(hole, start, end, limits) else panic("the search only picks minable layers"),
       )
-      end = start
+      end = ends[start]
     } else {
       end -= 1
     }
@@ -266,8 +285,8 @@ fn Score.beats(self, other: Score) -> Bool {
   (@surplus, @thickness, -@layer_count) > (other.surplus, other.thickness, -other.layer_count)
 }
 
-// What's known at the top of an interval: the best score for the rock above it, and the surplus of
-// all the graded rock above it.
+// What's known at the top of an interval: the best score for the rock that's clear above it, and
+// the surplus of all the graded rock above it.
 data Top { depth: Int, best: Score, surplus: Int }
 
 // The score if a layer runs from here to `depth`, where the running surplus has reached `surplus`.
@@ -315,13 +334,37 @@ fn first_starts(hole: Hole, limits: Limits) -> List<Size> {
   firsts
 }
 
+// For each interval, returns how many from the top are left for other layers if one starts there.
+// The rest of those above it have to be stripped.
+fn last_ends(hole: Hole, limits: Limits) -> List<Size> {
+  claim never panics
+  claim are_last_ends(result, hole, limits)
+
+  intervals = hole.intervals
+  var ends = List<Size>(), end: Size = 0
+  for at, interval in intervals {
+    from_cm = interval.span.from_cm
+    if limits.min_parting_cm is some(least) and not hole.is_ungraded(from_cm - 1) {
+      while end < at and from_cm - intervals[end].span.to_cm >= least { end += 1 }
+    } else {
+      end = at
+    }
+
+    ends.push(end)
+  }
+
+  ends
+}
+
 // Returns a choice for each interval.
 //
 // One pass is enough, since of two places to start a layer, the same one is better wherever it
 // ends. A layer under the grade limit would lower the score, so none is picked.
-fn best_choices(hole: Hole, limits: Limits) -> List<Choice> {
+fn best_choices(hole: Hole, limits: Limits, ends: [Size]) -> List<Choice> {
+  proved require are_last_ends(ends, hole, limits)
+
   claim never panics
-  claim result.size == hole.intervals.size and are_best_choices(result, hole, limits)
+  claim result.size == hole.intervals.size and are_best_choices(result, hole, limits, ends)
 
   intervals = hole.intervals
   firsts = first_starts(hole, limits)
@@ -330,7 +373,7 @@ fn best_choices(hole: Hole, limits: Limits) -> List<Choice> {
   var untried: Size = 0
   for at, interval in intervals {
     invariant choices.size == at and tops.size == at
-    invariant are_best_choices(choices, hole, limits)
+    invariant are_best_choices(choices, hole, limits, ends)
     invariant surplus.abs() <= 10_000 * bottom_of(hole, at - 1)
       and best.is_within(bottom_of(hole, at - 1))
     invariant every top in tops {
@@ -343,7 +386,7 @@ fn best_choices(hole: Hole, limits: Limits) -> List<Choice> {
     invariant every i, top in tops {
       top.depth == top_of(hole, i)
         and top.surplus == running_surplus(hole, limits, i)
-        and top.best.worth() == best_of(choices, i)
+        and top.best.worth() == best_of(choices, ends[i])
         and top.best.surplus <= best.surplus
     }
 
@@ -353,7 +396,8 @@ fn best_choices(hole: Hole, limits: Limits) -> List<Choice> {
     }
 
     Span { from_cm, to_cm } = interval.span
-    tops.push(Top { depth: from_cm, best, surplus })
+    above = if ends[at] == 0 { Score {} } else { choices[ends[at] - 1].best }
+    tops.push(Top { depth: from_cm, best: above, surplus })
     choices.push(Choice { start: none, best })
 
     // If the best start is now too far up, those below it are tried again. They're all in one run

@@ -78,6 +78,18 @@ test "waste at a layer's top or bottom counts, and waste outside it doesn't" {
   expect layers_in([:graded(50, 40), :graded(50, 10), :graded(99, 19)], digging) == "0-100 at 25.00"
 }
 
+test "a parting may be of any thickness if a centimeter of it is ungraded" {
+  unknown = each(Bed.gap(1), Bed.ungraded(1))
+  expect layers_in(
+    [:graded(100, 30), :graded(5, 0), unknown, :graded(5, 0), :graded(100, 25)],
+    digging,
+  ) == "0-100 at 30.00, 111-211 at 25.00"
+
+  // Ungraded rock above or below the two beds makes no difference.
+  expect layers_in([unknown, :graded(100, 21), :graded(20, 0), :graded(100, 22), unknown], digging)
+    == "121-221 at 22.00"
+}
+
 // ## A slow model, which tries every way to draw layers, a centimeter at a time
 
 type Small = Int where 1 <= it <= 4
@@ -92,16 +104,20 @@ fn Way.comes_before(self, other: Way) -> Bool {
     < (-other.surplus, -other.thickness, other.layers.size, other.layers)
 }
 
-// `top` is the depth of the first bed.
-fn best_of_every_way(beds: [Bed], top: Int, limits: Limits) -> Way {
+// `top` is the depth of the first bed. `parting` is the rock between it and the layer above, if
+// there's such a layer and all of that rock is graded.
+fn best_of_every_way(beds: [Bed], top: Int, parting: Int?, limits: Limits) -> Way {
   if beds.is_empty() { return Way {} }
 
-  below = match beds[0] {
-    :graded(cm, _) | :ungraded(cm) | :gap(cm) => top + cm
+  var best = match beds[0] {
+    :graded(cm, _) =>
+      best_of_every_way(beds[1..], top + cm, parting.map(above => above + cm), limits)
+    :ungraded(cm) | :gap(cm) => best_of_every_way(beds[1..], top + cm, none, limits)
   }
 
-  var best = best_of_every_way(beds[1..], below, limits), centimeters = List<Int>()
-  var unbroken_waste = 0
+  if parting is some(cm) and limits.min_parting_cm is some(least) and cm < least { return best }
+
+  var centimeters = List<Int>(), unbroken_waste = 0
   for last, bed in beds {
     :graded(length, grade) = bed else break
     unbroken_waste = if grade < limits.min_grade { unbroken_waste + length } else { 0 }
@@ -113,7 +129,7 @@ fn best_of_every_way(beds: [Bed], top: Int, limits: Limits) -> Way {
     if thickness < limits.min_thickness_cm or surplus < 0 { continue }
 
     mean = centimeters.sum().mul_div(1, thickness, :half_up) else panic("a mean is small")
-    rest = best_of_every_way(beds[last + 1..], top + thickness, limits)
+    rest = best_of_every_way(beds[last + 1..], top + thickness, 0, limits)
     way = Way {
       surplus: surplus + rest.surplus,
       thickness: thickness + rest.thickness,
@@ -130,7 +146,7 @@ fn expect_best_way(beds: [Bed], limits: Limits) {
   layers = find(hole_of(beds), limits)
   found: List<(Int, Int, Int)> =
     layers.map(layer => (Int(layer.span.from_cm), Int(layer.span.to_cm), layer.grade.units))
-  expect found == best_of_every_way(beds, 0, limits).layers
+  expect found == best_of_every_way(beds, 0, none, limits).layers
 }
 
 type FewBeds = List<SmallBed> where it.size <= 9
@@ -141,6 +157,7 @@ test "no other way to draw the layers is better" (
   grade: SmallLimit,
   thickness: SmallLimit,
   waste: SmallLimit,
+  parting: SmallLimit,
 ) {
   limits = Limits { min_grade: Percent.units(grade - 1), min_thickness_cm: thickness }
   beds: List<Bed> = drawn.map(bed => match bed {
@@ -151,7 +168,11 @@ test "no other way to draw the layers is better" (
   })
 
   expect_best_way(beds, limits)
-  expect_best_way(beds, Limits { ..limits, max_waste_cm: waste - 1, min_parting_cm: 1 })
+  expect_best_way(beds, Limits {
+    ..limits,
+    max_waste_cm: waste - 1,
+    min_parting_cm: min(parting, waste),
+  })
 }
 
 // Generated holes seldom have ties. Here every grade is at the limit or next to it, so most do.
@@ -165,6 +186,29 @@ test "every hole of six thin beds gets the best way, with its ties settled" {
     :gap(1),
   ]
   limits = Limits { min_grade: 0.01, min_thickness_cm: each(1, 2, 3, 4) }
+  for number in 0..kinds.size.pow(6) {
+    expect_best_way(List.filled_by(6, i => kinds[number / kinds.size.pow(i) % kinds.size]), limits)
+  }
+}
+
+test "every hole of six thin beds gets the best way within the limits on waste and partings" {
+  set_time_limit(120s)
+  kinds: List<Bed> = [
+    :graded(1, 0.00),
+    :graded(1, 0.01),
+    :graded(1, 0.02),
+    :graded(2, 0.00),
+    :graded(1, 0.04),
+    :ungraded(1),
+  ]
+  (waste, parting) = each((0, 1), (1, 1), (1, 2), (2, 2), (2, 3), (3, 4))
+  limits = Limits {
+    min_grade: 0.01,
+    min_thickness_cm: each(1, 2, 3),
+    max_waste_cm: waste,
+    min_parting_cm: parting,
+  }
+
   for number in 0..kinds.size.pow(6) {
     expect_best_way(List.filled_by(6, i => kinds[number / kinds.size.pow(i) % kinds.size]), limits)
   }

@@ -878,21 +878,92 @@ test "a layer takes in no more unbroken waste than the mine does" with scenarios
     beds,
     "0 to 280 at 20.57, 100 of waste, open below (280, 0, 0.00)",
   )
+  expect_drawing(digging_limits, beds, "0 to 140 at 20.57, 50 of waste (140, 0, 0.00)")
   expect_drawing(limits_with("49", "30"), beds, "(0, 0)")
+}
+
+const one_bed = `{"hole":"KH-1","layers":[{"from_cm":1000,"to_cm":1305,"thickness_cm":305,"grade":29.83,"waste_cm":5,"open_above":true,"open_below":true}],"ore_cm":305,"strip_cm":1000,"strip_ratio":3.28}`
+
+const two_beds =
+  "1000 to 1150 at 30.00, open above; 1155 to 1305 at 30.00, open below (300, 1005, 3.35)"
+
+test "two beds are one layer while their parting is too thin to strip" with scenarios {
+  with_server(() => {
+    team = open_mine()
+    expect team.senior.put("/limits", digging_limits).status() == 200
+    report_beds(team, "KH-2", "150 at 30, 5 at 19.9, 150 at 30", top: 1_000)
+    expect accept(team.senior, "KH-2").status() == 200
+    expect team.geologist.get("/holes/KH-2/layers").body == one_bed.replace("KH-1", "KH-2")
+
+    expect team.senior.put("/limits", limits).status() == 200
+    expect drawing(team.geologist.get("/holes/KH-2/layers").body) == two_beds
+    expect drawing(team.geologist.get("/batches/KH-2/report").json_at("holes.0")) == two_beds
+  })
+}
+
+test "a parting may be just as thin as the mine strips" with scenarios {
+  expect_drawing(
+    digging_limits,
+    "150 at 30, 30 at 10, 150 at 30, 40 at 5",
+    "0 to 150 at 30.00; 180 to 330 at 30.00 (300, 30, 0.10)",
+  )
+  expect_drawing(
+    digging_limits,
+    "150 at 30, 29 at 10, 150 at 30, 40 at 5",
+    "0 to 329 at 28.24, 29 of waste (329, 0, 0.00)",
+  )
+}
+
+test "some ore may be stripped with a thin parting" with scenarios {
+  expect_drawing(
+    digging_limits,
+    "100 at 30, 25 at 0, 5 at 21, 100 at 30",
+    "0 to 100 at 30.00; 130 to 230 at 30.00, open below (200, 30, 0.15)",
+  )
+}
+
+test "a bed that lies too near a better one is given up" with scenarios {
+  expect_drawing(
+    digging_limits,
+    "100 at 21, 20 at 0, 100 at 22",
+    "120 to 220 at 22.00, open below (100, 120, 1.20)",
+  )
+}
+
+test "an ungraded parting keeps two layers apart until its retest is accepted" with scenarios {
+  apart =
+    "0 to 150 at 30.00, open below; 155 to 305 at 30.00, open above, open below (300, 5, 0.02)"
+  joined = "0 to 305 at 29.67, 5 of waste, open below (305, 0, 0.00)"
+  with_server(() => {
+    team = open_mine()
+    Team { senior, geologist, lab, .. } = team
+    expect senior.put("/limits", digging_limits).status() == 200
+    report_beds(team, "KH-2", "150 at 30, 5 at null, 150 at 30")
+    expect drawing(accept(senior, "KH-2").json_at("holes.0")) == apart
+
+    expect send_batch(geologist, "B2", "SAND KH-2@150 ORE").status() == 201
+    expect upload(lab, "B2", "0 10 30").status() == 204
+    expect drawing(geologist.get("/batches/B2/report").json_at("holes.0")) == joined
+    expect drawing(geologist.get("/holes/KH-2/layers").body) == apart
+
+    expect drawing(accept(senior, "B2").json_at("holes.0")) == joined
+    expect drawing(geologist.get("/holes/KH-2/layers").body) == joined
+  })
 }
 
 // The last build without those two limits wrote these files. They have the usual limits, and a hole
 // KH-1 with 150 at 30, 5 at 19.9 and 150 at 30 from 1,000 cm down, accepted in a batch B1.
 const old_limits: [(Str, [u8])] = embed "../test/old-limits/"
 
-const two_beds =
-  "1000 to 1150 at 30.00, open above; 1155 to 1305 at 30.00, open below (300, 1005, 3.35)"
-
 test "limits that were saved before open with the new two unset" with scenarios {
   with_old_data(old_limits, admin => {
     expect admin.get("/limits").body == limits
     expect drawing(admin.get("/holes/KH-1/layers").body) == two_beds
     expect drawing(admin.get("/batches/B1/report").json_at("holes.0")) == two_beds
+
+    expect admin.put("/limits", digging_limits).status() == 200
+    expect admin.get("/holes/KH-1/layers").body == one_bed
+    expect admin.get("/batches/B1/report").json_at("holes.0") == one_bed
   })
 }
 

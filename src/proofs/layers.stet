@@ -27,6 +27,21 @@ spec fn are_first_starts(firsts: [Size], hole: Hole, limits: Limits) -> Bool {
     and every at in 1..firsts.size { firsts[at - 1] <= firsts[at] }
 }
 
+spec fn is_last_end(last: Int, hole: Hole, limits: Limits, start: Int) -> Bool {
+  0 <= last <= start
+    and every end in 1..=start { can_part(hole, limits, end, start) == (end <= last) }
+}
+
+spec fn are_last_ends(ends: [Size], hole: Hole, limits: Limits) -> Bool {
+  ends.size == hole.intervals.size and every at, last in ends {
+    if hole.intervals[at].status is :accepted(_, _) {
+      is_last_end(last, hole, limits, at)
+    } else {
+      last <= at
+    }
+  }
+}
+
 // They're a minable layer, if their grade is high enough.
 spec fn is_candidate(hole: Hole, limits: Limits, start: Int, end: Int) -> Bool {
   start < end
@@ -59,9 +74,16 @@ spec fn best_of(choices: [Choice], count: Int) -> Worth {
   (choices.get(count - 1)?.best else Score {}).worth()
 }
 
-// The best layers above `start`, and then one from there to `end`.
-spec fn through(choices: [Choice], hole: Hole, limits: Limits, start: Int, end: Int) -> Worth {
-  above = best_of(choices, start)
+// The best layers that are clear above `start`, and then one from there to `end`.
+spec fn through(
+  choices: [Choice],
+  hole: Hole,
+  limits: Limits,
+  ends: [Size],
+  start: Int,
+  end: Int,
+) -> Worth {
+  above = best_of(choices, ends.get(start) else 0)
   Worth {
     surplus: above.surplus
       + running_surplus(hole, limits, end)
@@ -72,25 +94,31 @@ spec fn through(choices: [Choice], hole: Hole, limits: Limits, start: Int, end: 
 }
 
 // The choice for the first `end` intervals is one that can be made, and no other is better.
-spec fn is_best_choice(choices: [Choice], hole: Hole, limits: Limits, end: Int) -> Bool {
+spec fn is_best_choice(
+  choices: [Choice],
+  hole: Hole,
+  limits: Limits,
+  ends: [Size],
+  end: Int,
+) -> Bool {
   best = best_of(choices, end)
   is_reached = if choices.get(end - 1)?.start is some(start) {
     is_candidate(hole, limits, start, end)
-      and best == through(choices, hole, limits, start, end)
-      and best.surplus >= best_of(choices, start).surplus
+      and best == through(choices, hole, limits, ends, start, end)
+      and best.surplus >= best_of(choices, ends.get(start) else 0).surplus
   } else {
     best == best_of(choices, end - 1)
   }
 
   is_reached and not best_of(choices, end - 1).exceeds(best) and every start in 0..end {
     if is_candidate(hole, limits, start, end) {
-      not through(choices, hole, limits, start, end).exceeds(best)
+      not through(choices, hole, limits, ends, start, end).exceeds(best)
     }
   }
 }
 
-spec fn are_best_choices(choices: [Choice], hole: Hole, limits: Limits) -> Bool {
-  every end in 1..=choices.size { is_best_choice(choices, hole, limits, end) }
+spec fn are_best_choices(choices: [Choice], hole: Hole, limits: Limits, ends: [Size]) -> Bool {
+  every end in 1..=choices.size { is_best_choice(choices, hole, limits, ends, end) }
 }
 
 // How good a place this is to start a layer, wherever it ends.
@@ -124,20 +152,28 @@ proof fn surplus_adds_up(hole: Hole, limits: Limits, start: Int, end: Int) {
 }
 
 // No way to draw layers in the first `count` intervals is better than the search's.
-proof fn no_way_is_better(choices: [Choice], hole: Hole, limits: Limits, way: [Layer], count: Int) {
-  require 0 <= count <= choices.size and are_best_choices(choices, hole, limits)
+proof fn no_way_is_better(
+  choices: [Choice],
+  hole: Hole,
+  limits: Limits,
+  ends: [Size],
+  way: [Layer],
+  count: Int,
+) {
+  require are_last_ends(ends, hole, limits)
+  require 0 <= count <= choices.size and are_best_choices(choices, hole, limits, ends)
   require is_way(way, hole, limits) and (way.size == 0 or way[way.size - 1].end <= count)
   decreases count
 
   claim not worth_of(way, hole, limits).exceeds(best_of(choices, count))
 
   if count == 0 { return }
-  prove is_best_choice(choices, hole, limits, count)
+  prove is_best_choice(choices, hole, limits, ends, count)
   if way.last() is some(last) and last.end == count {
     surplus_adds_up(hole, limits, last.start, count)
-    no_way_is_better(choices, hole, limits, way[..way.size - 1], last.start)
+    no_way_is_better(choices, hole, limits, ends, way[..way.size - 1], ends[last.start])
   } else {
-    no_way_is_better(choices, hole, limits, way, count - 1)
+    no_way_is_better(choices, hole, limits, ends, way, count - 1)
   }
 }
 
