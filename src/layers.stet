@@ -312,6 +312,10 @@ fn first_starts(hole: Hole, limits: Limits) -> List<Size> {
   var firsts = List<Size>(), first: Size = 0
   var waste: Size = 0  // where the waste at that layer's bottom begins
   for at, interval in intervals {
+    invariant firsts.size == at and are_first_starts(firsts, hole, limits)
+    invariant first == (firsts.get(at - 1) else 0) and reaches_up_to(first, hole, limits, at)
+    invariant is_bottom_waste(waste, first, hole, limits, at)
+
     // No layer crosses a gap in the log, or an interval without a grade.
     if at > 0 and intervals[at - 1].span.to_cm != interval.span.from_cm {
       (first, waste) = (at, at)
@@ -323,11 +327,18 @@ fn first_starts(hole: Hole, limits: Limits) -> List<Size> {
     // A layer may start partway down a run of waste that's too thick to take whole.
     if limits.max_waste_cm is some(most) {
       while waste <= at and interval.span.to_cm - intervals[waste].span.from_cm > most {
+        invariant first >= (firsts.get(at - 1) else 0) and is_unbroken(hole, first, at + 1)
+        invariant has_thin_waste(hole, limits, first, at)
+        invariant first == 0 or not can_dig(hole, limits, first - 1, at + 1)
+        invariant is_bottom_waste(waste, first, hole, limits, at + 1)
+
         waste += 1
         first = waste
       }
     }
 
+    prove has_thin_waste(hole, limits, first, at + 1)
+    proof only_lower_starts_reach(first, hole, limits, at + 1)
     firsts.push(first)
   }
 
@@ -343,13 +354,24 @@ fn last_ends(hole: Hole, limits: Limits) -> List<Size> {
   intervals = hole.intervals
   var ends = List<Size>(), end: Size = 0
   for at, interval in intervals {
+    invariant ends.size == at and end == (ends.get(at - 1) else 0) and end <= at
+    invariant every i, last in ends { is_last_end(last, hole, limits, i) }
+    invariant end == 0 or can_part(hole, limits, end, at - 1)
+    invariant every i in end + 1..at { is_unbroken(hole, i - 1, i) and not has_gap_above(hole, i) }
+
     from_cm = interval.span.from_cm
     if limits.min_parting_cm is some(least) and not hole.is_ungraded(from_cm - 1) {
-      while end < at and from_cm - intervals[end].span.to_cm >= least { end += 1 }
+      while end < at and from_cm - intervals[end].span.to_cm >= least {
+        invariant end <= at and (end == 0 or can_part(hole, limits, end, at))
+
+        end += 1
+      }
     } else {
       end = at
     }
 
+    prove end == at or (is_unbroken(hole, end, at) and not has_gap_above(hole, at))
+    proof only_higher_ends_part(end, hole, limits, at)
     ends.push(end)
   }
 
@@ -376,6 +398,10 @@ fn best_choices(hole: Hole, limits: Limits, ends: [Size]) -> List<Choice> {
     invariant are_best_choices(choices, hole, limits, ends)
     invariant surplus.abs() <= 10_000 * bottom_of(hole, at - 1)
       and best.is_within(bottom_of(hole, at - 1))
+    invariant every i, choice in choices {
+      choice.best.is_within(bottom_of(hole, i)) and choice.best.surplus <= best.surplus
+    }
+
     invariant every top in tops {
       top.surplus.abs() <= 10_000 * top.depth
         and top.best.is_within(top.depth)
@@ -397,6 +423,7 @@ fn best_choices(hole: Hole, limits: Limits, ends: [Size]) -> List<Choice> {
 
     Span { from_cm, to_cm } = interval.span
     above = if ends[at] == 0 { Score {} } else { choices[ends[at] - 1].best }
+    prove bottom_of(hole, ends[at] - 1) <= from_cm and above.is_within(from_cm)
     tops.push(Top { depth: from_cm, best: above, surplus })
     choices.push(Choice { start: none, best })
 

@@ -3,7 +3,7 @@ import json { Json }
 import ./acceptance { earned }
 import ./batch { Batch, Core, Stage, code_of, is_code_of }
 import ./hole { Hole, SampleId, Span }
-import ./layers { Layer, Limits }
+import ./layers { Layer, Limits, Thickness }
 import ./quality
 import ./units { Depth, Percent }
 
@@ -79,17 +79,29 @@ spec fn HoleLayers.shows(self, name: Str, hole: Hole, limits: Limits) -> Bool {
 
 // The rock above the first of these layers, and between each of them and the next.
 spec fn rock_between(views: [LayerView]) -> Int {
+  claim result == (views.last()?.to_cm else 0) - views.sum(view => view.to_cm - view.from_cm)
+
   last = views.last() else return 0
   above = views[..views.size - 1]
   rock_between(above) + last.from_cm - (above.last()?.to_cm else 0)
+}
+
+// It's strip_cm / ore_cm to the nearest hundredth, and a half goes up.
+spec fn is_ratio_of(ratio: Ratio, strip_cm: Int, ore_cm: Int) -> Bool {
+  -ore_cm < 2 * (ratio.units * ore_cm - 100 * strip_cm) <= ore_cm
+}
+
+fn ratio_of(strip_cm: Depth, ore_cm: Thickness) -> Ratio {
+  claim is_ratio_of(result, strip_cm, ore_cm)
+
+  Ratio.units((200 * strip_cm + ore_cm) / (2 * ore_cm))
 }
 
 spec fn HoleLayers.adds_up(self) -> Bool {
   @ore_cm == @layers.sum(view => view.thickness_cm)
     and @strip_cm == rock_between(@layers)
     and if @strip_ratio is some(ratio) {
-      // It's strip_cm / ore_cm to the nearest hundredth, and a half goes up.
-      -@ore_cm < 2 * (ratio.units * @ore_cm - 100 * @strip_cm) <= @ore_cm
+      is_ratio_of(ratio, @strip_cm, @ore_cm)
     } else {
       @layers.size == 0
     }
@@ -104,8 +116,15 @@ pub fn HoleLayers.new(name: Str, hole: Hole, limits: Limits) -> HoleLayers {
 
   ore_cm = views.sum(view => view.thickness_cm)
   strip_cm = lowest.to_cm - ore_cm
-  strip_ratio = Ratio.units((200 * strip_cm + ore_cm) / (2 * ore_cm))
-  HoleLayers { hole: name, layers: views, ore_cm, strip_cm, strip_ratio }
+  prove every view in views { view.thickness_cm == view.to_cm - view.from_cm }
+  prove ore_cm == views.sum(view => view.to_cm - view.from_cm)
+  HoleLayers {
+    hole: name,
+    layers: views,
+    ore_cm,
+    strip_cm,
+    strip_ratio: ratio_of(strip_cm, ore_cm),
+  }
 }
 
 pub data Report {

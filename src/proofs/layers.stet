@@ -22,24 +22,51 @@ spec fn is_first_start(first: Int, hole: Hole, limits: Limits, end: Int) -> Bool
     and every start in 0..end { can_dig(hole, limits, start, end) == (first <= start) }
 }
 
+// A layer that stops short of `end` could start at `first`, but not one interval higher.
+spec fn reaches_up_to(first: Int, hole: Hole, limits: Limits, end: Int) -> Bool {
+  can_dig(hole, limits, first, end) and (first == 0 or not can_dig(hole, limits, first - 1, end))
+}
+
+proof fn only_lower_starts_reach(first: Int, hole: Hole, limits: Limits, end: Int) {
+  require reaches_up_to(first, hole, limits, end)
+
+  claim is_first_start(first, hole, limits, end)
+}
+
+// `intervals[waste..end]` are the run of waste at the bottom of `intervals[first..end]`.
+spec fn is_bottom_waste(waste: Int, first: Int, hole: Hole, limits: Limits, end: Int) -> Bool {
+  0 <= first <= waste
+    and is_all_waste(hole, limits, waste, end)
+    and (waste == first or not counts_as_waste(hole.intervals[waste - 1], limits))
+}
+
 spec fn are_first_starts(firsts: [Size], hole: Hole, limits: Limits) -> Bool {
   (every at, first in firsts { is_first_start(first, hole, limits, at + 1) })
     and every at in 1..firsts.size { firsts[at - 1] <= firsts[at] }
 }
 
+// If a layer can start here, the one above it may stop short of just the intervals down to `last`.
 spec fn is_last_end(last: Int, hole: Hole, limits: Limits, start: Int) -> Bool {
   0 <= last <= start
-    and every end in 1..=start { can_part(hole, limits, end, start) == (end <= last) }
+    and (not is_unbroken(hole, start, start + 1)
+      or every end in 1..=start { can_part(hole, limits, end, start) == (end <= last) })
+}
+
+proof fn only_higher_ends_part(last: Int, hole: Hole, limits: Limits, start: Int) {
+  require 0 <= last <= start < hole.intervals.size
+  require last == 0 or can_part(hole, limits, last, start)
+  require last == start
+    or (limits.min_parting_cm is some(least)
+      and top_of(hole, start) - bottom_of(hole, last) < least
+      and is_unbroken(hole, last, start)
+      and not has_gap_above(hole, start))
+
+  claim is_last_end(last, hole, limits, start)
 }
 
 spec fn are_last_ends(ends: [Size], hole: Hole, limits: Limits) -> Bool {
-  ends.size == hole.intervals.size and every at, last in ends {
-    if hole.intervals[at].status is :accepted(_, _) {
-      is_last_end(last, hole, limits, at)
-    } else {
-      last <= at
-    }
-  }
+  ends.size == hole.intervals.size
+    and every at, last in ends { is_last_end(last, hole, limits, at) }
 }
 
 // They're a minable layer, if their grade is high enough.
