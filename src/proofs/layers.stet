@@ -12,6 +12,22 @@ spec fn has_gap_above(hole: Hole, at: Int) -> Bool { bottom_of(hole, at - 1) != 
 spec fn top_of(hole: Hole, at: Int) -> Int { hole.intervals.get(at)?.span.from_cm else 0 }
 spec fn bottom_of(hole: Hole, at: Int) -> Int { hole.intervals.get(at)?.span.to_cm else 0 }
 
+// The interval that this centimeter is in, if it's logged.
+spec fn index_at(hole: Hole, cm: Int) -> Int {
+  claim if any interval in hole.intervals { interval.span.covers(cm) } {
+    0 <= result < hole.intervals.size and top_of(hole, result) <= cm < bottom_of(hole, result)
+  }
+
+  hole.intervals.find_where(interval => interval.span.covers(cm)) else 0
+}
+
+proof fn all_of_an_interval_is_waste(hole: Hole, limits: Limits, at: Int, cm: Int) {
+  require 0 <= at < hole.intervals.size and hole.intervals[at].span.covers(cm)
+  require has_waste_at(hole, limits, cm)
+
+  claim counts_as_waste(hole.intervals[at], limits)
+}
+
 // They're a minable layer, if they're thick enough and their grade is high enough.
 spec fn can_dig(hole: Hole, limits: Limits, start: Int, end: Int) -> Bool {
   is_unbroken(hole, start, end) and has_thin_waste(hole, limits, start, end)
