@@ -1,7 +1,7 @@
 // Runs the largest input that the limits allow through the built server: a batch of 1,000 samples
 // from 100 holes, each with 1,000 intervals, and every name and description at its longest. It then
 // kills the server, and checks that the report is still the same. On the way, it sends the widest
-// batch that has to be refused.
+// batch that has to be refused. Last, it times the report under limits on waste and partings.
 import exec
 import json
 import settings
@@ -110,6 +110,26 @@ fn try_too_many_holes(admin: web.Client) {
   if code != "too_many_holes" { panic("a batch with too many holes got {code}") }
 }
 
+// The quickest of three tries counts, since other tests share the machine.
+fn time_report(admin: web.Client, batch: Str, waste: Int, parting: Int, layer_count: Int) {
+  limits = json.object()
+    .put("min_grade", 20)
+    .put("min_thickness_cm", 100)
+    .put("max_waste_cm", waste)
+    .put("min_parting_cm", parting)
+  _ = call(admin, "PUT", "/limits", limits.finish())
+  for _ in 0..3 {
+    began = Clock.monotonic()
+    report = call(admin, "GET", "/batches/{batch}/report")
+    took = Clock.monotonic() - began
+    found = report.count(`"waste_cm"`)
+    if found != layer_count { panic("{waste} and {parting} give {found} layers") }
+    if took < 1s { return }
+  }
+
+  panic("with {waste} and {parting}, the report takes a second or more")
+}
+
 fn main() {
   var server = start()
   admin = log_in("admin")
@@ -148,5 +168,10 @@ fn main() {
   _ = exec.stop(server, :kill, 0s)
   server = start()
   if call(admin, "GET", "/batches/{name}/report") != report { panic("the report has changed") }
+
+  // These leave every bed, every other bed, and the top bed of each hole.
+  time_report(admin, name, 0, 1, 49_999)
+  time_report(admin, name, 1_000, 1_001, 25_000)
+  time_report(admin, name, 1_000_000, 1_000_000, 100)
   if exec.stop(server, :term, 10s) is not :exited(0) { panic("the server didn't stop cleanly") }
 }
