@@ -177,7 +177,6 @@ pub proof fn no_thick_waste_is_dug(layer: Layer, hole: Hole, limits: Limits, was
 
   claim if limits.max_waste_cm is some(most) { waste.to_cm - waste.from_cm <= most }
 
-  prove has_waste_at(hole, limits, waste.from_cm)
   prove has_waste_at(hole, limits, waste.to_cm - 1)
 
   upper = index_at(hole, waste.from_cm)
@@ -191,8 +190,6 @@ pub proof fn no_thick_waste_is_dug(layer: Layer, hole: Hole, limits: Limits, was
     prove hole.intervals[i].span.covers(cm) and waste.covers(cm)
     all_of_an_interval_is_waste(hole, limits, i, cm)
   }
-
-  prove is_all_waste(hole, limits, upper, lower + 1)
 }
 
 spec fn has_waste_at(hole: Hole, limits: Limits, cm: Int) -> Bool {
@@ -368,6 +365,8 @@ fn first_starts(hole: Hole, limits: Limits) -> List<Size> {
   for at, interval in intervals {
     invariant firsts.size == at and are_first_starts(firsts, hole, limits)
     invariant first == (firsts.get(at - 1) else 0) and reaches_up_to(first, hole, limits, at)
+
+    // Only this waste can add to the next interval's.
     invariant is_bottom_waste(waste, first, hole, limits, at)
 
     // No layer crosses a gap in the log, or an interval without a grade.
@@ -392,7 +391,6 @@ fn first_starts(hole: Hole, limits: Limits) -> List<Size> {
     }
 
     prove has_thin_waste(hole, limits, first, at + 1)
-    proof only_lower_starts_reach(first, hole, limits, at + 1)
     firsts.push(first)
   }
 
@@ -409,6 +407,8 @@ fn last_ends(hole: Hole, limits: Limits) -> List<Size> {
   var ends = List<Size>(), end: Size = 0
   for at, interval in intervals {
     invariant ends.size == at and end == (ends.get(at - 1) else 0) and end <= at
+
+    // Each answer so far is right, and the next begins from the last.
     invariant every i, last in ends { is_last_end(last, hole, limits, i) }
     invariant end == 0 or can_part(hole, limits, end, at - 1)
     invariant every i in end + 1..at { is_unbroken(hole, i - 1, i) and not has_gap_above(hole, i) }
@@ -470,10 +470,8 @@ fn best_choices(hole: Hole, limits: Limits, ends: [Size]) -> List<Choice> {
         and top.best.surplus <= best.surplus
     }
 
+    // `start` is the best one that's been tried and can reach the interval above.
     invariant is_best_start(start, tops, firsts.get(at - 1) else 0, untried)
-    invariant if start is some(chosen) {
-      bottom_of(hole, at - 1) - top_of(hole, chosen) >= limits.min_thickness_cm
-    }
 
     Span { from_cm, to_cm } = interval.span
     above = if ends[at] == 0 { Score {} } else { choices[ends[at] - 1].best }

@@ -117,7 +117,6 @@ pub fn HoleLayers.new(name: Str, hole: Hole, limits: Limits) -> HoleLayers {
   ore_cm = views.sum(view => view.thickness_cm)
   strip_cm = lowest.to_cm - ore_cm
   prove every view in views { view.thickness_cm == view.to_cm - view.from_cm }
-  prove ore_cm == views.sum(view => view.to_cm - view.from_cm)
   HoleLayers {
     hole: name,
     layers: views,
@@ -193,6 +192,8 @@ fn retests(name: Str, batch: Batch) -> List<Retest> {
     spec places = ungraded(batch, index)
 
     invariant found.size == places.size
+
+    // Each retest so far is for the next sample that earns no grade.
     invariant every i in 0..found.size { found[i].describes(name, batch, places[i]) }
 
     :core(Core { hole, span }) = sample.content else continue

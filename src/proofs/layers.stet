@@ -43,12 +43,6 @@ spec fn reaches_up_to(first: Int, hole: Hole, limits: Limits, end: Int) -> Bool 
   can_dig(hole, limits, first, end) and (first == 0 or not can_dig(hole, limits, first - 1, end))
 }
 
-proof fn only_lower_starts_reach(first: Int, hole: Hole, limits: Limits, end: Int) {
-  require reaches_up_to(first, hole, limits, end)
-
-  claim is_first_start(first, hole, limits, end)
-}
-
 // `intervals[waste..end]` are the run of waste at the bottom of `intervals[first..end]`.
 spec fn is_bottom_waste(waste: Int, first: Int, hole: Hole, limits: Limits, end: Int) -> Bool {
   0 <= first <= waste
