@@ -10,6 +10,12 @@ A senior geologist accepts the batch, and gets the layers and a list of samples 
 A failed blank holds the samples out to the nearest passing control on each side. A failed reference
 holds them out to the nearest passing reference, since a blank says nothing about calibration.
 
+Layers meet the mine's `min_grade` and `min_thickness_cm`. It may also set `max_waste_cm`, the most
+unbroken waste that it digs with a layer, and `min_parting_cm`, the least rock that it can strip from
+between two. Each layer shows its waste, and whether it's open, which means that the rock just above
+or below it has no grade. Each hole shows its ore, the rock to strip, and their ratio. NOTES.md has
+the exact rules.
+
 ## Running it
 
     stet build
@@ -28,6 +34,9 @@ Earlier versions let a passing blank end a failed reference's hold. A batch that
 as it was decided, and every other goes by today's rule. Once this version has accepted a batch, they
 won't start on its data, so take a backup first if you may want to go back.
 
+A version from before the limits on waste and partings won't start while those are set. Clear them
+before you go back to one.
+
 ## An example
 
 Depths are whole centimeters, and grades are percent P2O5 with up to two decimal places.
@@ -38,7 +47,7 @@ login() { curl -s 127.0.0.1:8080/login --json "$1" | sed 's/.*"token":"\([^"]*\)
 
 admin=$(login '{"name":"admin","password":"a long password"}')
 call $admin POST /accounts '{"name":"lab","password":"another password","role":"laboratory"}'
-call $admin PUT /limits '{"min_grade":20,"min_thickness_cm":100}'
+call $admin PUT /limits '{"min_grade":20,"min_thickness_cm":100,"max_waste_cm":50,"min_parting_cm":30}'
 call $admin POST /materials '{"name":"SAND","expected":{"type":"blank","max_grade":0.1}}'
 call $admin POST /materials '{"name":"ORE","expected":{"type":"reference","grade":30,"tolerance":0.5}}'
 
@@ -65,8 +74,12 @@ call $admin POST /batches/B1/accept
 The blank failed, so the sample between it and the passing reference is held:
 
 ```json
-{"batch":"B1","stage":"accepted","limits":{"min_grade":20.00,"min_thickness_cm":100},
- "holes":[{"hole":"KH-1","layers":[{"from_cm":1200,"to_cm":1320,"thickness_cm":120,"grade":28.00}]}],
+{"batch":"B1","stage":"accepted",
+ "limits":{"min_grade":20.00,"min_thickness_cm":100,"max_waste_cm":50,"min_parting_cm":30},
+ "holes":[{"hole":"KH-1",
+   "layers":[{"from_cm":1200,"to_cm":1320,"thickness_cm":120,"grade":28.00,
+              "waste_cm":0,"open_above":true,"open_below":true}],
+   "ore_cm":120,"strip_cm":1200,"strip_ratio":10.00}],
  "retest":[{"code":"B1-0004","hole":"KH-1","from_cm":1320,"to_cm":1400,"reason":"held","failed_control":"B1-0005"}]}
 ```
 
@@ -86,7 +99,7 @@ can, and an admin all that a senior can. Only a laboratory can use `/lab`.
 | `POST /holes`, `POST /holes/:name/intervals` | geologist | Adds a hole; adds to its log |
 | `DELETE /holes/:name/intervals/:from_cm` | geologist | Removes an interval that was logged by mistake |
 | `GET /holes/:name` | geologist | The log. Each interval is `unsampled`, `sent`, `retest` or `accepted` |
-| `GET /holes/:name/layers` | geologist | The layers, from accepted grades alone |
+| `GET /holes/:name/layers` | geologist | The layers and stripping, from accepted grades alone |
 | `POST /batches` | geologist | Sends a batch, and returns the code for each bag |
 | `GET /batches/:name` | geologist | Its history, and each sample's result and check |
 | `GET /batches/:name/report` | geologist | The layers and retests. Before acceptance, it's a preview |
@@ -118,10 +131,18 @@ replies with the whole log as it is now.
   never both. A retest has its sample's code and depths, and the true reason. If it's held, it names
   the nearest control before it that holds it, or if there's none, the nearest after it that does.
 - Each layer in a report, or in a hole's list, is continuous, has a grade for every centimeter, and
-  meets both limits before rounding. Its grade is weighted by length, to the nearest hundredth.
-- A hole's layers share no interval, and no other way to draw them is better: by phosphate above the
-  limit, then thickness, then fewest layers. So any layer that could be mined overlaps one that's
-  reported. The search never panics.
+  meets the grade and thickness limits before rounding. Its grade is weighted by length, to the
+  nearest hundredth.
+- While the limits on waste and partings are set, no layer has more unbroken waste than the mine
+  takes, and no wholly graded parting between two layers is thinner than it strips.
+- A hole's layers share no interval, and no other way to draw them that keeps every limit is better:
+  by phosphate above the limit, then thickness, then fewest layers. So any layer that could be mined
+  overlaps one that's reported, or is parted from one by graded rock that's too thin to strip. The
+  search never panics.
+- A layer's `waste_cm` is all of its waste, and it's open on a side just when the next centimeter
+  there has no grade and isn't above the surface. A hole's `ore_cm` is its layers' thicknesses, and
+  its `strip_cm` is the rock above and between them. Their ratio is rounded half up, and is left out
+  just when there are no layers.
 - When a laboratory reads a batch or uploads to it, the reply or refusal depends on nothing saved but
   whether the batch is its own, how many bags it has and whether it's waiting. Its list names only
   its own waiting batches.
@@ -157,10 +178,14 @@ search for layers, they don't rule out a panic, which fails the request and save
   compared with a model that tries every way.
 - That data from before the rule changed still opens, and that its batches are read as they should be.
   test/old-data has a folder that the last such version wrote.
+- That limits from before there were any on waste and partings still open, with those two unset.
+  test/old-limits has such a folder.
+- Which limits are taken, and which are refused.
 - Who may read each route, and the replies that aren't named above.
 - That any account can be shut out, that a write is refused if a field is left out, and that a write
   to a hole or a batch can be repeated.
 - That nothing else gives a control or a decision away to a laboratory, such as its list of batches
   or another route's refusal. Two servers whose bags or decisions differ have to send it the same
   bytes. How long a reply takes isn't compared.
-- Requests that race, crashes and disk faults during acceptance, and the largest batch.
+- Requests that race, crashes and disk faults during acceptance, and the largest batch, whose report
+  has to take under a second.
