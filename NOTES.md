@@ -2,7 +2,10 @@
 
 ## Open questions about the spec
 
-None.
+- Should there be a way to move a contact beside an interval that's sent or accepted? The ticket on
+  corrections makes no exception for one, but moving it would break rules 3, 7 and 8: a result would
+  stand for rock that wasn't in its bag. So such a correction gets 409. A sent interval can be moved
+  once its batch is canceled, and an accepted one never can.
 
 ## Rules that must always hold
 
@@ -26,11 +29,22 @@ None.
 13. While `max_waste_cm` and `min_parting_cm` are set, no layer has more unbroken waste than the mine
     takes, and no wholly graded parting between two layers is thinner than it strips.
 14. No way to draw a hole that keeps every limit is better than the one reported.
+15. A correction is made whole, or changes nothing.
+16. Two intervals that touched before a correction still touch after it.
+17. A correction changes no interval but the one that's named and the neighbors that touched it.
 
 ## Other rules
 
 - A sample is one whole logged interval. An interval includes its top and stops short of its bottom.
 - An interval is in one open batch at a time, and can't be removed while it is, or once it's accepted.
+- A correction gives an interval new depths and rock. Where an end moves, so does the end of a
+  neighbor that touched it there. Each interval keeps its place in the log, status, code and grade.
+- A correction is refused if it would leave a neighbor under 1 cm thick, or run into or past one that
+  it didn't touch. It may come to touch one.
+- Any interval's rock can be corrected. A correction is refused if it would move either end of an
+  interval that's sent or accepted, whether that's the one named or its neighbor.
+- An interval that's marked for a retest can be moved. Its old batch, and that batch's report, still
+  list the depths that were sent.
 - A grade is percent P2O5, from 0 to 100, with at most two decimal places. Nothing is converted.
 - A failed blank holds every drill sample out to the nearest passing control on each side, of either
   kind. A failed reference holds them out to the nearest passing reference, of any material. A blank
