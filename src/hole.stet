@@ -35,9 +35,12 @@ pub proof fn no_depth_is_logged_twice(hole: Hole, upper: Int, lower: Int, cm: In
   claim not (hole.intervals[upper].span.covers(cm) and hole.intervals[lower].span.covers(cm))
 }
 
+// Each grade is still at just the same depths, whatever the rock there is now called.
 pub spec fn Hole.has_grades_of(self, earlier: Hole) -> Bool {
-  every interval in earlier.intervals {
-    if interval.status is :accepted(_, _) { @intervals.has(interval) }
+  every was in earlier.intervals {
+    if was.status is :accepted(_, _) {
+      any now in @intervals { now.span == was.span and now.status == was.status }
+    }
   }
 }
 
@@ -107,6 +110,13 @@ pub fn Hole.status_at(self, span: Span) -> Status? {
   if interval.span == span { interval.status } else { none }
 }
 
+// Like `has`, but the rock may have another name.
+pub fn Hole.keeps(self, was: Interval) -> Bool {
+  claim result == any now in @intervals { now.span == was.span and now.status == was.status }
+
+  @status_at(was.span) == was.status
+}
+
 // Like `find`, for an interval that may be sent or removed.
 fn Hole.find_free(self, from_cm: Int) -> Size {
   at = @find(from_cm) else fail LogError.not_logged
@@ -159,6 +169,7 @@ pub spec fn Hole.is_settled(self, earlier: Hole, batch: Str, grades: [Grade?]) -
 // Takes out an interval that was logged by mistake.
 pub fn Hole.remove(edit self, from_cm: Int) {
   claim @has_grades_of(old self)
+  claim if fails { @intervals == old @intervals }
   claim if succeeds {
     any at, interval in old @intervals {
       interval.span.from_cm == from_cm

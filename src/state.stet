@@ -202,7 +202,7 @@ fn adds_step(was: Batch?, now: Batch, by: Str, at: Moment) -> Bool {
 fn keeps_grades(earlier: Hole, later: Hole) -> Bool {
   claim result == later.has_grades_of(earlier)
 
-  earlier.intervals.all(interval => interval.status is not :accepted(_, _) or later.has(interval))
+  earlier.intervals.all(interval => interval.status is not :accepted(_, _) or later.keeps(interval))
 }
 
 // Whether an accepted batch has a sample from just this depth of this hole, which passed with the
@@ -241,7 +241,9 @@ fn State.marks_follow(self, hole: Str, earlier: Hole, later: Hole) -> Bool {
   later.intervals.all(interval => interval.status is not :sent(_) or @is_waiting(hole, interval))
     and every at, interval in earlier.intervals {
       // Most intervals are still where they were, which is the quickest thing to test.
-      later.intervals.get(at) == interval or not @is_waiting(hole, interval) or later.has(interval)
+      later.intervals.get(at) == interval
+        or not @is_waiting(hole, interval)
+        or later.keeps(interval)
     }
 }
 

@@ -164,12 +164,12 @@ test "a hole is never removed, and an accepted grade never changes" {
   expect broken_rule(start, :admin, state => state.holes.put("H", Hole())) == rule
   expect broken_rule(start, :admin, state => state.holes.remove("H")) == rule
 
-  // The interval keeps its top, and gets another grade or another bottom.
-  for (to_cm, grade) in [(50, 2_900), (51, 2_800)] {
+  // The interval gets another grade, another bottom or another top.
+  for (from_cm, to_cm, grade) in [(0, 50, 2_900), (0, 51, 2_800), (1, 50, 2_800)] {
     status: hole.Status =
       :accepted(hole.SampleId { batch: "B1", index: 1 }, units.Percent.units(grade))
     var log = Hole()
-    log.log([Interval { span: hole.Span { from_cm: 0, to_cm }, rock: "phosphate", status }])
+    log.log([Interval { span: hole.Span { from_cm, to_cm }, rock: "phosphate", status }])
     expect broken_rule(start, :admin, state => state.holes.put("H", log)) == rule
   }
 }
@@ -216,9 +216,19 @@ test "an interval is marked as sent just while it's in an open batch" {
   expect rule_broken_by_log(stage, []) == rule
   expect rule_broken_by_log(stage, [(0, 50, :unsampled)]) == rule
   expect rule_broken_by_log(stage, [(0, 51, own)]) == rule
+  expect rule_broken_by_log(stage, [(1, 50, own)]) == rule
   for stray in [own, mark("B1", 0), mark("B1", 3), mark("B2", 1)] {
     expect rule_broken_by_log(stage, [(0, 50, own), (50, 90, stray)]) == rule
   }
+}
+
+test "the rock of an interval that's sent or accepted may be renamed" {
+  stage = each(Stage.at_lab, Stage.reported, Stage.accepted)
+  var start = with_batch(stage), log = Hole()
+  if stage is :accepted { give_grade(edit start, 28) }
+  saved = start.holes.get("H") else panic("it has that hole")
+  log.log([Interval { ..saved.intervals[0], rock: "marl" }])
+  expect broken_rule(start, :geologist, state => state.holes.put("H", log)) is none
 }
 
 test "a batch's history says who took each step, and when" {
