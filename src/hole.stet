@@ -51,7 +51,17 @@ pub spec fn Hole.names(self, batch: Str, index: Int) -> Bool {
   }
 }
 
-pub type LogError = overlaps(Span, Span) | too_long | not_logged | already_sent | already_accepted
+// The last four refuse a correction, and hold the depths of the interval that's in its way.
+pub type LogError =
+  | overlaps(Span, Span)
+  | too_long
+  | not_logged
+  | already_sent
+  | already_accepted
+  | runs_into(Span)
+  | squeezes_out(Span)
+  | moves_sent(Span)
+  | moves_accepted(Span)
 
 // Adds all of these intervals, which may be in any order, or none of them.
 pub fn Hole.log(edit self, new: [Interval]) {
@@ -178,4 +188,47 @@ pub fn Hole.remove(edit self, from_cm: Int) {
   }
 
   _ = @intervals.remove(@find_free(from_cm))
+}
+
+// Gives the interval that begins at this depth new depths and rock. A neighbor that touched it
+// follows the end that it touched.
+pub fn Hole.correct(edit self, from_cm: Int, span: Span, rock: Rock) {
+  at = @find(from_cm) else fail LogError.not_logged
+  was = @intervals[at].span
+  var corrected = copy @intervals
+  corrected[at].move_to(span.from_cm, span.to_cm)
+  corrected[at].rock = rock
+
+  if @intervals.get(at - 1)?.span is some(above) {
+    if above.to_cm == was.from_cm {
+      corrected[at - 1].move_to(above.from_cm, span.from_cm)
+    } else if above.to_cm > span.from_cm {
+      fail LogError.runs_into(above)
+    }
+  }
+
+  if @intervals.get(at + 1)?.span is some(below) {
+    if below.from_cm == was.to_cm {
+      corrected[at + 1].move_to(span.to_cm, below.to_cm)
+    } else if below.from_cm < span.to_cm {
+      fail LogError.runs_into(below)
+    }
+  }
+
+  @intervals = corrected
+}
+
+// A result is for just the rock that was in the bag, so an interval that has one, or is waiting for
+// one, stays where it is.
+fn Interval.move_to(edit self, from_cm: Depth, to_cm: Depth) {
+  if from_cm >= to_cm { fail LogError.squeezes_out(@span) }
+
+  span = Span { from_cm, to_cm }
+  if span == @span { return }
+
+  match @status {
+    :unsampled | :retest(_) => @span = span
+    :sent(_) => fail LogError.moves_sent(@span)
+    :accepted(_, _) => fail LogError.moves_accepted(@span)
+  }
 }

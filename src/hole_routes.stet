@@ -16,6 +16,7 @@ pub fn add_routes(edit router: http.Router<Text>) {
   router.read("GET /holes", list_holes)
   router.read("GET /holes/:name", show_hole)
   router.write("POST /holes/:name/intervals", log_intervals)
+  router.write("PUT /holes/:name/intervals/:from_cm", correct_interval)
   router.write("DELETE /holes/:name/intervals/:from_cm", remove_interval)
 }
 
@@ -80,9 +81,9 @@ fn show_hole(_: Geologist, request: Request, name: Str) -> HoleView {
 data NewInterval is Json { from_cm: Depth, to_cm: Depth, rock: Rock }
   where from_cm < to_cm, "to_cm must be deeper than from_cm"
 
-fn NewInterval.unsampled(self) -> Interval {
-  Interval { span: Span { from_cm: @from_cm, to_cm: @to_cm }, rock: @rock }
-}
+fn NewInterval.span(self) -> Span { Span { from_cm: @from_cm, to_cm: @to_cm } }
+
+fn NewInterval.unsampled(self) -> Interval { Interval { span: @span(), rock: @rock } }
 
 data NewIntervals is Json { intervals: List<NewInterval> }
 
@@ -101,6 +102,22 @@ fn log_intervals(by: Geologist, request: Request, name: Str, new: NewIntervals) 
   saved = database.state().holes.get(name) else panic("a hole is never removed")
   response = Created(hole_view(name, saved)).respond()
   if written.is_repeat { response.as_repeat() } else { response }
+}
+
+fn correct_interval(
+  by: Geologist,
+  request: Request,
+  name: Str,
+  from_cm: Depth,
+  new: NewInterval,
+) -> Response {
+  database.write(request, by.caller, (state, tx) => {
+    require_role(tx, :geologist)
+    var hole = error.found(state.holes.get(name))
+    hole.correct(from_cm, new.span(), new.rock) catch e { fail refusal(e) }
+    state.holes.put(name, hole)
+    http.empty(204)
+  })
 }
 
 fn remove_interval(by: Geologist, request: Request, name: Str, from_cm: Depth) -> Response {
@@ -123,5 +140,21 @@ pub fn refusal(reason: LogError) -> error.Error {
     :not_logged => error.new(404, "No interval begins at that depth.", code: "not_found")
     :already_sent => error.conflict("That interval is in a batch.", code: "already_sent")
     :already_accepted => error.conflict("That interval has a grade.", code: "already_accepted")
+    :runs_into(span) => error.conflict(
+      "That would run into or past the interval at {span.from_cm} to {span.to_cm} cm.",
+      code: "overlap",
+    )
+    :squeezes_out(span) => error.conflict(
+      "That would leave the interval at {span.from_cm} to {span.to_cm} cm less than 1 cm thick.",
+      code: "too_thin",
+    )
+    :moves_sent(span) => error.conflict(
+      "The interval at {span.from_cm} to {span.to_cm} cm is in a batch, so its ends can't move.",
+      code: "already_sent",
+    )
+    :moves_accepted(span) => error.conflict(
+      "The interval at {span.from_cm} to {span.to_cm} cm has a grade, so its ends can't move.",
+      code: "already_accepted",
+    )
   }
 }

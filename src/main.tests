@@ -1023,6 +1023,224 @@ test "an upload that races a cancel is kept just if it was confirmed" with scena
   })
 }
 
+// ## Correcting an interval
+
+fn new_interval(from_cm: Int, to_cm: Int, rock: Str) -> Text {
+  json.object().put("from_cm", from_cm).put("to_cm", to_cm).put("rock", rock).finish()
+}
+
+// Corrects the interval of KH-1 that begins at the depth `at`.
+fn correct(geologist: TestClient, at: Int, from_cm: Int, to_cm: Int, rock: Str) -> Reply {
+  geologist.put("/holes/KH-1/intervals/{at}", new_interval(from_cm, to_cm, rock))
+}
+
+// A hole's depths and rock, as in "0-100 marl, 100-250 clay".
+fn beds_in_log(geologist: TestClient, hole: Str = "KH-1") -> Text {
+  log = json.parse(geologist.get("/holes/{hole}").body)
+  beds = log.at("intervals").items().map(bed => {
+    "{bed.at("from_cm").int()}-{bed.at("to_cm").int()} {bed.at("rock").text()}"
+  })
+
+  beds.join(", ")
+}
+
+const four_beds = "0-100 marl, 100-250 sandy phosphate, 250-300 clay, 400-500 limestone"
+
+// KH-1 has those four beds, and nothing has been sent.
+fn with_four_beds(scenario: fn(Team)) {
+  with_server(() => {
+    team = add_team()
+    for material in [sand, ore] {
+      expect team.senior.post("/materials", material).status() == 201
+    }
+
+    expect team.senior.put("/limits", limits).status() == 200
+    add_hole(team.geologist, "KH-1", 0)
+    beds = [
+      new_interval(0, 100, "marl"),
+      new_interval(100, 250, "sandy phosphate"),
+      new_interval(250, 300, "clay"),
+      new_interval(400, 500, "limestone"),
+    ]
+
+    body = "\{\"intervals\":[{beds.join(",")}]}"
+    expect team.geologist.post("/holes/KH-1/intervals", body).status() == 201
+    scenario(team)
+  })
+}
+
+test "a rock is renamed, and the same correction again changes nothing" with scenarios {
+  with_four_beds(team => {
+    log = team.geologist.get("/holes/KH-1").body
+    for _ in 0..2 {
+      expect correct(team.geologist, 100, 100, 250, "coprolitic phosphate").status() == 204
+      expect team.geologist.get("/holes/KH-1").body == log.replace("sandy", "coprolitic")
+    }
+  })
+}
+
+test "a correction outlasts a restart, and can be repeated with its key" with scenarios {
+  corrected = "0-90 marl, 90-270 sandy phosphate, 270-300 clay, 400-500 limestone"
+  with_four_beds(team => {
+    keyed = with_key(team.geologist, "contacts")
+    expect correct(keyed, 100, 90, 270, "sandy phosphate").status() == 204
+    expect beds_in_log(team.geologist) == corrected
+
+    kill()
+    start([])
+    expect beds_in_log(team.geologist) == corrected
+    expect correct(keyed, 100, 90, 270, "sandy phosphate").status() == 204
+    expect correct(team.geologist, 100, 90, 270, "sandy phosphate").status() == 404
+    expect beds_in_log(team.geologist) == corrected
+  })
+}
+
+fn expect_correction(at: Int, from_cm: Int, to_cm: Int, rock: Str, spans: Str) {
+  [marl, phosphate, clay, limestone] = spans.words().list() else panic("there are four beds")
+  with_four_beds(team => {
+    expect correct(team.geologist, at, from_cm, to_cm, rock).status() == 204
+    expect beds_in_log(team.geologist)
+      == "{marl} marl, {phosphate} sandy phosphate, {clay} clay, {limestone} limestone"
+  })
+}
+
+test "a neighbor follows the end that it touched, until it's 1 cm thick" with scenarios {
+  expect_correction(100, 120, 200, "sandy phosphate", "0-120 120-200 200-300 400-500")
+  expect_correction(100, 1, 299, "sandy phosphate", "0-1 1-299 299-300 400-500")
+  expect_correction(0, 20, 100, "marl", "20-100 100-250 250-300 400-500")
+}
+
+test "a neighbor that didn't touch stays where it is, and may be reached" with scenarios {
+  expect_correction(250, 250, 400, "clay", "0-100 100-250 250-400 400-500")
+  expect_correction(400, 310, 320, "limestone", "0-100 100-250 250-300 310-320")
+}
+
+test "a correction that a neighbor has no room for changes nothing, and says why" with scenarios {
+  with_four_beds(team => {
+    for (at, from_cm, to_cm, code, why) in [
+      (100, 0, 250, "too_thin", "leave the interval at 0 to 100 cm less than 1 cm thick"),
+      (100, 90, 300, "too_thin", "leave the interval at 250 to 300 cm less than 1 cm thick"),
+      (250, 240, 401, "overlap", "run into or past the interval at 400 to 500 cm"),
+      (400, 299, 500, "overlap", "run into or past the interval at 250 to 300 cm"),
+      (250, 600, 700, "overlap", "run into or past the interval at 400 to 500 cm"),
+    ] {
+      refused = correct(team.geologist, at, from_cm, to_cm, "chert")
+      expect refused.status() == 409 and refused.text_at("error") == code
+      expect refused.text_at("message") == "That would {why}."
+      expect beds_in_log(team.geologist) == four_beds
+    }
+  })
+}
+
+test "a rock is renamed after its sample has gone, and its results don't change" with scenarios {
+  paths = ["/holes/KH-1/layers", "/batches/B1", "/batches/B1/report"]
+  with_four_beds(team => {
+    Team { senior, geologist, lab, .. } = team
+    expect send_batch(geologist, "B1", "KH-1@100 SAND ORE").status() == 201
+    expect correct(geologist, 100, 100, 250, "phosphatic sand").status() == 204
+    expect geologist.get("/holes/KH-1").json_at("intervals.1")
+      == `{"from_cm":100,"to_cm":250,"rock":"phosphatic sand","status":"sent","code":"B1-0001"}`
+
+    expect upload(lab, "B1", "30 0 30").status() == 204
+    expect layers_in(accept(senior, "B1")) == "100 to 250 at 30.00"
+    before = paths.map(path => geologist.get(path).body)
+    expect correct(geologist, 100, 100, 250, "coprolitic phosphate").status() == 204
+    expect geologist.get("/holes/KH-1").json_at("intervals.1")
+      == `{"from_cm":100,"to_cm":250,"rock":"coprolitic phosphate","status":"accepted","code":"B1-0001","grade":30.00}`
+    expect paths.map(path => geologist.get(path).body) == before
+  })
+}
+
+test "neither end of a sent or accepted interval moves, even for a neighbor" with scenarios {
+  stage = each("at_lab", "reported", "accepted")
+  (code, why) = if stage == "accepted" {
+    ("already_accepted", "has a grade")
+  } else {
+    ("already_sent", "is in a batch")
+  }
+
+  with_four_beds(team => {
+    Team { senior, geologist, lab, .. } = team
+    expect send_batch(geologist, "B1", "KH-1@100 SAND ORE").status() == 201
+    if stage != "at_lab" { expect upload(lab, "B1", "30 0 30").status() == 204 }
+    if stage == "accepted" { expect accept(senior, "B1").status() == 200 }
+
+    log = geologist.get("/holes/KH-1").body
+    for (at, from_cm, to_cm) in [
+      (100, 99, 250),
+      (100, 101, 250),
+      (100, 100, 249),
+      (100, 100, 251),
+      (0, 0, 99),
+      (0, 0, 101),
+      (250, 249, 300),
+      (250, 251, 300),
+    ] {
+      refused = correct(geologist, at, from_cm, to_cm, "chert")
+      expect refused.status() == 409 and refused.text_at("error") == code
+      expect refused.text_at("message")
+        == "The interval at 100 to 250 cm {why}, so its ends can't move."
+      expect geologist.get("/holes/KH-1").body == log
+    }
+
+    // Its neighbors' other ends are free.
+    expect correct(geologist, 0, 10, 100, "chert").status() == 204
+    expect correct(geologist, 250, 250, 310, "clay").status() == 204
+    expect beds_in_log(geologist)
+      == "10-100 chert, 100-250 sandy phosphate, 250-310 clay, 400-500 limestone"
+  })
+}
+
+test "an interval is moved before its retest, and its old batch keeps the old depths"
+    with scenarios {
+  with_four_beds(team => {
+    Team { senior, geologist, .. } = team
+    expect send_batch(geologist, "B1", "KH-1@100 SAND ORE").status() == 201
+    expect cancel(senior, "B1").status() == 204
+    expect correct(geologist, 100, 100, 260, "sandy phosphate").status() == 204
+    expect beds_in_log(geologist) == four_beds.replace("250", "260")
+    expect geologist.get("/holes/KH-1").json_at("intervals.1")
+      == `{"from_cm":100,"to_cm":260,"rock":"sandy phosphate","status":"retest","code":"B1-0001"}`
+
+    expect send_batch(geologist, "B2", "KH-1@100 SAND ORE").json_at("samples.0")
+      == `{"code":"B2-0001","hole":"KH-1","from_cm":100,"to_cm":260}`
+    expect geologist.get("/batches/B1").json_at("samples.0")
+      == `{"code":"B1-0001","hole":"KH-1","from_cm":100,"to_cm":250}`
+  })
+}
+
+test "moving a held interval doesn't change its batch's report" with scenarios {
+  with_server(() => {
+    Team { senior, geologist, .. } = open_mine_with_results()
+    report = accept(senior, "B1").body
+    expect correct(geologist, 100, 100, 160, "marl").status() == 204
+    expect beds_in_log(geologist).contains("100-160 marl, 160-200 phosphate")
+    expect grades_in_log(geologist) == log_after_b1
+    expect geologist.get("/batches/B1/report").body == report
+  })
+}
+
+test "a correction needs a good body, a logged interval and a geologist" with scenarios {
+  with_four_beds(team => {
+    Team { geologist, lab, .. } = team
+    for (from_cm, to_cm) in [(250, 250), (-1, 250), (100, 1_000_001)] {
+      expect correct(geologist, 100, from_cm, to_cm, "sandy phosphate").status() == 400
+    }
+
+    for rock in ["", " ", "x".repeat(201)] {
+      expect correct(geologist, 100, 100, 250, rock).status() == 400
+    }
+
+    expect geologist.put("/holes/KH-1/intervals/100", `{"from_cm":100,"rock":"chert"}`).status()
+      == 400
+    expect correct(geologist, 150, 100, 250, "chert").status() == 404
+    expect geologist.put("/holes/KH-9/intervals/100", new_interval(100, 250, "chert")).status()
+      == 404
+    expect correct(lab, 100, 100, 250, "chert").status() == 403
+    expect beds_in_log(geologist) == four_beds
+  })
+}
+
 // ## A failed reference
 
 const low = `{"name":"LOW","expected":{"type":"reference","grade":15.00,"tolerance":0.30}}`
