@@ -436,6 +436,7 @@ fn try_bad_uploads(outsider: TestClient) {
 
 fn try_staff_routes(lab: TestClient) {
   expect lab.delete("/holes/KH-1/intervals/0").status() == 403
+  expect correct(lab, 0, 0, 60, "marl").status() == 403
   expect accept(lab, "B1").status() == 403 and cancel(lab, "B1").status() == 403
 }
 
@@ -1241,6 +1242,57 @@ test "a correction needs a good body, a logged interval and a geologist" with sc
   })
 }
 
+test "when a contact is corrected from both sides at once, it stays one contact" with scenarios {
+  with_four_beds(team => {
+    statuses = simulate(only: [], () => {
+      tasks.map_index(2, i => {
+        if i == 0 {
+          correct(team.geologist, 0, 0, 90, "marl").status()
+        } else {
+          correct(team.senior, 100, 110, 250, "sandy phosphate").status()
+        }
+      })
+    })
+
+    // If the marl goes first, no interval begins at 100 any more.
+    expect statuses == [204, 404] or statuses == [204, 204]
+    expect beds_in_log(team.geologist) == four_beds.replace("100", "90")
+  })
+}
+
+test "when an interval is sent as its neighbor moves, the batch has its logged depths"
+    with scenarios {
+  with_four_beds(team => {
+    statuses = simulate(only: [], () => {
+      tasks.map_index(2, i => {
+        if i == 0 {
+          correct(team.geologist, 250, 260, 300, "clay").status()
+        } else {
+          send_batch(team.senior, "B1", "KH-1@100 SAND ORE").status()
+        }
+      })
+    })
+
+    expect statuses == [204, 201] or statuses == [409, 201]
+    contact = if statuses[0] == 204 { 260 } else { 250 }
+    expect beds_in_log(team.geologist) == four_beds.replace("250", "{contact}")
+    expect team.geologist.get("/batches/B1").int_at("samples.0.to_cm") == contact
+  })
+}
+
+test "whatever fails, a correction is made whole or not at all" with scenarios {
+  corrected = "0-90 marl, 90-270 chert, 270-300 clay, 400-500 limestone"
+  with_four_beds(team => {
+    keyed = with_key(team.geologist, "contacts")
+    reply = simulate(() => correct(keyed, 100, 90, 270, "chert"))
+
+    beds = beds_in_log(team.geologist)
+    expect beds == corrected or (beds == four_beds and reply.end is not :status(204))
+    expect correct(keyed, 100, 90, 270, "chert").status() == 204
+    expect beds_in_log(team.geologist) == corrected
+  })
+}
+
 // ## A failed reference
 
 const low = `{"name":"LOW","expected":{"type":"reference","grade":15.00,"tolerance":0.30}}`
@@ -1376,6 +1428,16 @@ test "a batch that was accepted under the old rule stays as it was decided" with
   })
 }
 
+test "a rock that was accepted under the old rule can be renamed, but not moved" with scenarios {
+  with_old_data(old_data, admin => {
+    path = "/holes/ACCEPTED/intervals/0"
+    expect admin.put(path, new_interval(0, 90, "chert")).text_at("error") == "already_accepted"
+    expect admin.put(path, new_interval(0, 100, "chert")).status() == 204
+    expect beds_in_log(admin, "ACCEPTED").starts_with("0-100 chert, 100-200 ")
+    expect grades_in_log(admin, "ACCEPTED") == "60.00 60.00"
+  })
+}
+
 test "a hole with grades from the old rule can still be logged, sent and accepted" with scenarios {
   with_old_data(old_data, admin => {
     expect log_spans(admin, "ACCEPTED", [(200, 300)]).status() == 201
@@ -1439,6 +1501,7 @@ test "a write is refused if any of its fields is left out" with scenarios {
       (senior, "POST", "/materials", ore),
       (geologist, "POST", "/holes", `{"name":"KH-1"}`),
       (geologist, "POST", "/holes/KH-1/intervals", new_intervals([(0, 50)])),
+      (geologist, "PUT", "/holes/KH-1/intervals/0", new_interval(0, 60, "marl")),
       (geologist, "POST", "/batches", new_batch("B1", "SAND KH-1@0 ORE", "lab")),
       (lab, "POST", "/lab/batches/B1/results", results_for("B1", "0 null 30")),
       (lab, "PUT", "/password", `{"old_password":"lab password","password":"a new secret"}`),
@@ -1486,6 +1549,7 @@ fn room_for_writes(team: Team, hole: Str) -> List<Int> {
     (geologist, "DELETE", "/holes/{hole}/intervals/0", ""),
     (geologist, "POST", "/holes/{hole}/intervals", new_intervals([(0, 50)])),
     (geologist, "POST", "/holes/{hole}/intervals", new_intervals([])),
+    (geologist, "PUT", "/holes/{hole}/intervals/0", new_interval(0, 60, "marl")),
     (geologist, "POST", "/batches", new_batch("{hole}-2", "SAND {hole}@0 ORE", "lab")),
     (lab, "POST", "/lab/batches/{hole}-2/results", results_for("{hole}-2", "0 27 30")),
     (senior, "POST", "/batches/{hole}-2/accept", ""),
@@ -1729,6 +1793,7 @@ fn set_up_mine(name: Str) -> Customer {
   expect send_batch(geologist, "{id}-2", "{id}SAND {id}@400 {id}ORE", "{name}lab").status() == 404
   expect log_spans(geologist, id, [(400, 450)]).status() == 201
   expect upload(geologist, "{id}-0", "0 27 35").status() == 403
+  expect geologist.put("/holes/{id}/intervals/100", new_interval(100, 160, "marl")).status() == 204
   Customer {
     people: [admin, senior, geologist, lab],
     refused: [
