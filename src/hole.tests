@@ -43,3 +43,58 @@ test "an interval is removed by the depth at which it begins" {
   hole.remove(0)
   expect hole.intervals == [marl(50, 100)]
 }
+
+type Gap = Int where 0 <= it <= 1
+
+// Each bed has the gap above it, its thickness and its status.
+type Beds = List<(Gap, Short, Status)> where 1 <= it.size <= 5
+
+fn moved(end: Depth, named: Span, span: Span) -> Depth {
+  if end == named.from_cm { span.from_cm } else if end == named.to_cm { span.to_cm } else { end }
+}
+
+// A plain model: move every end that lies on one of the two contacts, and then see whether what's
+// left is a log in the same order, in which nothing that's sent or accepted has moved.
+fn corrected_by_model(log: [Interval], named: Span, span: Span, rock: Rock) -> List<Interval>? {
+  var corrected = List<Interval>(), reached = 0
+  for was in log {
+    (top, bottom) = (moved(was.span.from_cm, named, span), moved(was.span.to_cm, named, span))
+    if top < reached or bottom - top < 1 { return none }
+
+    var now = Interval { ..was, span: Span { from_cm: top, to_cm: bottom } }
+    if now != was and was.status is :sent(_) | :accepted(_, _) { return none }
+    if was.span == named { now.rock = rock }
+    corrected.push(now)
+    reached = bottom
+  }
+
+  corrected
+}
+
+test "every correction of a small log agrees with a plain model" (beds: Beds) {
+  var log = List<Interval>(), depth = 0
+  for (gap, length, status) in beds {
+    log.push(Interval { ..marl(depth + gap, depth + gap + length), status })
+    depth += gap + length
+  }
+
+  start = hole_of(log)
+  for named in log {
+    for from_cm in 0..=depth {
+      for to_cm in from_cm + 1..=depth + 1 {
+        var hole = copy start
+        span = Span { from_cm, to_cm }
+        if corrected_by_model(log, named.span, span, "clay") is some(expected) {
+          hole.correct(named.span.from_cm, span, "clay")
+          expect hole.intervals == expected
+        } else {
+          expect hole.correct(named.span.from_cm, span, "clay") fails :runs_into(_)
+            | :squeezes_out(_)
+            | :moves_sent(_)
+            | :moves_accepted(_)
+          expect hole.intervals == log
+        }
+      }
+    }
+  }
+}

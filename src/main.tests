@@ -1587,6 +1587,9 @@ type Cores = List<(Slot, Reading)> where 1 <= it.size <= 4
 type Then = wait | upload | accept
 data Shipment { cores: Cores, blank: (Place, Reading), reference: (Place, Reading), then: Then }
 
+// How far below its first depth a correction puts an end, in steps of 10 cm.
+type Drop = Int where 0 <= it <= 1
+
 // Here a Place picks a batch, counting back from the newest.
 type Action =
   | send(Shipment)
@@ -1595,6 +1598,7 @@ type Action =
   | cancel(Place)
   | remove(Slot)
   | log(Slot)
+  | correct(Slot, Drop, Drop)
   | crash
 
 type Actions = List<Action> where it.size <= 24
@@ -1604,12 +1608,18 @@ data ModelBag { word: Text, slot: Slot?, reading: Reading, grade: Text }
 data ModelBatch { name: Text, bags: List<ModelBag>, stage: Text = "at_lab" }
 
 // `log` has each slot's status or grade, or "" once it's been removed.
-data Model { log: List<Text>, batches: List<ModelBatch> = [] }
+data Model { log: List<Text>, beds: List<ModelBed>, batches: List<ModelBatch> = [] }
+data ModelBed { top: Int, bottom: Int, rock: Text = "phosphate" }
 
 fn hole_of(slot: Slot) -> Text { "KH-{slot / 4 + 1}" }
-fn top_of(slot: Slot) -> Int { slot % 4 * 50 }
+fn first_bed(slot: Slot) -> ModelBed { ModelBed { top: slot % 4 * 50, bottom: slot % 4 * 50 + 50 } }
 
-fn Shipment.bags(self) -> List<ModelBag> {
+// The slots of this one's hole that are in its log.
+fn Model.logged_with(self, slot: Slot) -> List<Slot> {
+  List<Slot>.filled_by(4, i => slot / 4 * 4 + i).filter(other => @log[other] != "")
+}
+
+fn Shipment.bags(self, beds: [ModelBed]) -> List<ModelBag> {
   var bags = @cores.map(((slot, reading)) => {
     grade = match reading {
       :good => "2{slot}.00"
@@ -1617,7 +1627,7 @@ fn Shipment.bags(self) -> List<ModelBag> {
       :lost => "null"
     }
 
-    ModelBag { word: "{hole_of(slot)}@{top_of(slot)}", slot, reading, grade }
+    ModelBag { word: "{hole_of(slot)}@{beds[slot].top}", slot, reading, grade }
   })
 
   for (word, (place, reading), passing) in [
@@ -1652,7 +1662,7 @@ fn ModelBatch.slots_to_retest(self) -> List<Slot> {
 }
 
 fn Model.send(edit self, team: Team, shipment: Shipment) {
-  batch = ModelBatch { name: "B{@batches.size}", bags: shipment.bags() }
+  batch = ModelBatch { name: "B{@batches.size}", bags: shipment.bags(@beds) }
   slots = shipment.cores.map(core => core.0)
   is_free = slots.all(slot => {
     (@log[slot] == "unsampled" or @log[slot] == "retest")
@@ -1697,7 +1707,8 @@ fn Model.accept(edit self, team: Team, at: Size) {
   expect report.int_at("retest.size") == retests.size
   for i, slot in retests {
     expect report.text_at("retest.{i}.hole") == hole_of(slot)
-    expect report.int_at("retest.{i}.from_cm") == top_of(slot)
+    expect report.int_at("retest.{i}.from_cm") == @beds[slot].top
+    expect report.int_at("retest.{i}.to_cm") == @beds[slot].bottom
   }
 
   holes = ["KH-1", "KH-2"].filter(hole => batch.bags.any(bag => bag.word.starts_with(hole)))
@@ -1715,6 +1726,31 @@ fn Model.cancel(edit self, team: Team, at: Size) {
   for bag in batch.bags { @log[bag.slot else continue] = "retest" }
 }
 
+// These corrections are too small to squeeze a neighbor out or run into one, which hole.tests
+// tries.
+fn Model.correct(edit self, team: Team, slot: Slot, top_drop: Drop, bottom_drop: Drop) {
+  (was, first) = (@beds[slot], first_bed(slot))
+  now = ModelBed {
+    top: first.top + 10 * top_drop,
+    bottom: first.bottom + 10 * bottom_drop,
+    rock: "{was.rock}!",
+  }
+
+  var beds = copy @beds, expected = 204
+  beds[slot] = now
+  for other in @logged_with(slot) {
+    if @beds[other].bottom == was.top { beds[other].bottom = now.top }
+    if @beds[other].top == was.bottom { beds[other].top = now.bottom }
+    has_moved = beds[other].top != @beds[other].top or beds[other].bottom != @beds[other].bottom
+    if has_moved and @log[other] != "unsampled" and @log[other] != "retest" { expected = 409 }
+  }
+
+  if @log[slot] == "" { expected = 404 }
+  path = "/holes/{hole_of(slot)}/intervals/{was.top}"
+  expect team.geologist.put(path, new_interval(now.top, now.bottom, now.rock)).status() == expected
+  if expected == 204 { @beds = beds }
+}
+
 fn Model.act(edit self, team: Team, action: Action) {
   match action {
     :send(shipment) => @send(team, shipment)
@@ -1722,7 +1758,7 @@ fn Model.act(edit self, team: Team, action: Action) {
     :accept(back) => @accept(team, @pick(back) else return)
     :cancel(back) => @cancel(team, @pick(back) else return)
     :remove(slot) => {
-      status = team.geologist.delete("/holes/{hole_of(slot)}/intervals/{top_of(slot)}").status()
+      status = team.geologist.delete("/holes/{hole_of(slot)}/intervals/{@beds[slot].top}").status()
       expect status == match @log[slot] {
         "" => 404
         "unsampled" | "retest" => 204
@@ -1732,11 +1768,17 @@ fn Model.act(edit self, team: Team, action: Action) {
       if status == 204 { @log[slot] = "" }
     }
     :log(slot) => {
-      status =
-        log_spans(team.geologist, hole_of(slot), [(top_of(slot), top_of(slot) + 50)]).status()
-      expect status == if @log[slot] == "" { 201 } else { 409 }
-      if status == 201 { @log[slot] = "unsampled" }
+      bed = first_bed(slot)
+      is_clear = @logged_with(slot)
+        .all(other => @beds[other].bottom <= bed.top or bed.bottom <= @beds[other].top)
+      status = log_spans(team.geologist, hole_of(slot), [(bed.top, bed.bottom)]).status()
+      expect status == if is_clear { 201 } else { 409 }
+      if status == 201 {
+        @log[slot] = "unsampled"
+        @beds[slot] = bed
+      }
     }
+    :correct(slot, top_drop, bottom_drop) => @correct(team, slot, top_drop, bottom_drop)
     :crash => {
       kill()
       start([])
@@ -1756,13 +1798,21 @@ test "the server agrees with a plain model of the logs and batches" (
   with_server(() => {
     team = open_mine()
     add_hole(team.geologist, "KH-2", 8)
-    var model = Model { log: List<Text>.filled(8, "unsampled") }
+    var model = Model {
+      log: List<Text>.filled(8, "unsampled"),
+      beds: List.filled_by(8, slot => first_bed(slot)),
+    }
+
     for action in [Action.send(first)] + actions {
       model.act(team, action)
       for hole in 0..2 {
         logged = model.log[hole * 4..hole * 4 + 4].filter(status => status != "")
         expect grades_in_log(team.geologist, hole_of(hole * 4))
           == (logged.join(" ") + " unsampled".repeat(4)).trim()
+
+        beds = model.logged_with(hole * 4).map(slot => model.beds[slot])
+        expect beds_in_log(team.geologist, hole_of(hole * 4))
+          .starts_with(beds.map(bed => "{bed.top}-{bed.bottom} {bed.rock}, ").join(""))
       }
     }
   })
