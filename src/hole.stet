@@ -190,9 +190,74 @@ pub fn Hole.remove(edit self, from_cm: Int) {
   _ = @intervals.remove(@find_free(from_cm))
 }
 
+// Where the interval at `i` begins and ends, once the one at `named` has been given this span.
+spec fn Hole.ends_after(self, named: Int, span: Span, i: Int) -> (Int, Int) {
+  (was, own) = (@intervals[named].span, @intervals[i].span)
+  if i == named { return (span.from_cm, span.to_cm) }
+  if own.to_cm == was.from_cm { return (own.from_cm, span.from_cm) }
+  if own.from_cm == was.to_cm { return (span.to_cm, own.to_cm) }
+  (own.from_cm, own.to_cm)
+}
+
+// Every interval would be at least 1 cm thick and in its order, and any that moves is free to.
+spec fn Hole.has_room_for(self, named: Int, span: Span) -> Bool {
+  every i, was in @intervals {
+    (top, bottom) = @ends_after(named, span, i)
+    top < bottom
+      and (i == 0 or @ends_after(named, span, i - 1).1 <= top)
+      and (was.status is :unsampled | :retest(_)
+        or (top == was.span.from_cm and bottom == was.span.to_cm))
+  }
+}
+
+spec fn Hole.is_corrected(self, earlier: Hole, named: Int, span: Span, rock: Rock) -> Bool {
+  every i, was in earlier.intervals {
+    now = @intervals[i]
+    (top, bottom) = earlier.ends_after(named, span, i)
+    now.span.from_cm == top
+      and now.span.to_cm == bottom
+      and now.rock == if i == named { rock } else { was.rock }
+  }
+}
+
 // Gives the interval that begins at this depth new depths and rock. A neighbor that touched it
 // follows the end that it touched.
 pub fn Hole.correct(edit self, from_cm: Int, span: Span, rock: Rock) {
+  claim if fails { @intervals == old @intervals }
+  claim @intervals.size == (old @intervals).size
+  claim if succeeds {
+    any was in old @intervals { was.span.from_cm == from_cm }
+  }
+
+  claim every named, was in old @intervals {
+    if was.span.from_cm == from_cm {
+      succeeds == (old self).has_room_for(named, span)
+        and (fails or @is_corrected(old self, named, span, rock))
+    }
+  }
+
+  // The harm: a result is lost, or comes to stand for rock that wasn't in its bag.
+  claim every i, was in old @intervals {
+    @intervals[i].status == was.status
+      and (was.status is :unsampled | :retest(_) or @intervals[i].span == was.span)
+  }
+
+  // The harm: a gap opens where the log had none.
+  claim every i in 1..@intervals.size {
+    if (old @intervals)[i - 1].span.to_cm == (old @intervals)[i].span.from_cm {
+      @intervals[i - 1].span.to_cm == @intervals[i].span.from_cm
+    }
+  }
+
+  // The harm: an interval changes, though it's neither the one named nor touching it.
+  claim every named in old @intervals {
+    if named.span.from_cm == from_cm {
+      every i, was in old @intervals {
+        if was.span.to_cm < from_cm or was.span.from_cm > named.span.to_cm { @intervals[i] == was }
+      }
+    }
+  }
+
   at = @find(from_cm) else fail LogError.not_logged
   was = @intervals[at].span
   var corrected = copy @intervals
