@@ -1,7 +1,8 @@
 // Runs the largest input that the limits allow through the built server: a batch of 1,000 samples
 // from 100 holes, each with 1,000 intervals, and every name and description at its longest. It then
 // kills the server, and checks that the report is still the same. On the way, it sends the widest
-// batch that has to be refused. Last, it times the report under limits on waste and partings.
+// batch that has to be refused, and corrects two full logs. Last, it times the report under limits
+// on waste and partings.
 import exec
 import json
 import settings
@@ -110,6 +111,16 @@ fn try_too_many_holes(admin: web.Client) {
   if code != "too_many_holes" { panic("a batch with too many holes got {code}") }
 }
 
+// Corrects the interval at 5 km, and checks that its hole's log then has it.
+fn correct(admin: web.Client, hole: Str, from_cm: Int, to_cm: Int) {
+  body =
+    json.object().put("from_cm", from_cm).put("to_cm", to_cm).put("rock", "y".repeat(200)).finish()
+  _ = call(admin, "PUT", "/holes/{hole}/intervals/500000", body)
+  if not call(admin, "GET", "/holes/{hole}").contains(body.trim_suffix("}")) {
+    panic("{hole} wasn't corrected")
+  }
+}
+
 // The quickest of three tries counts, since other tests share the machine.
 fn time_report(admin: web.Client, batch: Str, waste: Int, parting: Int, layer_count: Int) {
   limits = json.object()
@@ -162,6 +173,10 @@ fn main() {
   report = assay(admin, lab, name, last[2..])
   layer_count = report.count(`"thickness_cm":1000,"grade":30.00`)
   if layer_count != 49_999 { panic("there are {layer_count} layers") }
+
+  // The first hole is nearly all graded, and the second is unsampled.
+  correct(admin, long_name("H", 0), 500_000, 501_000)
+  correct(admin, long_name("H", hole_count), 499_001, 501_999)
   _ = call(admin, "GET", "/holes?limit=200")
   _ = call(admin, "GET", "/batches?limit=200")
 
