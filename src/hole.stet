@@ -124,7 +124,8 @@ pub fn Hole.status_at(self, span: Span) -> Status? {
 pub fn Hole.keeps(self, was: Interval) -> Bool {
   claim result == any now in @intervals { now.span == was.span and now.status == was.status }
 
-  @status_at(was.span) == was.status
+  at = @find(was.span.from_cm) else return false
+  @intervals[at].span == was.span and @intervals[at].status == was.status
 }
 
 // Like `find`, for an interval that may be sent or removed.
