@@ -7,6 +7,10 @@ A geologist logs a hole, and sends some of its intervals to a laboratory in a ba
 blanks and references. The laboratory sees only the codes on the bags, and uploads a grade for each.
 A senior geologist accepts the batch, and gets the layers and a list of samples to retest.
 
+A slip in a log is corrected in place, and a neighbor that touched the interval follows its end. Any
+rock can be renamed, but an interval that's sent or accepted keeps its depths, since its result is for
+just the rock that was in the bag. A correction that would move one, even as a neighbor, gets 409.
+
 A failed blank holds the samples out to the nearest passing control on each side. A failed reference
 holds them out to the nearest passing reference, since a blank says nothing about calibration.
 
@@ -97,6 +101,7 @@ can, and an admin all that a senior can. Only a laboratory can use `/lab`.
 | `PUT /limits`, `POST /materials` | senior | Sets the mine's limits; adds a blank or a reference |
 | `GET /accounts`, `/limits`, `/materials`, `/holes`, `/batches` | geologist | Shows those |
 | `POST /holes`, `POST /holes/:name/intervals` | geologist | Adds a hole; adds to its log |
+| `PUT /holes/:name/intervals/:from_cm` | geologist | Corrects an interval to a new `from_cm`, `to_cm` and `rock` |
 | `DELETE /holes/:name/intervals/:from_cm` | geologist | Removes an interval that was logged by mistake |
 | `GET /holes/:name` | geologist | The log. Each interval is `unsampled`, `sent`, `retest` or `accepted` |
 | `GET /holes/:name/layers` | geologist | The layers and stripping, from accepted grades alone |
@@ -118,6 +123,10 @@ replies with the whole log as it is now.
 **Proved, for every input:**
 - A hole's intervals never overlap. Sending, accepting or canceling a batch leaves their depths and
   rock as they were, and removing one takes out just the one that was asked for.
+- A correction is made whole, or changes nothing. It gives the named interval its new depths and rock,
+  moves the ends that touched it, and changes nothing else, so no status, code or grade. Intervals
+  that touched still do. It's refused just when no interval begins at that depth, or when it would
+  leave one under 1 cm thick, run into or past one, or move one that's sent or accepted.
 - A blank or a reference passes just when its result is in range. A sample is held just when a blank
   has failed with no passing control between them, or a reference has with no passing reference
   between them. A sample's `check` says the same. Whatever the old rule held is still held.
@@ -155,7 +164,7 @@ caller, rows and limits, and saves or sends what they return, is only tested, as
   material, sets the limits, or accepts or cancels a batch, and only its own laboratory reports on
   it. A batch never repeats a step or goes back, and its history keeps who took each one, and when.
 - A material, a batch's laboratory and samples, an uploaded result and an accepted grade are never
-  changed or removed.
+  changed or removed. A grade keeps its depths, though its rock may be renamed.
 - Every batch has a drill sample, a blank and a reference.
 - No batch is accepted under the old rule any more, and one that's been accepted never changes.
 - The intervals that are marked as sent match the drill samples of open batches, one for one. No two
@@ -173,7 +182,7 @@ search for layers, they don't rule out a panic, which fails the request and save
 
 **Only tested:**
 - That a fair request succeeds. The server is compared with a plain model, over generated series of
-  logging, sending, uploading, accepting, canceling and crashing.
+  logging, correcting, sending, uploading, accepting, canceling and crashing.
 - That a tie between two ways to draw layers goes to the upper one. The depths and grades are
   compared with a model that tries every way.
 - That data from before the rule changed still opens, and that its batches are read as they should be.
@@ -181,11 +190,12 @@ search for layers, they don't rule out a panic, which fails the request and save
 - That limits from before there were any on waste and partings still open, with those two unset.
   test/old-limits has such a folder.
 - Which limits are taken, and which are refused.
+- The reason that's given for refusing a correction.
 - Who may read each route, and the replies that aren't named above.
 - That any account can be shut out, that a write is refused if a field is left out, and that a write
   to a hole or a batch can be repeated.
 - That nothing else gives a control or a decision away to a laboratory, such as its list of batches
   or another route's refusal. Two servers whose bags or decisions differ have to send it the same
   bytes. How long a reply takes isn't compared.
-- Requests that race, crashes and disk faults during acceptance, and the largest batch, whose report
-  has to take under a second.
+- Requests that race, crashes and disk faults during acceptance or a correction, and the largest
+  batch, whose report has to take under a second.
