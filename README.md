@@ -120,25 +120,31 @@ replies with the whole log as it is now.
 
 ## What's proved, and what isn't
 
+A batch is open until it's accepted or canceled. The old rule is that of earlier versions, in which a
+passing blank also ended a failed reference's hold.
+
 **Proved, for every input:**
 - A hole's intervals never overlap. Sending, accepting or canceling a batch leaves their depths and
   rock as they were, and removing one takes out just the one that was asked for.
 - A correction is made whole, or changes nothing. It gives the named interval its new depths and rock,
   moves the ends that touched it, and changes nothing else, so no status, code or grade. Intervals
-  that touched still do. It's refused just when no interval begins at that depth, or when it would
-  leave one under 1 cm thick, run into or past one, or move one that's sent or accepted.
-- A blank or a reference passes just when its result is in range. A sample is held just when a blank
-  has failed with no passing control between them, or a reference has with no passing reference
-  between them. A sample's `check` says the same. Whatever the old rule held is still held.
-- The one exception is a batch that an earlier version accepted. It has just the holds of the old
-  rule, which any passing control ends.
+  that touched still do.
+- A correction is refused just when no interval begins at that depth, or when it would leave a
+  neighbor under 1 cm thick, run into or past a neighbor that it didn't touch, or move either end of
+  an interval that's sent or accepted.
+- A blank or a reference passes just when its result is in range. A failed blank holds the samples out
+  to the nearest passing control on each side, and a failed reference out to the nearest passing
+  reference. No other sample is held, and a sample's `check` says the same.
+- Whatever the old rule held is still held. A batch that was accepted under it has only those holds,
+  so its grades count even where today's rule would hold them.
 - A batch is packed with the samples that were asked for, in order, and its controls get the
   registered materials' limits.
 - An upload is taken just when its batch is waiting and it names each code once, and no others. Each
   sample then gets the grade that was sent for its code.
 - In a report, each drill sample either has a passing result or is listed once for a retest, and
-  never both. A retest has its sample's code and depths, and the true reason. If it's held, it names
-  the nearest control before it that holds it, or if there's none, the nearest after it that does.
+  never both. A retest has its sample's code, the depths that were sent, and the true reason. If it's
+  held, it names the nearest control before it that holds it, or if there's none, the nearest after it
+  that does.
 - Each layer in a report, or in a hole's list, is continuous, has a grade for every centimeter, and
   meets the grade and thickness limits before rounding. Its grade is weighted by length, to the
   nearest hundredth.
@@ -161,18 +167,22 @@ caller, rows and limits, and saves or sends what they return, is only tested, as
 
 **Proved, for every route that saves anything,** including any that's added later:
 - Only a geologist or above changes a log or sends a batch. Only a senior or an admin adds a
-  material, sets the limits, or accepts or cancels a batch, and only its own laboratory reports on
-  it. A batch never repeats a step or goes back, and its history keeps who took each one, and when.
+  material, sets the limits, or accepts or cancels a batch. Only the account that a batch was sent to
+  reports on it.
+- A batch never repeats a step or goes back, and its history keeps who took each one, and when.
 - A material, a batch's laboratory and samples, an uploaded result and an accepted grade are never
   changed or removed. A grade keeps its depths, though its rock may be renamed.
 - Every batch has a drill sample, a blank and a reference.
-- No batch is accepted under the old rule any more, and one that's been accepted never changes.
+- No batch is accepted under the old rule any more.
+- An accepted batch never changes. Its report's layers can, since they follow today's limits and grades.
 - The intervals that are marked as sent match the drill samples of open batches, one for one. No two
   samples that are open or graded share a centimeter.
 - A grade in a log was measured for just that depth of that hole, wasn't held, and comes from an
   accepted batch in which a control passed.
 - Accepting a batch puts every passing result in its log, and marks its other intervals for a
-  retest. Canceling marks them all.
+  retest. Canceling marks them all. No rule keeps those marks afterward: a geologist may move or
+  remove such an interval, while the report still lists the old depths. So take a retest's depths
+  from the log.
 
 The last three rely on the logs and the batches agreeing before the change (src/agreement.stet).
 That's proved of a new server and of each change, but data that an earlier version saved isn't
@@ -192,6 +202,8 @@ search for layers, they don't rule out a panic, which fails the request and save
 - Which limits are taken, and which are refused.
 - The reason that's given for refusing a correction.
 - Who may read each route, and the replies that aren't named above.
+- Who may add or disable an account, or replace its password, and that a batch can only be sent to a
+  laboratory's account.
 - That any account can be shut out, that a write is refused if a field is left out, and that a write
   to a hole or a batch can be repeated.
 - That nothing else gives a control or a decision away to a laboratory, such as its list of batches
