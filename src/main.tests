@@ -242,6 +242,29 @@ test "a senior geologist adds each material once" with scenarios {
   })
 }
 
+fn new_reference(name: Str, grade: Str, tolerance: Str) -> Text {
+  expected = "\{\"type\":\"reference\",\"grade\":{grade},\"tolerance\":{tolerance}}"
+  "\{\"name\":\"{name}\",\"expected\":{expected}}"
+}
+
+test "a new reference's tolerance has to be less than its grade" with scenarios {
+  with_server(() => {
+    senior = add_team().senior
+    for (grade, tolerance) in [("30", "50"), ("30", "30"), ("0", "0.1"), ("0", "0")] {
+      expect senior.post("/materials", new_reference("TYPO", grade, tolerance)).status() == 400
+    }
+
+    expect senior.get("/materials").json_at("items") == "[]"
+    for material in [
+      new_reference("WIDE", "30.00", "29.99"),
+      new_reference("EXACT", "30.00", "0.00"),
+      sand.replace("0.10", "0.00"),
+    ] {
+      expect senior.post("/materials", material).status() == 201
+    }
+  })
+}
+
 // ## Batches
 
 const limits = `{"min_grade":20.00,"min_thickness_cm":100}`
