@@ -85,6 +85,15 @@ pub State is saved_state.Stored {
       tx.keeps_rule("a senior geologist adds a material, and it never changes", only_added)
     proved require kept_only_added
 
+    // A reference that zero passes says no more about calibration than a blank does. Earlier
+    // versions saved some, so this can't be a rule of the type.
+    needs_phosphate = materials.all_changes(before.materials, (_, _, now) => {
+      now is not some(material) or material is :blank(_) or not material.passes(0)
+    })
+
+    kept_references = tx.keeps_rule("a new reference fails if it reads zero", needs_phosphate)
+    proved require kept_references
+
     kept_limits =
       tx.keeps_rule("only a senior geologist sets the limits", is_senior or limits == before.limits)
     proved require kept_limits

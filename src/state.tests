@@ -31,6 +31,16 @@ test "a senior geologist adds a material, and it never changes" {
   expect broken_rule(start, :senior, state => state.materials.remove("SAND")) == rule
 }
 
+test "a new reference fails if it reads zero" {
+  wide: Material = :reference(controls.Reference { grade: 30.00, tolerance: 29.99 })
+  too_wide: Material = :reference(controls.Reference { grade: 30.00, tolerance: 30.00 })
+  var start = State {}
+  start.materials.put("OLD", too_wide)
+  expect broken_rule(start, :senior, state => state.materials.put("NEW", wide)) is none
+  expect broken_rule(start, :senior, state => state.materials.put("NEW", too_wide))
+    == "a new reference fails if it reads zero"
+}
+
 // Its batch B1 is at this stage, and has a blank, the top 50 cm of the hole H and a reference.
 fn with_batch(stage: Stage) -> State {
   span = hole.Span { from_cm: 0, to_cm: 50 }
