@@ -66,6 +66,8 @@
 - A laboratory sees only its own batches, and isn't told whether they passed or were accepted.
 - A retest is an ordinary batch. The held result stays in its old batch, and is never averaged in.
 - Canceling a batch marks all of its intervals for a retest.
+- A new reference's tolerance is less than its grade, since zero would otherwise pass it. One that
+  was saved before this rule stays.
 - A material can't be edited, so nobody can loosen a control after it has failed. A new lot or
   tolerance needs a new name.
 - The mine has one set of limits, and no batch is previewed or accepted until its grade and thickness

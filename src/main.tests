@@ -1484,6 +1484,21 @@ test "an old batch that wasn't accepted goes by the new rule" with scenarios {
   })
 }
 
+// ## Mistyped materials
+
+// The last build that took any tolerance wrote these files. They have the usual limits and
+// materials, and a reference TYPO of 30 ± 50. KH-1 has 0-100 marl, 100-110 phosphate and 110-300
+// clay, and B1 was accepted with SAND 0, the marl at 60, TYPO 75 and ORE 75.
+const old_reference: [(Str, [u8])] = embed "../test/old-reference/"
+
+test "a saved reference that zero would pass stays, and so do its batch's grades" with scenarios {
+  with_old_data(old_reference, admin => {
+    expect admin.get("/materials").json_at("items.2") == new_reference("TYPO", "30.00", "50.00")
+    expect checks_in(admin, "B1") == "passed passed passed failed"
+    expect grades_in_log(admin) == "60.00 unsampled unsampled"
+  })
+}
+
 // ## Incomplete requests
 
 // Every way to leave one field out of this JSON, at any depth.

@@ -21,6 +21,9 @@ pub fn add_routes(edit router: http.Router<Text>) {
 }
 
 data NewMaterial is Json { name: Name, expected: Material }
+  where expected is not :reference(known) or known.tolerance < known.grade,
+    "a reference's tolerance must be less than its grade"
+
 data MaterialView is Json { name: Text, expected: Material }
 
 fn add_material(by: Senior, request: Request, new: NewMaterial) -> Response {

@@ -1,0 +1,2 @@
+
+3283890081 7474 18 2 4360
