@@ -32,6 +32,8 @@
 15. A correction is made whole, or changes nothing.
 16. Two intervals that touched before a correction still touch after it.
 17. A correction changes no interval but the one that's named and the neighbors that touched it.
+18. No batch is sent with a retired material.
+19. Retiring a material changes no material's limits, and no batch's checks, retests or grades.
 
 ## Other rules
 
@@ -70,6 +72,7 @@
   was saved before this rule stays.
 - A material can't be edited, so nobody can loosen a control after it has failed. A new lot or
   tolerance needs a new name.
+- Retiring a material is final, and may be repeated. Its name stays taken.
 - The mine has one set of limits, and no batch is previewed or accepted until its grade and thickness
   are set.
 - `max_waste_cm` (0 to 1,000,000) and `min_parting_cm` (1 to 1,000,000) are given together or not at

@@ -143,6 +143,10 @@ fn bag(state: State, edit logs: Map<Text, Hole>, sample: NewSample, id: SampleId
     :control(NewControl { material: name }) => {
       material = state.materials.get(name)
         else fail error.new(404, "No material has that name.", code: "not_found")
+      if state.retired.has(name) {
+        fail error.conflict("That material has been retired.", code: "retired")
+      }
+
       :control(Control { name, material })
     }
   }

@@ -228,6 +228,11 @@ test "when two geologists log the same depth at once, only one succeeds" with sc
 const sand = `{"name":"SAND","expected":{"type":"blank","max_grade":0.10}}`
 const ore = `{"name":"ORE","expected":{"type":"reference","grade":30.00,"tolerance":0.50}}`
 
+// How the server shows a material that was added with this body.
+fn as_shown(material: Str, is_retired: Bool = false) -> Text {
+  "{material.trim_suffix("}")},\"is_retired\":{is_retired}}"
+}
+
 test "a senior geologist adds each material once" with scenarios {
   with_server(() => {
     Team { senior, geologist, .. } = add_team()
@@ -238,7 +243,7 @@ test "a senior geologist adds each material once" with scenarios {
       expect senior.post("/materials", ore.replace("30.00", grade)).status() == 400
     }
 
-    expect geologist.get("/materials").json_at("items") == "[{sand}]"
+    expect geologist.get("/materials").json_at("items") == "[{as_shown(sand)}]"
   })
 }
 
@@ -260,7 +265,8 @@ test "a new reference's tolerance has to be less than its grade" with scenarios 
       new_reference("EXACT", "30.00", "0.00"),
       sand.replace("0.10", "0.00"),
     ] {
-      expect senior.post("/materials", material).status() == 201
+      added = senior.post("/materials", material)
+      expect added.status() == 201 and added.body == as_shown(material)
     }
   })
 }
@@ -1068,10 +1074,8 @@ fn beds_in_log(geologist: TestClient, hole: Str = "KH-1") -> Text {
   beds.join(", ")
 }
 
-const four_beds = "0-100 marl, 100-250 sandy phosphate, 250-300 clay, 400-500 limestone"
-
-// KH-1 has those four beds, and nothing has been sent.
-fn with_four_beds(scenario: fn(Team)) {
+// KH-1 has these beds, and nothing has been sent.
+fn with_beds(beds: [Text], scenario: fn(Team)) {
   with_server(() => {
     team = add_team()
     for material in [sand, ore] {
@@ -1080,17 +1084,23 @@ fn with_four_beds(scenario: fn(Team)) {
 
     expect team.senior.put("/limits", limits).status() == 200
     add_hole(team.geologist, "KH-1", 0)
-    beds = [
-      new_interval(0, 100, "marl"),
-      new_interval(100, 250, "sandy phosphate"),
-      new_interval(250, 300, "clay"),
-      new_interval(400, 500, "limestone"),
-    ]
-
     body = "\{\"intervals\":[{beds.join(",")}]}"
     expect team.geologist.post("/holes/KH-1/intervals", body).status() == 201
     scenario(team)
   })
+}
+
+const four_beds = "0-100 marl, 100-250 sandy phosphate, 250-300 clay, 400-500 limestone"
+
+fn with_four_beds(scenario: fn(Team)) {
+  beds = [
+    new_interval(0, 100, "marl"),
+    new_interval(100, 250, "sandy phosphate"),
+    new_interval(250, 300, "clay"),
+    new_interval(400, 500, "limestone"),
+  ]
+
+  with_beds(beds, scenario)
 }
 
 test "a rock is renamed, and the same correction again changes nothing" with scenarios {
@@ -1493,9 +1503,71 @@ const old_reference: [(Str, [u8])] = embed "../test/old-reference/"
 
 test "a saved reference that zero would pass stays, and so do its batch's grades" with scenarios {
   with_old_data(old_reference, admin => {
-    expect admin.get("/materials").json_at("items.2") == new_reference("TYPO", "30.00", "50.00")
-    expect checks_in(admin, "B1") == "passed passed passed failed"
-    expect grades_in_log(admin) == "60.00 unsampled unsampled"
+    typo = new_reference("TYPO", "30.00", "50.00")
+    for is_retired in [false, true] {
+      if is_retired { expect retire(admin, "TYPO").status() == 204 }
+      expect admin.get("/materials").json_at("items.2") == as_shown(typo, is_retired)
+      expect checks_in(admin, "B1") == "passed passed passed failed"
+      expect grades_in_log(admin) == "60.00 unsampled unsampled"
+    }
+  })
+}
+
+fn retire(senior: TestClient, name: Str) -> Reply { senior.post("/materials/{name}/retire", "") }
+
+fn with_three_beds(scenario: fn(Team)) {
+  beds = [
+    new_interval(0, 100, "marl"),
+    new_interval(100, 110, "phosphate"),
+    new_interval(110, 300, "clay"),
+  ]
+
+  with_beds(beds, scenario)
+}
+
+test "a retired material goes in no new batch, and one that's sent is judged as before"
+    with scenarios {
+  with_three_beds(team => {
+    Team { senior, geologist, lab, .. } = team
+    wide = new_reference("WIDE", "30.00", "5.00")
+    expect senior.post("/materials", wide).status() == 201
+    expect send_batch(geologist, "B1", "SAND KH-1@0 WIDE").status() == 201
+    expect retire(geologist, "WIDE").status() == 403
+    for _ in 0..2 { expect retire(senior, "WIDE").status() == 204 }
+    expect retire(senior, "NOPE").status() == 404
+
+    kill()
+    start([])
+    expect geologist.get("/materials").json_at("items")
+      == "[{as_shown(ore)},{as_shown(sand)},{as_shown(wide, is_retired: true)}]"
+
+    refused = send_batch(geologist, "B2", "SAND KH-1@110 WIDE")
+    expect refused.status() == 409 and refused.text_at("error") == "retired"
+    expect refused.text_at("field") == "samples[2]"
+    expect geologist.get("/batches/B2").status() == 404
+    expect grades_in_log(geologist) == "sent unsampled unsampled"
+    again = senior.post("/materials", new_reference("WIDE", "30", "0.5"))
+    expect again.status() == 409 and again.text_at("error") == "taken"
+
+    expect upload(lab, "B1", "0 28 34").status() == 204
+    expect layers_in(accept(senior, "B1")) == "0 to 100 at 28.00"
+  })
+}
+
+test "a batch that races its blank's retirement is sent whole or not at all" with scenarios {
+  with_three_beds(team => {
+    statuses = simulate(only: [], () => {
+      tasks.map_index(3, i => match i {
+        0 => retire(team.senior, "SAND").status()
+        1 => retire(team.admin, "SAND").status()
+        else => send_batch(team.geologist, "B1", "KH-1@0 SAND ORE").status()
+      })
+    })
+
+    expect statuses == [204, 204, 201] or statuses == [204, 204, 409]
+    expect send_batch(team.geologist, "B2", "KH-1@100 SAND ORE").text_at("error") == "retired"
+    marl = if statuses[2] == 201 { "sent" } else { "unsampled" }
+    expect grades_in_log(team.geologist) == "{marl} unsampled unsampled"
   })
 }
 
@@ -1891,6 +1963,7 @@ fn set_up_mine(name: Str) -> Customer {
         geologist,
         "POST PUT DELETE /accounts/* /limits /materials /batches/:name/accept /batches/:name/cancel",
       ),
+      (geologist, "POST /materials/:name/retire"),
       (geologist, "/lab/*"),
       (senior, "POST PUT DELETE /accounts/*"),
     ],

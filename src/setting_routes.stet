@@ -14,6 +14,7 @@ pub fn add_routes(edit router: http.Router<Text>) {
   // allow(mass-assignment): a senior geologist sets all of a material's fields.
   router.write("POST /materials", add_material)
   router.read("GET /materials", list_materials)
+  router.write("POST /materials/:name/retire", retire_material)
 
   // allow(mass-assignment): a senior geologist sets all of the limits.
   router.write("PUT /limits", set_limits)
@@ -24,7 +25,7 @@ data NewMaterial is Json { name: Name, expected: Material }
   where expected is not :reference(known) or known.tolerance < known.grade,
     "a reference's tolerance must be less than its grade"
 
-data MaterialView is Json { name: Text, expected: Material }
+data MaterialView is Json { name: Text, expected: Material, is_retired: Bool }
 
 fn add_material(by: Senior, request: Request, new: NewMaterial) -> Response {
   database.write(request, by.caller, (state, tx) => {
@@ -34,14 +35,25 @@ fn add_material(by: Senior, request: Request, new: NewMaterial) -> Response {
     }
 
     state.materials.insert(new.name, new.expected)
-    Created(MaterialView { name: new.name, expected: new.expected }).respond()
+    Created(MaterialView { name: new.name, expected: new.expected, is_retired: false }).respond()
   })
 }
 
 fn list_materials(_: Geologist, request: Request, wanted: Wanted) -> Listing<MaterialView> {
   database.read(request, state => {
-    listing(state.materials.all()
-      .page(wanted.from, wanted.limit, (name, expected) => { MaterialView { name, expected } }))
+    listing(state.materials.all().page(wanted.from, wanted.limit, (name, expected) => {
+      MaterialView { name, expected, is_retired: state.retired.has(name) }
+    }))
+  })
+}
+
+// A batch has its own copy of each control's limits, so one that's already sent isn't affected.
+fn retire_material(by: Senior, request: Request, name: Str) -> Response {
+  database.write(request, by.caller, (state, tx) => {
+    require_role(tx, :senior)
+    if not state.materials.has(name) { fail error.not_found() }
+    if not state.retired.has(name) { state.retired.insert(name, tx.now) }
+    http.empty(204)
   })
 }
 

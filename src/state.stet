@@ -24,6 +24,7 @@ pub BatchIndexes is store.Indexes<Text, Batch> {
 pub type State {
   pub holes: store.Table<Text, Hole> = store.Table(),
   pub materials: store.Table<Text, Material> = store.Table(),
+  pub retired: store.Table<Text, Moment> = store.Table(),  // when a material was retired
   pub batches: store.Table<Text, Batch, store.InMemory, BatchIndexes> = store.Table(),
   pub limits: Limits? = none,  // There's no default, since only the mine knows what pays.
 }
@@ -72,7 +73,7 @@ pub State is saved_state.Stored {
   // This runs after every change, whichever route made it. If a rule is broken, nothing is saved.
   fn rules(before: State, after: State, edit tx: Tx) {
     // A new table won't compile until it's listed here.
-    State { holes, materials, batches, limits } = after
+    State { holes, materials, retired, batches, limits } = after
 
     is_geologist = tx.role >= Role.geologist.rank
     only_geologists = holes.all_changes(before.holes, (_, _, _) => is_geologist)
@@ -93,6 +94,19 @@ pub State is saved_state.Stored {
 
     kept_references = tx.keeps_rule("a new reference fails if it reads zero", needs_phosphate)
     proved require kept_references
+
+    for_good = retired.all_changes(before.retired, (name, was, _) => {
+      is_senior and was is none and materials.has(name)
+    })
+
+    kept_retired = tx.keeps_rule("a senior geologist retires a material, for good", for_good)
+    proved require kept_retired
+
+    retires_only = retired.all_changes(before.retired, (_, _, _) => false)
+      or (holes.all_changes(before.holes, (_, _, _) => false)
+        and batches.all_changes(before.batches, (_, _, _) => false))
+    kept_results = tx.keeps_rule("retiring a material changes no log or batch", retires_only)
+    proved require kept_results
 
     kept_limits =
       tx.keeps_rule("only a senior geologist sets the limits", is_senior or limits == before.limits)
@@ -119,6 +133,13 @@ pub State is saved_state.Stored {
 
     kept_mix = tx.keeps_rule("a new batch has a drill sample, a blank and a reference", is_mixed)
     proved require kept_mix
+
+    none_retired = batches.all_changes(before.batches, (_, was, now) => {
+      was is not none or (now is some(batch) and not after.has_retired_control(batch))
+    })
+
+    kept_in_use = tx.keeps_rule("a new batch has no retired material", none_retired)
+    proved require kept_in_use
 
     is_final = holes.all_changes(before.holes, (_, was, now) => {
       now is some(later) and (was is not some(earlier) or keeps_grades(earlier, later))
@@ -194,6 +215,10 @@ fn has_each_kind(batch: Batch) -> Bool {
     and batch.samples.any(
       sample => sample.content is :control(Control { material: :reference(_), .. })
     )
+}
+
+fn State.has_retired_control(self, batch: Batch) -> Bool {
+  batch.samples.any(sample => sample.content is :control(control) and @retired.has(control.name))
 }
 
 fn keeps_samples(earlier: Batch, later: Batch) -> Bool {

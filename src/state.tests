@@ -289,3 +289,40 @@ test "only a senior geologist sets the limits" {
   expect broken_rule(State {}, :geologist, state => { state.limits = limits })
     == "only a senior geologist sets the limits"
 }
+
+fn retire(edit state: State, material: Str) { state.retired.put(material, Moment.epoch()) }
+
+test "a senior geologist retires a material, for good" {
+  rule = "a senior geologist retires a material, for good"
+  var start = State {}
+  start.materials.put("SAND", sand)
+  expect broken_rule(start, :senior, state => retire(edit state, "SAND")) is none
+  expect broken_rule(start, :geologist, state => retire(edit state, "SAND")) == rule
+  expect broken_rule(start, :senior, state => retire(edit state, "NOPE")) == rule
+
+  retire(edit start, "SAND")
+  expect broken_rule(start, :admin, state => state.retired.remove("SAND")) == rule
+}
+
+test "retiring a material changes no log or batch" {
+  rule = "retiring a material changes no log or batch"
+  var start = with_batch(:reported)
+  start.materials.put("ORE", ore)
+  expect broken_rule(start, :senior, state => {
+    retire(edit state, "ORE")
+    give_grade(edit state, none)
+  }) == rule
+
+  expect broken_rule(start, :senior, state => {
+    retire(edit state, "ORE")
+    _ = state.batches.update("B1", row => row.move_to(:canceled, "senior", Moment.epoch()))
+  }) == rule
+}
+
+test "a new batch has no retired material" {
+  new = with_batch(:at_lab).batches.get("B1") else panic("it has that batch")
+  var start = State {}
+  retire(edit start, each("SAND", "ORE"))
+  expect broken_rule(start, :geologist, state => state.batches.put("B1", new))
+    == "a new batch has no retired material"
+}
