@@ -287,10 +287,14 @@ fn open_mine() -> Team {
   team
 }
 
-// Each word of `layout` is a sample: a material's name, or a hole and a depth as in KH-1@50.
+// Each word of `layout` is a sample: a material's name, or a hole and one or both of its depths, as
+// in KH-1@50 or KH-1@50-100.
 fn new_batch(name: Str, layout: Str, lab: Str) -> Text {
   samples = layout.words().map(word => match word.cut('@') {
-    (hole, some(depth)) => "\{\"type\":\"core\",\"hole\":\"{hole}\",\"from_cm\":{depth}}"
+    (hole, some(span)) => {
+      depths = span.replace("-", `,"to_cm":`)
+      "\{\"type\":\"core\",\"hole\":\"{hole}\",\"from_cm\":{depths}}"
+    }
     (material, none) => "\{\"type\":\"control\",\"material\":\"{material}\"}"
   })
 
@@ -1568,6 +1572,77 @@ test "a batch that races its blank's retirement is sent whole or not at all" wit
     expect send_batch(team.geologist, "B2", "KH-1@100 SAND ORE").text_at("error") == "retired"
     marl = if statuses[2] == 201 { "sent" } else { "unsampled" }
     expect grades_in_log(team.geologist) == "{marl} unsampled unsampled"
+  })
+}
+
+// ## Retests that have moved
+
+const clay_retest =
+  `[{"code":"B1-0001","hole":"KH-1","from_cm":110,"to_cm":300,"reason":"no_result"}]`
+
+fn clay_retest_now_from(top: Int) -> Text {
+  clay_retest.replace("}", ",\"now\":\{\"from_cm\":{top},\"to_cm\":300}}")
+}
+
+// B1 has been accepted with no result for the clay, whose top has since moved down to 120 cm.
+fn with_moved_retest(scenario: fn(TestClient)) {
+  with_three_beds(team => {
+    Team { senior, geologist, lab, .. } = team
+    expect send_batch(geologist, "B1", "KH-1@110 SAND ORE").status() == 201
+    expect upload(lab, "B1", "null 0 30").status() == 204
+    expect geologist.get("/batches/B1/report").json_at("retest") == clay_retest_now_from(110)
+    expect accept(senior, "B1").json_at("retest") == clay_retest_now_from(110)
+    expect correct(geologist, 100, 110, 120, "phosphate").status() == 204
+    scenario(geologist)
+  })
+}
+
+test "a report says where a retest is now, and its old depths can't be sent" with scenarios {
+  with_moved_retest(geologist => {
+    expect geologist.get("/batches/B1/report").json_at("retest") == clay_retest_now_from(120)
+
+    log = geologist.get("/holes/KH-1").body
+    refused = send_batch(geologist, "B2", "KH-1@110-300 SAND ORE")
+    expect refused.status() == 409 and refused.text_at("error") == "wrong_depths"
+    expect geologist.get("/holes/KH-1").body == log
+    expect geologist.get("/batches/B2").status() == 404
+
+    expect send_batch(geologist, "B2", "KH-1@120-300 SAND ORE").status() == 201
+    expect geologist.get("/batches/B1/report").json_at("retest") == clay_retest
+  })
+}
+
+test "a retest that was removed is nowhere now, even if its depths are logged again"
+    with scenarios {
+  with_moved_retest(geologist => {
+    expect geologist.delete("/holes/KH-1/intervals/120").status() == 204
+    expect geologist.get("/batches/B1/report").json_at("retest") == clay_retest
+    expect log_spans(geologist, "KH-1", [(120, 300)]).status() == 201
+    expect geologist.get("/batches/B1/report").json_at("retest") == clay_retest
+  })
+}
+
+test "a sample that gives its bottom has to be just that interval" with scenarios {
+  (span, status) = each(
+    ("110-300", 201),
+    ("110-null", 201),
+    ("110", 201),
+    ("110-299", 409),
+    ("110-301", 409),
+    ("110-1000000", 409),
+    ("0-110", 409),
+    ("110-110", 400),
+    ("110-0", 400),
+    ("110-300.5", 400),
+    ("110-1000001", 400),
+    ("50-100", 404),
+  )
+
+  with_three_beds(team => {
+    reply = send_batch(team.geologist, "B1", "KH-1@{span} SAND ORE")
+    expect reply.status() == status
+    if status == 201 { expect reply.int_at("samples.0.to_cm") == 300 }
+    if status == 409 { expect reply.text_at("error") == "wrong_depths" }
   })
 }
 
