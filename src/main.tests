@@ -1770,7 +1770,17 @@ type Cores = List<(Slot, Reading)> where 1 <= it.size <= 4
 
 // `then` is how far the batch is taken as soon as it's sent.
 type Then = wait | upload | accept
-data Shipment { cores: Cores, blank: (Place, Reading), reference: (Place, Reading), then: Then }
+
+// The `to_cm` that a batch gives for its drill samples. The first ones may be out of date.
+type Bottoms = left_out | current | first
+
+data Shipment {
+  cores: Cores,
+  bottoms: Bottoms,
+  blank: (Place, Reading),
+  reference: (Place, Reading),
+  then: Then,
+}
 
 // How far below its first depth a correction puts an end, in steps of 10 cm.
 type Drop = Int where 0 <= it <= 1
@@ -1790,10 +1800,19 @@ type Actions = List<Action> where it.size <= 24
 
 // A control has no slot, and `word` is the sample as `send_batch` takes it.
 data ModelBag { word: Text, slot: Slot?, reading: Reading, grade: Text }
-data ModelBatch { name: Text, bags: List<ModelBag>, stage: Text = "at_lab" }
 
-// `log` has each slot's status or grade, or "" once it's been removed.
-data Model { log: List<Text>, beds: List<ModelBed>, batches: List<ModelBatch> = [] }
+// `beds` are as they were when the batch was sent.
+data ModelBatch { name: Text, bags: List<ModelBag>, beds: List<ModelBed>, stage: Text = "at_lab" }
+
+// `log` has each slot's status or grade, or "" once it's been removed. `coded_by` names the batch
+// whose code a slot has.
+data Model {
+  log: List<Text>,
+  beds: List<ModelBed>,
+  coded_by: Map<Slot, Text> = Map(),
+  batches: List<ModelBatch> = [],
+}
+
 data ModelBed { top: Int, bottom: Int, rock: Text = "phosphate" }
 
 fn hole_of(slot: Slot) -> Text { "KH-{slot / 4 + 1}" }
@@ -1812,7 +1831,13 @@ fn Shipment.bags(self, beds: [ModelBed]) -> List<ModelBag> {
       :lost => "null"
     }
 
-    ModelBag { word: "{hole_of(slot)}@{beds[slot].top}", slot, reading, grade }
+    bottom = match @bottoms {
+      :left_out => ""
+      :current => "-{beds[slot].bottom}"
+      :first => "-{first_bed(slot).bottom}"
+    }
+
+    ModelBag { word: "{hole_of(slot)}@{beds[slot].top}{bottom}", slot, reading, grade }
   })
 
   for (word, (place, reading), passing) in [
@@ -1847,21 +1872,26 @@ fn ModelBatch.slots_to_retest(self) -> List<Slot> {
 }
 
 fn Model.send(edit self, team: Team, shipment: Shipment) {
-  batch = ModelBatch { name: "B{@batches.size}", bags: shipment.bags(@beds) }
+  batch = ModelBatch { name: "B{@batches.size}", bags: shipment.bags(@beds), beds: @beds }
   slots = shipment.cores.map(core => core.0)
-  is_free = slots.all(slot => {
+  is_fair = slots.all(slot => {
     (@log[slot] == "unsampled" or @log[slot] == "retest")
       and slots.count(other => other == slot) == 1
+      and (shipment.bottoms is not :first or @beds[slot].bottom == first_bed(slot).bottom)
   })
 
   reply = send_batch(team.geologist, batch.name, batch.bags.map(bag => bag.word).join(" "))
-  if not is_free {
+  if not is_fair {
     expect reply.text_at("field").starts_with("samples[")
     return
   }
 
   expect reply.status() == 201
-  for slot in slots { @log[slot] = "sent" }
+  for slot in slots {
+    @log[slot] = "sent"
+    @coded_by[slot] = batch.name
+  }
+
   @batches.push(batch)
   if shipment.then is not :wait { @upload(team, @batches.size - 1) }
   if shipment.then is :accept { @accept(team, @batches.size - 1) }
@@ -1899,6 +1929,24 @@ fn Model.accept(edit self, team: Team, at: Size) {
   holes = ["KH-1", "KH-2"].filter(hole => batch.bags.any(bag => bag.word.starts_with(hole)))
   layers = holes.map(hole => team.geologist.get("/holes/{hole}/layers").body)
   expect report.json_at("holes") == "[{layers.join(",")}]"
+}
+
+fn span_json(bed: ModelBed) -> Text {
+  json.object().put("from_cm", bed.top).put("to_cm", bed.bottom).finish()
+}
+
+// Whatever has happened since, a retest has the depths that were sent, and says where its bed is.
+fn Model.check_retests(self, team: Team, batch: ModelBatch) {
+  report = team.geologist.get("/batches/{batch.name}/report")
+  for i, slot in batch.slots_to_retest() {
+    expect report.int_at("retest.{i}.from_cm") == batch.beds[slot].top
+    expect report.int_at("retest.{i}.to_cm") == batch.beds[slot].bottom
+    if @coded_by.get(slot) == batch.name {
+      expect report.json_at("retest.{i}.now") == span_json(@beds[slot])
+    } else {
+      expect not report.json_at("retest.{i}").contains(`"now"`)
+    }
+  }
 }
 
 fn Model.cancel(edit self, team: Team, at: Size) {
@@ -1950,7 +1998,10 @@ fn Model.act(edit self, team: Team, action: Action) {
         else => 409
       }
 
-      if status == 204 { @log[slot] = "" }
+      if status == 204 {
+        @log[slot] = ""
+        _ = @coded_by.swap_remove(slot)
+      }
     }
     :log(slot) => {
       bed = first_bed(slot)
@@ -1990,6 +2041,10 @@ test "the server agrees with a plain model of the logs and batches" (
 
     for action in [Action.send(first)] + actions {
       model.act(team, action)
+      for batch in model.batches {
+        if batch.stage == "accepted" { model.check_retests(team, batch) }
+      }
+
       for hole in 0..2 {
         logged = model.log[hole * 4..hole * 4 + 4].filter(status => status != "")
         expect grades_in_log(team.geologist, hole_of(hole * 4))
