@@ -1,12 +1,5 @@
 # Notes
 
-## Open questions about the spec
-
-- Should there be a way to move a contact beside an interval that's sent or accepted? The ticket on
-  corrections makes no exception for one, but moving it would break rules 3, 7 and 8: a result would
-  stand for rock that wasn't in its bag. So such a correction gets 409. A sent interval can be moved
-  once its batch is canceled, and an accepted one never can.
-
 ## Rules that must always hold
 
 1. No sample near a failed control is accepted: all those between the passing controls on either
@@ -32,7 +25,7 @@
 15. A correction is made whole, or changes nothing.
 16. Two intervals that touched before a correction still touch after it.
 17. A correction changes no interval but the one that's named and the neighbors that touched it.
-18. No batch is sent with a retired material.
+18. No batch is sent with a retired material, or with depths other than those that were asked for.
 19. Retiring a material changes no material's limits, and no batch's checks, retests or grades.
 
 ## Other rules
@@ -44,9 +37,13 @@
 - A correction is refused if it would leave a neighbor under 1 cm thick, or run into or past one that
   it didn't touch. It may come to touch one.
 - Any interval's rock can be corrected. A correction is refused if it would move either end of an
-  interval that's sent or accepted, whether that's the one named or its neighbor.
+  interval that's sent or accepted, whether that's the one named or its neighbor. A result is for
+  just the rock in its bag.
 - An interval that's marked for a retest can be moved. Its old batch, and that batch's report, still
-  list the depths that were sent.
+  list the depths that were sent. A retest's `now` has the depths of the interval with its code in
+  today's log, so it's left out once that's removed or sent again.
+- A drill sample whose `to_cm` isn't its interval's gets `wrong_depths`, even if that interval is also
+  sent or accepted.
 - A grade is percent P2O5, from 0 to 100, with at most two decimal places. Nothing is converted.
 - A failed blank holds every drill sample out to the nearest passing control on each side, of either
   kind. A failed reference holds them out to the nearest passing reference, of any material. A blank

@@ -25,7 +25,9 @@ pub fn add_routes(edit router: http.Router<Text>) {
 
 // ## Sending
 
-data NewCore { hole: Name, from_cm: Depth }
+data NewCore { hole: Name, from_cm: Depth, to_cm: Depth? }
+  where to_cm is not some(bottom) or from_cm < bottom, "to_cm must be deeper than from_cm"
+
 data NewControl { material: Name }
 type NewSample = core(NewCore) | control(NewControl)
 NewSample is Json { tag = :member("type") }
@@ -89,8 +91,10 @@ spec fn adds_marks(saved: Hole, log: Hole, hole: Str, batch: Str, contents: [Con
 // A control is judged by the material that a senior geologist registered under its name.
 spec fn NewSample.asks_for(self, content: Content, state: State) -> Bool {
   match self {
-    :core(asked) =>
-      content is :core(core) and core.hole == asked.hole and core.span.from_cm == asked.from_cm
+    :core(asked) => content is :core(core)
+      and core.hole == asked.hole
+      and core.span.from_cm == asked.from_cm
+      and (asked.to_cm is none or asked.to_cm == core.span.to_cm)
     :control(asked) => content is :control(control)
       and control.name == asked.material
       and state.materials.row(asked.material) == control.material
@@ -126,7 +130,7 @@ fn pack(state: State, batch: Str, samples: [NewSample]) -> Packing {
 // Looks up what goes in one bag. If it's rock from a hole, its log now says that it's been sent.
 fn bag(state: State, edit logs: Map<Text, Hole>, sample: NewSample, id: SampleId) -> Content {
   match sample {
-    :core(NewCore { hole: name, from_cm }) => {
+    :core(NewCore { hole: name, from_cm, to_cm }) => {
       if not logs.has(name) {
         if logs.size >= max_holes {
           fail error.bad_request("A batch may cover {max_holes} holes.", code: "too_many_holes")
@@ -137,7 +141,7 @@ fn bag(state: State, edit logs: Map<Text, Hole>, sample: NewSample, id: SampleId
       }
 
       edit hole = logs.get(name) else panic("it has just been added")
-      span = hole.send(from_cm, id) catch e { fail hole_routes.refusal(e) }
+      span = hole.send(from_cm, to_cm, id) catch e { fail hole_routes.refusal(e) }
       :core(Core { hole: name, span })
     }
     :control(NewControl { material: name }) => {

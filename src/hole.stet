@@ -18,6 +18,10 @@ pub data SampleId { batch: Text, index: Size }
 
 pub type Status = unsampled | sent(SampleId) | retest(SampleId) | accepted(SampleId, Grade)
 
+fn Status.has_code_of(self, sample: SampleId) -> Bool {
+  self is :sent(id) | :retest(id) | :accepted(id, _) and id == sample
+}
+
 pub data Interval { span: Span, rock: Rock, status: Status = :unsampled }
 
 pub type Hole { pub readonly intervals: List<Interval> = [] }
@@ -56,6 +60,7 @@ pub type LogError =
   | overlaps(Span, Span)
   | too_long
   | not_logged
+  | ends_elsewhere(Span)
   | already_sent
   | already_accepted
   | runs_into(Span)
@@ -120,6 +125,11 @@ pub fn Hole.status_at(self, span: Span) -> Status? {
   if interval.span == span { interval.status } else { none }
 }
 
+// Where the interval with this sample's code is today, which a correction may have changed.
+pub fn Hole.span_of(self, sample: SampleId) -> Span? {
+  @intervals.first_where(interval => interval.status.has_code_of(sample))?.span
+}
+
 // Like `has`, but the rock may have another name.
 pub fn Hole.keeps(self, was: Interval) -> Bool {
   claim result == any now in @intervals { now.span == was.span and now.status == was.status }
@@ -138,8 +148,14 @@ fn Hole.find_free(self, from_cm: Int) -> Size {
   }
 }
 
-// Records that the interval which begins at this depth has gone to a laboratory.
-pub fn Hole.send(edit self, from_cm: Int, sample: SampleId) -> Span {
+// Records that the interval which begins at this depth has gone to a laboratory. If `to_cm` is
+// given, the interval has to end there.
+pub fn Hole.send(edit self, from_cm: Int, to_cm: Depth?, sample: SampleId) -> Span {
+  if to_cm is some(bottom) and @find(from_cm) is some(named) {
+    logged = @intervals[named].span
+    if logged.to_cm != bottom { fail LogError.ends_elsewhere(logged) }
+  }
+
   at = @find_free(from_cm)
   @intervals[at].status = :sent(sample)
   @intervals[at].span

@@ -138,6 +138,10 @@ pub fn refusal(reason: LogError) -> error.Error {
     )
     :too_long => error.conflict("A hole has at most {max_intervals} intervals.", code: "too_long")
     :not_logged => error.new(404, "No interval begins at that depth.", code: "not_found")
+    :ends_elsewhere(span) => error.conflict(
+      "The interval that begins at {span.from_cm} cm ends at {span.to_cm} cm.",
+      code: "wrong_depths",
+    )
     :already_sent => error.conflict("That interval is in a batch.", code: "already_sent")
     :already_accepted => error.conflict("That interval has a grade.", code: "already_accepted")
     :runs_into(span) => error.conflict(

@@ -628,10 +628,10 @@ test "accepting joins the passing results to their depths, and lists the rest" w
     report = accept(senior, "B1")
     expect report.int_at("retest.size") == 3
     expect report.json_at("retest.0")
-      == `{"code":"B1-0005","hole":"KH-1","from_cm":100,"to_cm":150,"reason":"held","failed_control":"B1-0006"}`
+      == `{"code":"B1-0005","hole":"KH-1","from_cm":100,"to_cm":150,"reason":"held","failed_control":"B1-0006","now":{"from_cm":100,"to_cm":150}}`
     expect report.text_at("retest.1.code") == "B1-0007"
     expect report.json_at("retest.2")
-      == `{"code":"B1-0012","hole":"KH-1","from_cm":350,"to_cm":400,"reason":"no_result"}`
+      == `{"code":"B1-0012","hole":"KH-1","from_cm":350,"to_cm":400,"reason":"no_result","now":{"from_cm":350,"to_cm":400}}`
     expect grades_in_log(geologist) == log_after_b1
     expect geologist.get("/batches/B1").text_at("history.2.by") == "senior"
   })
@@ -1247,14 +1247,17 @@ test "an interval is moved before its retest, and its old batch keeps the old de
   })
 }
 
-test "moving a held interval doesn't change its batch's report" with scenarios {
+test "moving a held interval changes nothing in its batch's report but `now`" with scenarios {
   with_server(() => {
     Team { senior, geologist, .. } = open_mine_with_results()
     report = accept(senior, "B1").body
     expect correct(geologist, 100, 100, 160, "marl").status() == 204
     expect beds_in_log(geologist).contains("100-160 marl, 160-200 phosphate")
     expect grades_in_log(geologist) == log_after_b1
-    expect geologist.get("/batches/B1/report").body == report
+    expect geologist.get("/batches/B1/report").body
+      == report
+        .replace(`"now":{"from_cm":100,"to_cm":150}`, `"now":{"from_cm":100,"to_cm":160}`)
+        .replace(`"now":{"from_cm":150,"to_cm":200}`, `"now":{"from_cm":160,"to_cm":200}`)
   })
 }
 
@@ -1609,6 +1612,15 @@ test "a report says where a retest is now, and its old depths can't be sent" wit
 
     expect send_batch(geologist, "B2", "KH-1@120-300 SAND ORE").status() == 201
     expect geologist.get("/batches/B1/report").json_at("retest") == clay_retest
+  })
+}
+
+// Otherwise it would seem that the retest had been done.
+test "a retest's old depths are wrong, even if the bed that has its top was sent" with scenarios {
+  with_moved_retest(geologist => {
+    expect send_batch(geologist, "B2", "KH-1@110-120 SAND ORE").status() == 201
+    expect send_batch(geologist, "B3", "KH-1@110-300 SAND ORE").text_at("message")
+      == "samples[0]: The interval that begins at 110 cm ends at 120 cm."
   })
 }
 

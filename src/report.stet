@@ -2,7 +2,7 @@
 import json { Json }
 import ./acceptance { earned }
 import ./batch { Batch, Core, Stage, code_of, is_code_of }
-import ./hole { Hole, SampleId, Span }
+import ./hole { Hole, Interval, SampleId, Span }
 import ./layers { Layer, Limits, Thickness }
 import ./quality
 import ./units { Depth, Percent }
@@ -10,7 +10,7 @@ import ./units { Depth, Percent }
 pub type Reason = held | no_result
 
 // `failed_control` is the code of the nearest control that holds the sample, looking before it
-// first.
+// first. The depths are those that were sent, and `now` is where the log has the code today.
 pub data Retest {
   code: Text,
   hole: Text,
@@ -18,6 +18,7 @@ pub data Retest {
   to_cm: Depth,
   reason: Reason,
   failed_control: Text?,
+  now: Span?,
 }
 
 pub data LayerView {
@@ -138,7 +139,7 @@ pub Report is Json
 
 // `holes` are the batch's, with its passing results joined to them.
 pub fn Report.new(name: Str, batch: Batch, holes: Map<Text, Hole>, limits: Limits) -> Report {
-  claim lists_retests(result.retest, name, batch)
+  claim lists_retests(result.retest, name, batch, holes)
   claim result.limits == limits and result.holes.size == holes.size
   claim every i, entry in holes.entry_list() {
     result.holes[i].shows(entry.key, entry.value, limits)
@@ -149,7 +150,7 @@ pub fn Report.new(name: Str, batch: Batch, holes: Map<Text, Hole>, limits: Limit
     stage: batch.stage,
     limits,
     holes: holes.map((hole_name, hole) => HoleLayers(hole_name, hole, limits)),
-    retest: retests(name, batch),
+    retest: retests(name, batch, holes),
   }
 }
 
@@ -159,14 +160,31 @@ spec fn ungraded(batch: Batch, count: Int) -> [Int] {
     .filter(at => batch.samples.get(at)?.content is some(:core(_)) and earned(batch, at) is none)
 }
 
-// The retest has this sample's code and depths, and the true reason.
-spec fn Retest.describes(self, name: Str, batch: Batch, at: Int) -> Bool {
+spec fn has_code(interval: Interval, name: Str, at: Int) -> Bool {
+  interval.status is :sent(id) | :retest(id) | :accepted(id, _)
+    and id.batch == name
+    and id.index == at
+}
+
+// These are the depths of an interval that has this sample's code, or none just when none has.
+spec fn is_where_logged(now: Span?, log: Hole, name: Str, at: Int) -> Bool {
+  if now is some(span) {
+    any interval in log.intervals { has_code(interval, name, at) and interval.span == span }
+  } else {
+    every interval in log.intervals { not has_code(interval, name, at) }
+  }
+}
+
+// The retest has this sample's code, its depths then and now, and the true reason.
+spec fn Retest.describes(self, name: Str, batch: Batch, holes: Map<Text, Hole>, at: Int) -> Bool {
   0 <= at < batch.samples.size
     and batch.samples[at].content is :core(core)
     and is_code_of(@code, name, at)
     and @hole == core.hole
     and @from_cm == core.span.from_cm
     and @to_cm == core.span.to_cm
+    and holes.get(core.hole) is some(log)
+    and is_where_logged(@now, log, name, at)
     and match @reason {
       :held => @failed_control is some(code) and any control in 0..batch.samples.size {
         quality.is_blamed(batch, control, at) and is_code_of(code, name, control)
@@ -178,14 +196,14 @@ spec fn Retest.describes(self, name: Str, batch: Batch, at: Int) -> Bool {
 }
 
 // Each drill sample either earns a grade or is listed once, and never both. No control is listed.
-spec fn lists_retests(listed: [Retest], name: Str, batch: Batch) -> Bool {
+spec fn lists_retests(listed: [Retest], name: Str, batch: Batch, holes: Map<Text, Hole>) -> Bool {
   places = ungraded(batch, batch.samples.size)
   listed.size == places.size
-    and every i in 0..listed.size { listed[i].describes(name, batch, places[i]) }
+    and every i in 0..listed.size { listed[i].describes(name, batch, holes, places[i]) }
 }
 
-fn retests(name: Str, batch: Batch) -> List<Retest> {
-  claim lists_retests(result, name, batch)
+fn retests(name: Str, batch: Batch, holes: Map<Text, Hole>) -> List<Retest> {
+  claim lists_retests(result, name, batch, holes)
 
   var found = List<Retest>()
   for index, sample in batch.samples {
@@ -194,7 +212,7 @@ fn retests(name: Str, batch: Batch) -> List<Retest> {
     invariant found.size == places.size
 
     // Each retest so far is for the next sample that earns no grade.
-    invariant every i in 0..found.size { found[i].describes(name, batch, places[i]) }
+    invariant every i in 0..found.size { found[i].describes(name, batch, holes, places[i]) }
 
     :core(Core { hole, span }) = sample.content else continue
     (reason, failed_control): (Reason, Text?) = match quality.verdict(batch, index) {
@@ -203,14 +221,16 @@ fn retests(name: Str, batch: Batch) -> List<Retest> {
       :no_result => (:no_result, none)
     }
 
-    code = code_of(SampleId { batch: name, index })
+    id = SampleId { batch: name, index }
+    log = holes.get(hole) else panic("a report is given all of its batch's holes")
     found.push(Retest {
-      code,
+      code: code_of(id),
       hole,
       from_cm: span.from_cm,
       to_cm: span.to_cm,
       reason,
       failed_control,
+      now: log.span_of(id),
     })
   }
 

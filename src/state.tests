@@ -46,7 +46,7 @@ fn with_batch(stage: Stage) -> State {
   span = hole.Span { from_cm: 0, to_cm: 50 }
   var state = State {}, log = Hole()
   log.log([hole.Interval { span, rock: "phosphate" }])
-  _ = log.send(0, hole.SampleId { batch: "B1", index: 1 })
+  _ = log.send(0, none, hole.SampleId { batch: "B1", index: 1 })
   samples: List<batch.Sample> = [
     batch.Sample {
       content: :control(batch.Control { name: "SAND", material: sand }),
