@@ -1658,6 +1658,43 @@ test "a sample that gives its bottom has to be just that interval" with scenario
   })
 }
 
+// ## Failed controls in a report
+
+// B1 is SAND, ORE and the marl. Its preview, its acceptance and its later report have to agree.
+fn expect_failures(grades: Str, failed: Str, layers: Str, retests: Str) {
+  with_three_beds(team => {
+    expect send_batch(team.geologist, "B1", "SAND ORE KH-1@0").status() == 201
+    expect upload(team.lab, "B1", grades).status() == 204
+    decision = decide(team.senior, "B1")
+    expect decision.layers == layers and decision.retests == retests
+    expect team.geologist.get("/batches/B1/report").json_at("failed_controls") == failed
+  })
+}
+
+test "a report lists a failed control, even if it holds nothing" with scenarios {
+  failed = `[{"code":"B1-0001","material":"SAND","measured":40.00}]`
+  expect_failures("40 30 45", failed, layers: "0 to 100 at 45.00", retests: "")
+}
+
+test "a report lists no control that's just at its limit" with scenarios {
+  expect_failures("0.1 30.5 45", "[]", layers: "0 to 100 at 45.00", retests: "")
+}
+
+test "a report lists failed controls in code order, and a lost one has no result" with scenarios {
+  failed =
+    `[{"code":"B1-0001","material":"SAND"},{"code":"B1-0002","material":"ORE","measured":30.51}]`
+  expect_failures("null 30.51 45", failed, layers: "", retests: "0003 held by 0002")
+}
+
+test "a batch that was accepted under the old rule shows its failed control" with scenarios {
+  with_old_data(old_data, admin => {
+    report = admin.get("/batches/ACCEPTED/report")
+    expect retests_in(report) == "" and layers_in(report) == "0 to 200 at 60.00"
+    expect report.json_at("failed_controls")
+      == `[{"code":"ACCEPTED-0005","material":"ORE","measured":90.00}]`
+  })
+}
+
 // ## Incomplete requests
 
 // Every way to leave one field out of this JSON, at any depth.
