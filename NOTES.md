@@ -27,6 +27,7 @@
 17. A correction changes no interval but the one that's named and the neighbors that touched it.
 18. No batch is sent with a retired material, or with depths other than those that were asked for.
 19. Retiring a material changes no material's limits, and no batch's checks, retests or grades.
+20. A report lists every failed control of its batch, and no other.
 
 ## Other rules
 

@@ -11,7 +11,7 @@ pub spec fn is_passing_control(sample: Sample) -> Bool {
   sample.content is :control(control) and control.material.is_met_by(sample.measured)
 }
 
-spec fn is_failed_control(sample: Sample) -> Bool {
+pub spec fn is_failed_control(sample: Sample) -> Bool {
   sample.content is :control(control) and not control.material.is_met_by(sample.measured)
 }
 

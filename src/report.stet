@@ -1,11 +1,11 @@
-// What a batch comes to: the layers in its holes, and the samples to retest.
+// What a batch comes to: the layers in its holes, the samples to retest and the failed controls.
 import json { Json }
 import ./acceptance { earned }
 import ./batch { Batch, Core, Stage, code_of, is_code_of }
 import ./hole { Hole, Interval, SampleId, Span }
 import ./layers { Layer, Limits, Thickness }
 import ./quality
-import ./units { Depth, Percent }
+import ./units { Depth, Grade, Percent }
 
 pub type Reason = held | no_result
 
@@ -20,6 +20,8 @@ pub data Retest {
   failed_control: Text?,
   now: Span?,
 }
+
+pub data FailedControl { code: Text, material: Text, measured: Grade? }
 
 pub data LayerView {
   from_cm: Depth,
@@ -133,6 +135,7 @@ pub data Report {
   limits: Limits,
   holes: List<HoleLayers>,
   retest: List<Retest>,
+  failed_controls: List<FailedControl>,
 }
 
 pub Report is Json
@@ -140,9 +143,17 @@ pub Report is Json
 // `holes` are the batch's, with its passing results joined to them.
 pub fn Report.new(name: Str, batch: Batch, holes: Map<Text, Hole>, limits: Limits) -> Report {
   claim lists_retests(result.retest, name, batch, holes)
+  claim lists_failures(result.failed_controls, name, batch)
   claim result.limits == limits and result.holes.size == holes.size
   claim every i, entry in holes.entry_list() {
     result.holes[i].shows(entry.key, entry.value, limits)
+  }
+
+  // The harm: a report looks clean, though a control was lost or read wrong.
+  claim if result.failed_controls.is_empty() {
+    every sample in batch.samples {
+      sample.content is :core(_) or quality.is_passing_control(sample)
+    }
   }
 
   Report {
@@ -151,6 +162,7 @@ pub fn Report.new(name: Str, batch: Batch, holes: Map<Text, Hole>, limits: Limit
     limits,
     holes: holes.map((hole_name, hole) => HoleLayers(hole_name, hole, limits)),
     retest: retests(name, batch, holes),
+    failed_controls: [],
   }
 }
 
@@ -235,4 +247,25 @@ fn retests(name: Str, batch: Batch, holes: Map<Text, Hole>) -> List<Retest> {
   }
 
   found
+}
+
+// The places of the failed controls, among the batch's first `count` samples.
+spec fn failures(batch: Batch, count: Int) -> [Int] {
+  range_list(0, count)
+    .filter(at => batch.samples.get(at) is some(sample) and quality.is_failed_control(sample))
+}
+
+spec fn FailedControl.describes(self, name: Str, batch: Batch, at: Int) -> Bool {
+  0 <= at < batch.samples.size
+    and batch.samples[at].content is :control(control)
+    and is_code_of(@code, name, at)
+    and @material == control.name
+    and @measured == batch.samples[at].measured
+}
+
+// Each failed control is listed once, in order, whether or not it holds a sample. Nothing else is.
+spec fn lists_failures(listed: [FailedControl], name: Str, batch: Batch) -> Bool {
+  places = failures(batch, batch.samples.size)
+  listed.size == places.size
+    and every i in 0..listed.size { listed[i].describes(name, batch, places[i]) }
 }
