@@ -86,6 +86,8 @@
   for an old batch. They leave out other batches that haven't been accepted.
 - An old report lists that batch's own retests, whether or not they've since been done, so one of its
   layers may cross one. A hole's log shows which are still to do.
+- A report lists its failed controls in code order, even those that hold nothing, and even for a batch
+  that was accepted before rule 12. One with no result has no `measured`.
 - A layer is made of whole intervals, and may take in waste if it still meets the limits. Layers are
   drawn in the way that has the most phosphate above the grade limit. That may join two beds, strip
   some ore with a thin parting, or give up a bed that lies too near a better one.

@@ -162,7 +162,7 @@ pub fn Report.new(name: Str, batch: Batch, holes: Map<Text, Hole>, limits: Limit
     limits,
     holes: holes.map((hole_name, hole) => HoleLayers(hole_name, hole, limits)),
     retest: retests(name, batch, holes),
-    failed_controls: [],
+    failed_controls: failed_controls(name, batch),
   }
 }
 
@@ -268,4 +268,23 @@ spec fn lists_failures(listed: [FailedControl], name: Str, batch: Batch) -> Bool
   places = failures(batch, batch.samples.size)
   listed.size == places.size
     and every i in 0..listed.size { listed[i].describes(name, batch, places[i]) }
+}
+
+fn failed_controls(name: Str, batch: Batch) -> List<FailedControl> {
+  claim lists_failures(result, name, batch)
+
+  var found = List<FailedControl>()
+  for index, sample in batch.samples {
+    spec places = failures(batch, index)
+
+    invariant found.size == places.size
+    invariant every i in 0..found.size { found[i].describes(name, batch, places[i]) }
+
+    if sample.content is :control(control) and quality.has_failed(sample) {
+      code = code_of(SampleId { batch: name, index })
+      found.push(FailedControl { code, material: control.name, measured: sample.measured })
+    }
+  }
+
+  found
 }
