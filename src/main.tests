@@ -1749,6 +1749,39 @@ test "a write is refused if any of its fields is left out" with scenarios {
   })
 }
 
+// ## Options that don't exist
+
+test "a write that's sent with an option is refused, and isn't made" with scenarios {
+  with_three_beds(team => {
+    Team { admin, geologist, lab, .. } = team
+    expect send_batch(geologist, "B1", "SAND ORE KH-1@0").status() == 201
+    results = results_for("B1", "0 30 45")
+    expect lab.post("/lab/batches/B1/results?dry_run=true", results).status() == 400
+    expect geologist.get("/batches/B1").text_at("stage") == "at_lab"
+    expect lab.post("/lab/batches/B1/results", results).status() == 204
+
+    for (method, path) in [
+      ("POST", "/batches/B1/accept"),
+      ("POST", "/batches/B1/cancel"),
+      ("DELETE", "/holes/KH-1/intervals/110"),
+      ("DELETE", "/accounts/geologist"),
+      ("POST", "/materials/ORE/retire"),
+    ] {
+      expect admin.call(method, "{path}?dry_run=true", "").status() == 400
+      for body in [`{"exclude":["B1-0003"]}`, "no json"] {
+        expect admin.call(method, path, body).status() == 400
+      }
+    }
+
+    expect geologist.get("/batches/B1").text_at("stage") == "reported"
+    expect grades_in_log(geologist) == "sent unsampled unsampled"
+    expect geologist.get("/materials").json_at("items.0") == as_shown(ore)
+    expect admin.post("/batches/B1/accept", `{}`).status() == 200
+    expect geologist.get("/holes?limit=1").status() == 200
+    expect geologist.get("/holes?dry_run=true").status() == 200
+  })
+}
+
 // ## Repeated requests
 
 // This includes the replies that are kept for repeats.
