@@ -1782,6 +1782,68 @@ test "a write that's sent with an option is refused, and isn't made" with scenar
   })
 }
 
+data Write { client: TestClient, method: Text, path: Text, body: Text }
+
+// A fair request for each route that writes, in an order in which they all succeed. This fails if a
+// route is added that isn't here.
+fn every_write(team: Team) -> List<Write> {
+  Team { admin, senior, geologist, lab } = team
+  requests: List<(TestClient, Text, Text, Text)> = [
+    (admin, "POST", "/accounts", new_account("X", "laboratory")),
+    (anonymous(), "POST", "/login", `{"name":"X","password":"X password"}`),
+    (admin, "PUT", "/accounts/X/password", `{"password":"a new secret"}`),
+    (admin, "DELETE", "/accounts/X", ""),
+    (senior, "PUT", "/limits", limits),
+    (senior, "POST", "/materials", sand),
+    (senior, "POST", "/materials", ore),
+    (geologist, "POST", "/holes", `{"name":"X"}`),
+    (geologist, "POST", "/holes/X/intervals", new_intervals([(0, 50), (50, 100)])),
+    (geologist, "PUT", "/holes/X/intervals/0", new_interval(0, 50, "marl")),
+    (geologist, "DELETE", "/holes/X/intervals/0", ""),
+    (geologist, "POST", "/batches", new_batch("B1", "SAND X@50 ORE", "lab")),
+    (senior, "POST", "/batches/B1/cancel", ""),
+    (geologist, "POST", "/batches", new_batch("B2", "SAND X@50 ORE", "lab")),
+    (lab, "POST", "/lab/batches/B2/results", results_for("B2", "0 27 30")),
+    (senior, "POST", "/batches/B2/accept", ""),
+    (senior, "POST", "/materials/ORE/retire", ""),
+    (lab, "PUT", "/password", `{"old_password":"lab password","password":"a new secret"}`),
+    (senior, "POST", "/logout", ""),
+  ]
+
+  writes = requests.map(((client, method, path, body)) => Write { client, method, path, body })
+  for (method, pattern) in scenarios.served_routes() {
+    paths = scenarios.fill_in_path(pattern, ["X", "0", "B1", "B2", "ORE"])
+    expect method == "GET" or writes.any(write => write.method == method and paths.has(write.path))
+  }
+
+  writes
+}
+
+test "no write ignores a query parameter, or a body that it doesn't take" with scenarios {
+  nothing = each("", `{}`, " \{ }\n")
+  with_server(() => {
+    for Write { client, method, path, body } in every_write(add_team()) {
+      saved = scenarios.stored_rows()
+      for query in ["dry_run=true", "dry_run=", "dry_run", "limit=1", "=1", "&a", "%00"] {
+        expect client.call(method, "{path}?{query}", body).status() == 400
+      }
+
+      if body == "" {
+        for stray in [`{"a":null}`, `{}{}`, "[]", "null", `""`, "a=1", " "] {
+          for body_type in scenarios.BodyType.all {
+            expect client.call(method, path, stray, body_type).status() == 400
+          }
+        }
+      }
+
+      expect scenarios.stored_rows() == saved
+
+      // Some clients send a bare "?" when there are no parameters.
+      expect client.call(method, "{path}?", if body == "" { nothing } else { body }).status() < 300
+    }
+  })
+}
+
 // ## Repeated requests
 
 // This includes the replies that are kept for repeats.
