@@ -102,6 +102,8 @@
 - A hole has up to 1,000 intervals, down to 10 km, each with up to 200 bytes about its rock. A batch
   has up to 1,000 samples, from up to 100 holes.
 - There's no limit on the number of holes or batches, and neither can be removed.
+- A write that has a query parameter is refused, even a login. So is one that takes no body, and is
+  sent any but an empty one or `{}`, which may have spaces. A bare `?` has no parameter.
 - An account's role is fixed, and a disabled account stays so.
 - An admin can disable any account but their own, so one admin is always left.
 - An admin is trusted. They can replace anyone's password but an admin's, and so could log in as

@@ -8,6 +8,7 @@ import server/verbs { Verbs }
 import ./access { Admin, Geologist, Role }
 import ./paging { Listing, Wanted }
 import ./state { database }
+import ./strict { require_no_body }
 
 pub fn add_routes(edit router: http.Router<Text>) {
   router.write("POST /logout", log_out)
@@ -29,6 +30,7 @@ fn log_in(_: Anyone<NoLimit>, request: Request) -> Response {
 }
 
 fn log_out(caller: SignedIn<Text>, request: Request) -> Response {
+  require_no_body(request)
   members.log_out(request, caller, database)
 }
 
@@ -84,6 +86,7 @@ fn reset_password(
 
 // An account is never removed, since the batches say who did what.
 fn disable_account(admin: Admin, request: Request, name: http.WithSlashes) -> Response {
+  require_no_body(request)
   database.write(request, admin, (_, tx) => {
     member = error.found(tx.members.by_name(name.text))
     if member.id == tx.user_id {

@@ -9,6 +9,7 @@ import ./hole { Hole, Interval, LogError, Rock, Span, max_intervals }
 import ./names { Name }
 import ./paging { Listing, Wanted, listing }
 import ./state { database }
+import ./strict { require_no_body }
 import ./units { Depth, Grade }
 
 pub fn add_routes(edit router: http.Router<Text>) {
@@ -121,6 +122,7 @@ fn correct_interval(
 }
 
 fn remove_interval(by: Geologist, request: Request, name: Str, from_cm: Depth) -> Response {
+  require_no_body(request)
   database.write(request, by.caller, (state, tx) => {
     require_role(tx, :geologist)
     var hole = error.found(state.holes.get(name))

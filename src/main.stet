@@ -16,6 +16,7 @@ import ./lab_routes
 import ./review_routes
 import ./setting_routes
 import ./state { database }
+import ./strict
 
 fn add_routes(edit router: http.Router<Text>) {
   accounts.add_routes(edit router)
@@ -51,6 +52,7 @@ fn main() {
         http.coded_errors,
         add_routes,
         store: database.upkeep(),
+        order: strict.NoQueryOnWrites {},
       )
     })
   }

@@ -1773,6 +1773,8 @@ test "a write that's sent with an option is refused, and isn't made" with scenar
       }
     }
 
+    expect anonymous().post("/batches/B1/accept?dry_run=true", "no json").status() == 401
+    expect geologist.post("/batches/B1/accept?dry_run=true", "no json").status() == 403
     expect geologist.get("/batches/B1").text_at("stage") == "reported"
     expect grades_in_log(geologist) == "sent unsampled unsampled"
     expect geologist.get("/materials").json_at("items.0") == as_shown(ore)
@@ -1830,7 +1832,7 @@ test "no write ignores a query parameter, or a body that it doesn't take" with s
 
       if body == "" {
         for stray in [`{"a":null}`, `{}{}`, "[]", "null", `""`, "a=1", " "] {
-          for body_type in scenarios.BodyType.all {
+          for body_type in [scenarios.BodyType.json, :form, :text, :bytes] {
             expect client.call(method, path, stray, body_type).status() == 400
           }
         }

@@ -9,6 +9,7 @@ import ./hole { Hole }
 import ./layers { Limits }
 import ./report { HoleLayers, Report }
 import ./state { State, database }
+import ./strict { require_no_body }
 import ./units { Grade }
 
 pub fn add_routes(edit router: http.Router<Text>) {
@@ -37,6 +38,7 @@ fn show_layers(_: Geologist, request: Request, name: Str) -> HoleLayers {
 }
 
 fn accept(by: Senior, request: Request, name: Str) -> Response {
+  require_no_body(request)
   database.write(request, by.caller, (state, tx) => {
     require_role(tx, :senior)
     var batch = error.found(state.batches.get(name))
@@ -53,6 +55,7 @@ fn accept(by: Senior, request: Request, name: Str) -> Response {
 // For a batch that was lost, wrongly packed or wrongly reported. None of its results count, and all
 // of its intervals are marked for a retest.
 fn cancel(by: Senior, request: Request, name: Str) -> Response {
+  require_no_body(request)
   database.write(request, by.caller, (state, tx) => {
     require_role(tx, :senior)
     var batch = error.found(state.batches.get(name))

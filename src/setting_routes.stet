@@ -9,6 +9,7 @@ import ./layers { Limits }
 import ./names { Name }
 import ./paging { Listing, Wanted, listing }
 import ./state { database }
+import ./strict { require_no_body }
 
 pub fn add_routes(edit router: http.Router<Text>) {
   // allow(mass-assignment): a senior geologist sets all of a material's fields.
@@ -49,6 +50,7 @@ fn list_materials(_: Geologist, request: Request, wanted: Wanted) -> Listing<Mat
 
 // A batch has its own copy of each control's limits, so one that's already sent isn't affected.
 fn retire_material(by: Senior, request: Request, name: Str) -> Response {
+  require_no_body(request)
   database.write(request, by.caller, (state, tx) => {
     require_role(tx, :senior)
     if not state.materials.has(name) { fail error.not_found() }
