@@ -1906,6 +1906,36 @@ test "a write can be repeated, and takes no more room in a long log than in a sh
   })
 }
 
+const password_change = `{"old_password":"a long password","password":"a new long one"}`
+
+// Adds a geologist, and logs in twice.
+fn two_sessions() -> List<TestClient> {
+  account = `{"name":"salma","password":"a long password","role":"geologist"}`
+  expect log_in("admin").post("/accounts", account).status() == 201
+  List.filled_by(2, _ => as_user("salma").with_login(try_login("salma", "a long password")))
+}
+
+test "a repeated password change is told that it's already done" with scenarios {
+  with_server(() => {
+    sessions = two_sessions()
+    keyed = with_key(sessions[0], "p")
+    expect keyed.put("/password", password_change).status() == 200
+    for _ in 0..2 {
+      repeat = keyed.put("/password", password_change)
+      expect repeat.status() == 409 and repeat.text_at("error") == "already_done"
+
+      kill()
+      start([])
+    }
+
+    another = with_key(sessions[0], "q").put("/password", password_change)
+    expect another.status() == 403 and another.text_at("error") == "bad_password"
+    expect sessions[1].get("/holes").status() == 401
+    expect try_login("salma", "a long password").status() == 401
+    expect try_login("salma", "a new long one").status() == 200
+  })
+}
+
 // ## Against a plain model
 // The proofs would pass a server that refused everything. This says just what each request gets.
 
