@@ -1906,6 +1906,31 @@ test "a write can be repeated, and takes no more room in a long log than in a sh
   })
 }
 
+test "a repeat of any write gets the first reply, or is told that it's already done"
+    with scenarios {
+  with_server(() => {
+    for at, Write { client, method, path, body } in every_write(add_team()) {
+      keyed = with_key(client, "key-{at}")
+      first = keyed.call(method, path, body)
+      expect first.status() < 300
+
+      kill()
+      start([])
+      repeat = keyed.call(method, path, body)
+      if path == "/login" {
+        // A token is never kept, so this begins another session.
+        expect repeat.text_at("token") != first.text_at("token")
+      } else if path == "/logout" {
+        expect repeat.status() == 401
+      } else if body.contains("password") {
+        expect repeat.status() == 409 and repeat.text_at("error") == "already_done"
+      } else {
+        expect repeat.status() == first.status() and repeat.body == first.body
+      }
+    }
+  })
+}
+
 const password_change = `{"old_password":"a long password","password":"a new long one"}`
 
 // Adds a geologist, and logs in twice.
