@@ -104,6 +104,8 @@
 - There's no limit on the number of holes or batches, and neither can be removed.
 - A write that has a query parameter is refused, even a login. So is one that takes no body, and is
   sent any but an empty one or `{}`, which may have spaces. A bare `?` has no parameter.
+- Changing your password ends all of your sessions but the one that made the change. The reply has no
+  token. For a day, any change by that account with the same idempotency key gets `already_done`.
 - An account's role is fixed, and a disabled account stays so.
 - An admin can disable any account but their own, so one admin is always left.
 - An admin is trusted. They can replace anyone's password but an admin's, and so could log in as

@@ -7,6 +7,7 @@ import server/members
 import server/verbs { Verbs }
 import ./access { Admin, Geologist, Role }
 import ./paging { Listing, Wanted }
+import ./password_keys
 import ./state { database }
 import ./strict { require_no_body }
 
@@ -37,9 +38,19 @@ fn log_out(caller: SignedIn<Text>, request: Request) -> Response {
 data NewPassword is Json { old_password: Password, password: Password }
 
 fn change_password(caller: SignedIn<Text>, request: Request, new: NewPassword) -> Response {
-  members.new_password(request, caller, new.old_password, new.password, database, (_, member) => {
+  // This comes first, or a repeat's old password would count as a wrong guess.
+  key = password_keys.key_of(request, caller.id)
+  database.state().password_keys.refuse_repeat(key, Clock.now())
+
+  NewPassword { old_password, password } = new
+  members.new_password(request, caller, old_password, password, database, (draft, member) => {
+    draft.state.password_keys.use_once(key, draft.tx.now)
     http.json_of(200, account_view(member))
-  })
+  }) catch e {
+    // The first request may have been saved while its repeat was being checked.
+    database.state().password_keys.refuse_repeat(key, Clock.now())
+    fail e
+  }
 }
 
 data AccountView is Json { name: Text, role: Role, is_disabled: Bool }

@@ -123,15 +123,17 @@ test "when two admins disable each other at once, one is left" with scenarios {
   })
 }
 
-test "changing a password takes the old one, and ends the old sessions" with scenarios {
+test "changing a password takes the old one, and ends the other sessions" with scenarios {
   with_server(() => {
     lab = add_team().lab
+    other = log_in("lab")
     expect lab.put("/password", `{"old_password":"a guess","password":"a new secret"}`).status()
       == 403
     expect lab.put("/password", `{"old_password":"lab password","password":"a new secret"}`)
         .status()
       == 200
-    expect lab.post("/logout", "").status() == 401
+    expect other.post("/logout", "").status() == 401
+    expect lab.post("/logout", "").status() == 204
     expect try_login("lab", "lab password").status() == 401
     expect try_login("lab", "a new secret").status() == 200
   })
@@ -1958,6 +1960,68 @@ test "a repeated password change is told that it's already done" with scenarios 
     expect sessions[1].get("/holes").status() == 401
     expect try_login("salma", "a long password").status() == 401
     expect try_login("salma", "a new long one").status() == 200
+  })
+}
+
+test "a password change's key is its account's alone, and lasts a day" with scenarios {
+  change_back = `{"old_password":"a new long one","password":"a long password"}`
+  with_server(() => {
+    salma = two_sessions()[0]
+    keyed = with_key(salma, "p")
+
+    // A refusal doesn't use the key up, and a late repeat doesn't undo a later change.
+    expect keyed.put("/password", change_back).status() == 403
+    expect keyed.put("/password", password_change).status() == 200
+    expect with_key(salma, "q".repeat(10_000)).put("/password", change_back).status() == 200
+    scenarios.wait(23h)
+    for _ in 0..20 {
+      expect keyed.put("/password", password_change).text_at("error") == "already_done"
+    }
+
+    admins_change = password_change.replace("a long", "admin")
+    expect with_key(log_in("admin"), "p").put("/password", admins_change).status() == 200
+
+    scenarios.wait(2h)
+    expect keyed.put("/password", password_change).status() == 200
+    expect scenarios.stored_rows("password_keys.used").size == 2
+  })
+}
+
+test "whatever fails, a password change's repeat says whether it had been made" with scenarios {
+  with_server(() => {
+    keyed = with_key(two_sessions()[0], "p")
+    reply = simulate(() => keyed.put("/password", password_change))
+
+    is_changed = try_login("salma", "a new long one").status() == 200
+    if reply.end is :status(200) { expect is_changed }
+    expect keyed.put("/password", password_change).status() == if is_changed { 409 } else { 200 }
+  })
+}
+
+test "a password change that races its repeat is made once" with scenarios {
+  with_server(() => {
+    keyed = with_key(two_sessions()[0], "p")
+    replies = simulate(only: [], () => {
+      tasks.map_index(2, _ => keyed.put("/password", password_change))
+    })
+
+    expect replies.map(reply => reply.status()).sorted() == [200, 409]
+    expect replies.any(reply => reply.contains("already_done"))
+  })
+}
+
+test "when two sessions change a password at once, only the one that succeeds stays open"
+    with scenarios {
+  with_server(() => {
+    sessions = two_sessions()
+    statuses = simulate(only: [], () => {
+      tasks.map_index(2, i => sessions[i].put("/password", password_change).status())
+    })
+
+    expect statuses.count(status => status == 200) == 1
+    for i, session in sessions {
+      expect session.get("/holes").status() == if statuses[i] == 200 { 200 } else { 401 }
+    }
   })
 }
 

@@ -9,6 +9,7 @@ import ./batch { Batch, Control, Core, Stage, Step }
 import ./controls { Material }
 import ./hole { Hole, Interval, SampleId, Span, Status }
 import ./layers { Limits }
+import ./password_keys { PasswordKeys }
 import ./quality
 import ./units
 
@@ -27,6 +28,7 @@ pub type State {
   pub retired: store.Table<Text, Moment> = store.Table(),  // when a material was retired
   pub batches: store.Table<Text, Batch, store.InMemory, BatchIndexes> = store.Table(),
   pub limits: Limits? = none,  // There's no default, since only the mine knows what pays.
+  pub password_keys: PasswordKeys = PasswordKeys(),
 }
 
 pub State is store.Tables
@@ -73,7 +75,7 @@ pub State is saved_state.Stored {
   // This runs after every change, whichever route made it. If a rule is broken, nothing is saved.
   fn rules(before: State, after: State, edit tx: Tx) {
     // A new table won't compile until it's listed here.
-    State { holes, materials, retired, batches, limits } = after
+    State { holes, materials, retired, batches, limits, password_keys: _ } = after
 
     is_geologist = tx.role >= Role.geologist.rank
     only_geologists = holes.all_changes(before.holes, (_, _, _) => is_geologist)
