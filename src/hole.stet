@@ -121,6 +121,10 @@ pub fn Hole.is_ungraded(self, cm: Int) -> Bool {
 
 // Returns none unless an interval has just this top and this bottom.
 pub fn Hole.status_at(self, span: Span) -> Status? {
+  claim every logged in @intervals {
+    if logged.span == span { result == logged.status }
+  }
+
   interval = @intervals[try @find(span.from_cm)]
   if interval.span == span { interval.status } else { none }
 }
