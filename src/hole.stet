@@ -18,8 +18,11 @@ pub data SampleId { batch: Text, index: Size }
 
 pub type Status = unsampled | sent(SampleId) | retest(SampleId) | accepted(SampleId, Grade)
 
+// A report asks this of whole logs, so the index is compared first, which is quicker.
 fn Status.has_code_of(self, sample: SampleId) -> Bool {
-  self is :sent(id) | :retest(id) | :accepted(id, _) and id == sample
+  self is :sent(id) | :retest(id) | :accepted(id, _)
+    and id.index == sample.index
+    and id.batch == sample.batch
 }
 
 pub data Interval { span: Span, rock: Rock, status: Status = :unsampled }

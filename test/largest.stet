@@ -1,8 +1,8 @@
 // Runs the largest input that the limits allow through the built server: a batch of 1,000 samples
 // from 100 holes, each with 1,000 intervals, and every name and description at its longest. It then
 // kills the server, and checks that the report is still the same. On the way, it sends the widest
-// batch that has to be refused, and corrects two full logs. Last, it times the report under limits
-// on waste and partings.
+// batch that has to be refused, gets the most retests and failed controls, and corrects two full
+// logs. Last, it times the report under limits on waste and partings.
 import exec
 import json
 import settings
@@ -64,18 +64,17 @@ fn add_hole(admin: web.Client, name: Str) {
   _ = call(admin, "POST", "/holes/{name}/intervals", "\{\"intervals\":[{intervals.join(",")}]}")
 }
 
-// A blank, a reference, and then these intervals, each a hole's number and an index.
-fn new_batch(name: Str, intervals: [(Int, Int)]) -> Text {
-  var samples: List<Text> = [
-    `{"type":"control","material":"SAND"}`,
-    `{"type":"control","material":"ORE"}`,
-  ]
+// Blanks, a reference, and then these intervals, each a hole's number and an index.
+fn new_batch(name: Str, intervals: [(Int, Int)], blanks: Size = 1) -> Text {
+  var samples = List<Text>.filled(blanks, `{"type":"control","material":"SAND"}`)
+  samples.push(`{"type":"control","material":"ORE"}`)
   for (hole, i) in intervals {
     samples.push(
       json.object()
         .put("type", "core")
         .put("hole", long_name("H", hole))
         .put("from_cm", i * 1_000)
+        .put("to_cm", (i + 1) * 1_000)
         .finish()
     )
   }
@@ -99,6 +98,19 @@ fn assay(admin: web.Client, lab: web.Client, name: Str, intervals: [(Int, Int)])
   _ = call(lab, "POST", "/lab/batches/{name}/results", "\{\"results\":[{results.join(",")}]}")
   _ = call(admin, "GET", "/batches/{name}/report")
   call(admin, "POST", "/batches/{name}/accept")
+}
+
+// Fills a batch up with blanks, and loses every bag. Its report has to list each of them.
+fn lose_all(admin: web.Client, lab: web.Client, name: Str, intervals: [(Int, Int)]) {
+  controls = 1_000 - intervals.size
+  results =
+    List.filled_by(1_000, i => "\{\"code\":\"{name}-{(i + 1).zero_pad(4)}\",\"grade\":null}")
+  _ = call(admin, "POST", "/batches", new_batch(name, intervals, blanks: controls - 1))
+  _ = call(lab, "POST", "/lab/batches/{name}/results", "\{\"results\":[{results.join(",")}]}")
+  report = call(admin, "POST", "/batches/{name}/accept")
+  if report.count(`"now"`) != intervals.size or report.count(`"material"`) != controls {
+    panic("the report of {name} leaves out a bag")
+  }
 }
 
 // Each of the batch's 998 drill samples is from another full hole.
@@ -169,6 +181,12 @@ fn main() {
   }
 
   try_too_many_holes(admin)
+
+  // The deepest intervals take the longest to find by their codes.
+  deepest = last[2..].map(((hole, i)) => (2 * hole_count + hole, interval_count - 1 - i))
+  lose_all(admin, lab, long_name("L", 0), deepest)
+  lose_all(admin, lab, long_name("L", 1), deepest[..1])
+
   name = long_name("B", hole_count)
   report = assay(admin, lab, name, last[2..])
   layer_count = report.count(`"thickness_cm":1000,"grade":30.00`)
