@@ -5,14 +5,25 @@ failed quality check, and previews the minable layers in each hole.
 
 A geologist logs a hole, and sends some of its intervals to a laboratory in a batch, mixed with
 blanks and references. The laboratory sees only the codes on the bags, and uploads a grade for each.
-A senior geologist accepts the batch, and gets the layers and a list of samples to retest.
+A senior geologist accepts the batch, and gets the layers, the samples to retest and every control
+that failed, even one that holds nothing.
 
 A slip in a log is corrected in place, and a neighbor that touched the interval follows its end. Any
 rock can be renamed, but an interval that's sent or accepted keeps its depths, since its result is for
 just the rock that was in the bag. A correction that would move one, even as a neighbor, gets 409.
 
+A correction can move an interval that awaits a retest. Its report keeps the depths that were sent,
+and has today's in `now`, so send those. Give a drill sample's `to_cm` as well as its `from_cm`, and
+the batch gets 409 `wrong_depths` unless the interval ends there. Without `to_cm`, it takes whichever
+bed begins at `from_cm` today, and one bed's grade could be accepted for another, for good.
+
 A failed blank holds the samples out to the nearest passing control on each side. A failed reference
 holds them out to the nearest passing reference, since a blank says nothing about calibration.
+
+A new reference's tolerance has to be less than its grade. Other slips can't be recognized, such as
+30 ± 5 for 30 ± 0.5 or a blank's limit of 10 for 0.10, and such a control passes results that it
+shouldn't. Retire it, and add the right one under a new name. A new batch that names a retired
+material gets 409 `retired`. Those already sent are judged as before, so cancel any that you doubt.
 
 Layers meet the mine's `min_grade` and `min_thickness_cm`. It may also set `max_waste_cm`, the most
 unbroken waste that it digs with a layer, and `min_parting_cm`, the least rock that it can strip from
@@ -41,6 +52,9 @@ won't start on its data, so take a backup first if you may want to go back.
 A version from before the limits on waste and partings won't start while those are set. Clear them
 before you go back to one.
 
+A version from before materials could be retired won't start once one has been, or once an account has
+changed its own password with an `Idempotency-Key`.
+
 ## An example
 
 Depths are whole centimeters, and grades are percent P2O5 with up to two decimal places.
@@ -61,10 +75,10 @@ call $admin POST /holes/KH-1/intervals '{"intervals":[
   {"from_cm":1290,"to_cm":1320,"rock":"phosphatic marl"},
   {"from_cm":1320,"to_cm":1400,"rock":"sandy phosphate"}]}'
 call $admin POST /batches '{"name":"B1","laboratory":"lab","samples":[
-  {"type":"core","hole":"KH-1","from_cm":1200},
-  {"type":"core","hole":"KH-1","from_cm":1290},
+  {"type":"core","hole":"KH-1","from_cm":1200,"to_cm":1290},
+  {"type":"core","hole":"KH-1","from_cm":1290,"to_cm":1320},
   {"type":"control","material":"ORE"},
-  {"type":"core","hole":"KH-1","from_cm":1320},
+  {"type":"core","hole":"KH-1","from_cm":1320,"to_cm":1400},
   {"type":"control","material":"SAND"}]}'
 
 lab=$(login '{"name":"lab","password":"another password"}')
@@ -84,7 +98,9 @@ The blank failed, so the sample between it and the passing reference is held:
    "layers":[{"from_cm":1200,"to_cm":1320,"thickness_cm":120,"grade":28.00,
               "waste_cm":0,"open_above":true,"open_below":true}],
    "ore_cm":120,"strip_cm":1200,"strip_ratio":10.00}],
- "retest":[{"code":"B1-0004","hole":"KH-1","from_cm":1320,"to_cm":1400,"reason":"held","failed_control":"B1-0005"}]}
+ "retest":[{"code":"B1-0004","hole":"KH-1","from_cm":1320,"to_cm":1400,"reason":"held",
+            "failed_control":"B1-0005","now":{"from_cm":1320,"to_cm":1400}}],
+ "failed_controls":[{"code":"B1-0005","material":"SAND","measured":1.40}]}
 ```
 
 ## Routes
@@ -95,10 +111,11 @@ can, and an admin all that a senior can. Only a laboratory can use `/lab`.
 | Route | Who | What it does |
 |-|-|-|
 | `POST /login`, `GET /healthz` | anyone | Returns a bearer `token`; says that the service is up |
-| `POST /logout`, `PUT /password` | any account | The second takes `old_password` and `password` |
+| `POST /logout`, `PUT /password` | any account | The second takes `old_password` and `password`, and ends the account's other sessions |
 | `POST /accounts`, `DELETE /accounts/:name` | admin | Adds or disables an account |
 | `PUT /accounts/:name/password` | admin | Replaces a forgotten `password` |
 | `PUT /limits`, `POST /materials` | senior | Sets the mine's limits; adds a blank or a reference |
+| `POST /materials/:name/retire` | senior | Keeps a material out of new batches, for good |
 | `GET /accounts`, `/limits`, `/materials`, `/holes`, `/batches` | geologist | Shows those |
 | `POST /holes`, `POST /holes/:name/intervals` | geologist | Adds a hole; adds to its log |
 | `PUT /holes/:name/intervals/:from_cm` | geologist | Corrects an interval to a new `from_cm`, `to_cm` and `rock` |
@@ -107,16 +124,20 @@ can, and an admin all that a senior can. Only a laboratory can use `/lab`.
 | `GET /holes/:name/layers` | geologist | The layers and stripping, from accepted grades alone |
 | `POST /batches` | geologist | Sends a batch, and returns the code for each bag |
 | `GET /batches/:name` | geologist | Its history, and each sample's result and check |
-| `GET /batches/:name/report` | geologist | The layers and retests. Before acceptance, it's a preview |
+| `GET /batches/:name/report` | geologist | The layers, retests and failed controls. Before acceptance, it's a preview |
 | `POST /batches/:name/accept`, `/cancel` | senior | Accepts its passing results, or none of them |
 | `GET /lab/batches`, `GET /lab/batches/:name` | laboratory | Its waiting batches; one batch's codes |
 | `POST /lab/batches/:name/results` | laboratory | Uploads a `grade` for every code, or null for none |
 
 A list is `{"items":[…],"next":…}`, and takes `?limit=` and `?from=`, which is the last page's `next`.
-An error has an `error` code and a `message`. A write may be repeated safely with an
-`Idempotency-Key` header, for a day. The repeat gets the first reply, or 409 `already_done` if that
-wasn't kept, as for a request with a password or a report of over 1 MiB. Adding to a log always
-replies with the whole log as it is now.
+An error has an `error` code and a `message`. A write gets 400 if it has a query parameter, or if it
+takes no body and is sent any but `{}`.
+
+A write may be repeated safely with an `Idempotency-Key` header, for a day. The repeat gets the first
+reply, or 409 `already_done` if that wasn't kept, as for a request with a password or a report of over
+1 MiB. Requests with a password aren't compared, so give each a new key, or it gets `already_done`
+and isn't made. Adding to a log always replies with the whole log as it is now. A repeated login
+begins another session, and a repeated logout gets 401.
 
 ## What's proved, and what isn't
 
@@ -137,14 +158,17 @@ passing blank also ended a failed reference's hold.
   reference. No other sample is held, and a sample's `check` says the same.
 - Whatever the old rule held is still held. A batch that was accepted under it has only those holds,
   so its grades count even where today's rule would hold them.
-- A batch is packed with the samples that were asked for, in order, and its controls get the
-  registered materials' limits.
+- A batch is packed with the samples that were asked for, in order. Each drill sample has the top
+  that was given, and the bottom if one was. Its controls get the registered materials' limits.
 - An upload is taken just when its batch is waiting and it names each code once, and no others. Each
   sample then gets the grade that was sent for its code.
 - In a report, each drill sample either has a passing result or is listed once for a retest, and
   never both. A retest has its sample's code, the depths that were sent, and the true reason. If it's
   held, it names the nearest control before it that holds it, or if there's none, the nearest after it
-  that does.
+  that does. Its `now` has the depths of an interval with its code, and is left out just when its
+  hole's log has none.
+- A report lists each of its batch's failed controls once, in order, with its code, material and
+  result, and lists no other.
 - Each layer in a report, or in a hole's list, is continuous, has a grade for every centimeter, and
   meets the grade and thickness limits before rounding. Its grade is weighted by length, to the
   nearest hundredth.
@@ -166,13 +190,15 @@ Those proofs are about the functions that the handlers call. That a handler pass
 caller, rows and limits, and saves or sends what they return, is only tested, as is the JSON.
 
 **Proved, for every route that saves anything,** including any that's added later:
-- Only a geologist or above changes a log or sends a batch. Only a senior or an admin adds a
-  material, sets the limits, or accepts or cancels a batch. Only the account that a batch was sent to
-  reports on it.
+- Only a geologist or above changes a log or sends a batch. Only a senior or an admin adds or retires
+  a material, sets the limits, or accepts or cancels a batch. Only the account that a batch was sent
+  to reports on it.
 - A batch never repeats a step or goes back, and its history keeps who took each one, and when.
 - A material, a batch's laboratory and samples, an uploaded result and an accepted grade are never
   changed or removed. A grade keeps its depths, though its rock may be renamed.
 - Every batch has a drill sample, a blank and a reference.
+- No new reference would pass a reading of zero. One that an earlier version saved may.
+- A retired material stays so, and is in no new batch. Retiring one changes no log or batch.
 - No batch is accepted under the old rule any more.
 - An accepted batch never changes. Its report's layers can, since they follow today's limits and grades.
 - The intervals that are marked as sent match the drill samples of open batches, one for one. No two
@@ -181,8 +207,7 @@ caller, rows and limits, and saves or sends what they return, is only tested, as
   accepted batch in which a control passed.
 - Accepting a batch puts every passing result in its log, and marks its other intervals for a
   retest. Canceling marks them all. No rule keeps those marks afterward: a geologist may move or
-  remove such an interval, while the report still lists the old depths. So take a retest's depths
-  from the log.
+  remove such an interval, while the report still lists the depths that were sent.
 
 The last three rely on the logs and the batches agreeing before the change (src/agreement.stet).
 That's proved of a new server and of each change, but data that an earlier version saved isn't
@@ -199,15 +224,18 @@ search for layers, they don't rule out a panic, which fails the request and save
   test/old-data has a folder that the last such version wrote.
 - That limits from before there were any on waste and partings still open, with those two unset.
   test/old-limits has such a folder.
-- Which limits are taken, and which are refused.
-- The reason that's given for refusing a correction.
+- That a saved reference which zero would pass still opens, with its batch's checks and grades.
+  test/old-reference has one.
+- Which limits and materials are taken, and which limits are refused.
+- The reason that's given for refusing a correction or a batch.
 - Who may read each route, and the replies that aren't named above.
 - Who may add or disable an account, or replace its password, and that a batch can only be sent to a
   laboratory's account.
-- That any account can be shut out, that a write is refused if a field is left out, and that a write
-  to a hole or a batch can be repeated.
+- That any account can be shut out, and that changing a password ends the account's other sessions.
+- That a write is refused if a field is left out, or if it has a query or a body that it doesn't
+  take, and that every write can be repeated.
 - That nothing else gives a control or a decision away to a laboratory, such as its list of batches
   or another route's refusal. Two servers whose bags or decisions differ have to send it the same
   bytes. How long a reply takes isn't compared.
-- Requests that race, crashes and disk faults during acceptance or a correction, and the largest
-  batch, whose report has to take under a second.
+- Requests that race, crashes and disk faults during acceptance, a correction or a password change,
+  and the largest batch, whose report has to take under a second.
