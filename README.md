@@ -41,6 +41,9 @@ It listens on 127.0.0.1:8080, and saves its data in data/. `HOST`, `PORT` and `D
 If an admin's password is lost or stolen, start it with a new `ADMIN_NAME`. That adds another admin,
 who can disable the first.
 
+Changing your password doesn't end the session that you use for it. If that token may have been
+stolen, log out afterward.
+
 An admin is trusted. One can replace a laboratory's password, and so report in its name.
 
 There's no limit on the number of holes or batches, and neither can be removed.

@@ -104,6 +104,7 @@ pub State is saved_state.Stored {
     kept_retired = tx.keeps_rule("a senior geologist retires a material, for good", for_good)
     proved require kept_retired
 
+    // A table passes a test of `false` just when none of its rows changed.
     retires_only = retired.all_changes(before.retired, (_, _, _) => false)
       or (holes.all_changes(before.holes, (_, _, _) => false)
         and batches.all_changes(before.batches, (_, _, _) => false))
