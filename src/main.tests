@@ -3,43 +3,23 @@ import json
 import tasks
 import server/access_test { Customer }
 import server/request_search
-import server/scenarios { Reply, TestClient, anonymous, as_user, kill, start }
+import server/scenarios { TestClient, anonymous, as_user, kill, start }
 import server/two_worlds
+import ./scenes/helpers {
+  Decision, Team, accept, add_hole, add_person, add_team, as_shown, beds_in_log, cancel, checks_in,
+  correct, decide, digging_limits, drawing, grades_b1, grades_in_log, layers_in, layout_b1, limits,
+  limits_with, log_after_b1, log_in, log_spans, new_account, new_batch, new_interval, new_intervals,
+  new_reference, open_mine, open_mine_with_results, ore, report_bags, report_beds,
+  restart_with_admin, results_for, retests_in, retire, sand, send_batch, try_login, upload,
+  with_beds, with_key, with_three_beds,
+}
 
-fn settings_for_admin(name: Str) -> List<Text> {
+pub fn settings_for_admin(name: Str) -> List<Text> {
   ["ADMIN_NAME={name}", "ADMIN_PASSWORD={name} password"]
 }
 
-fn with_server(scenario: fn()) {
+pub fn with_server(scenario: fn()) {
   scenarios.run(main, settings: settings_for_admin("admin"), scenario)
-}
-
-fn try_login(name: Str, password: Str) -> Reply {
-  anonymous().post("/login", json.object().put("name", name).put("password", password).finish())
-}
-
-fn log_in(name: Str) -> TestClient { as_user(name).with_login(try_login(name, "{name} password")) }
-
-fn new_account(name: Str, role: Str) -> Text {
-  json.object().put("name", name).put("password", "{name} password").put("role", role).finish()
-}
-
-fn add_person(admin: TestClient, name: Str, role: Str) -> TestClient {
-  expect admin.post("/accounts", new_account(name, role)).status() == 201
-  log_in(name)
-}
-
-data Team { admin: TestClient, senior: TestClient, geologist: TestClient, lab: TestClient }
-
-// `prefix` begins each account's name.
-fn add_team(prefix: Str = "") -> Team {
-  admin = log_in("admin")
-  Team {
-    admin,
-    senior: add_person(admin, "{prefix}senior", "senior"),
-    geologist: add_person(admin, "{prefix}geologist", "geologist"),
-    lab: add_person(admin, "{prefix}lab", "laboratory"),
-  }
 }
 
 // ## Accounts
@@ -77,11 +57,6 @@ test "an admin who has left can be shut out by another" with scenarios {
     expect admin.delete("/accounts/leaver").status() == 204
     expect leaver.put("/limits", limits).status() == 401
   })
-}
-
-fn restart_with_admin(name: Str) -> TestClient {
-  start(settings_for_admin(name))
-  log_in(name)
 }
 
 // The first admin comes from the settings, and so does the one who shuts everyone out.
@@ -164,25 +139,6 @@ test "a hole's name is used once, even after a crash" with scenarios {
   })
 }
 
-fn new_intervals(spans: [(Int, Int)]) -> Text {
-  intervals = spans.map(((from_cm, to_cm)) => {
-    json.object().put("from_cm", from_cm).put("to_cm", to_cm).put("rock", "phosphate").finish()
-  })
-
-  "\{\"intervals\":[{intervals.join(",")}]}"
-}
-
-fn log_spans(geologist: TestClient, hole: Str, spans: [(Int, Int)]) -> Reply {
-  geologist.post("/holes/{hole}/intervals", new_intervals(spans))
-}
-
-// Adds a hole that's logged from the surface in `count` intervals of 50 cm.
-fn add_hole(geologist: TestClient, name: Str, count: Size) {
-  expect geologist.post("/holes", json.object().put("name", name).finish()).status() == 201
-  expect log_spans(geologist, name, List.filled_by(count, i => (i * 50, i * 50 + 50))).status()
-    == 201
-}
-
 test "a log that overlaps by a centimeter is refused whole" with scenarios {
   with_server(() => {
     geologist = add_team().geologist
@@ -227,14 +183,6 @@ test "when two geologists log the same depth at once, only one succeeds" with sc
 
 // ## Materials
 
-const sand = `{"name":"SAND","expected":{"type":"blank","max_grade":0.10}}`
-const ore = `{"name":"ORE","expected":{"type":"reference","grade":30.00,"tolerance":0.50}}`
-
-// How the server shows a material that was added with this body.
-fn as_shown(material: Str, is_retired: Bool = false) -> Text {
-  "{material.trim_suffix("}")},\"is_retired\":{is_retired}}"
-}
-
 test "a senior geologist adds each material once" with scenarios {
   with_server(() => {
     Team { senior, geologist, .. } = add_team()
@@ -247,11 +195,6 @@ test "a senior geologist adds each material once" with scenarios {
 
     expect geologist.get("/materials").json_at("items") == "[{as_shown(sand)}]"
   })
-}
-
-fn new_reference(name: Str, grade: Str, tolerance: Str) -> Text {
-  expected = "\{\"type\":\"reference\",\"grade\":{grade},\"tolerance\":{tolerance}}"
-  "\{\"name\":\"{name}\",\"expected\":{expected}}"
 }
 
 test "a new reference's tolerance has to be less than its grade" with scenarios {
@@ -274,38 +217,6 @@ test "a new reference's tolerance has to be less than its grade" with scenarios 
 }
 
 // ## Batches
-
-const limits = `{"min_grade":20.00,"min_thickness_cm":100}`
-
-// A team, the limits, both materials, and a hole KH-1 with eight intervals of 50 cm.
-fn open_mine() -> Team {
-  team = add_team()
-  for material in [sand, ore] {
-    expect team.senior.post("/materials", material).status() == 201
-  }
-
-  expect team.senior.put("/limits", limits).status() == 200
-  add_hole(team.geologist, "KH-1", 8)
-  team
-}
-
-// Each word of `layout` is a sample: a material's name, or a hole and one or both of its depths, as
-// in KH-1@50 or KH-1@50-100.
-fn new_batch(name: Str, layout: Str, lab: Str) -> Text {
-  samples = layout.words().map(word => match word.cut('@') {
-    (hole, some(span)) => {
-      depths = span.replace("-", `,"to_cm":`)
-      "\{\"type\":\"core\",\"hole\":\"{hole}\",\"from_cm\":{depths}}"
-    }
-    (material, none) => "\{\"type\":\"control\",\"material\":\"{material}\"}"
-  })
-
-  "\{\"name\":\"{name}\",\"laboratory\":\"{lab}\",\"samples\":[{samples.join(",")}]}"
-}
-
-fn send_batch(geologist: TestClient, name: Str, layout: Str, lab: Str = "lab") -> Reply {
-  geologist.post("/batches", new_batch(name, layout, lab))
-}
 
 test "a batch's samples get codes in order, and the log shows what's been sent" with scenarios {
   with_server(() => {
@@ -378,20 +289,6 @@ test "when two geologists send the same interval at once, only one batch has it"
 }
 
 // ## The laboratory
-
-// Each word of `grades` is for the next code in the batch. They're sent from last to first.
-fn results_for(batch: Str, grades: Str) -> Text {
-  words = grades.words().list()
-  results = List.filled_by(
-    words.size,
-    i => "\{\"code\":\"{batch}-{(i + 1).zero_pad(4)}\",\"grade\":{words[i]}}",
-  )
-  "\{\"results\":[{results.reversed().join(",")}]}"
-}
-
-fn upload(lab: TestClient, batch: Str, grades: Str) -> Reply {
-  lab.post("/lab/batches/{batch}/results", results_for(batch, grades))
-}
 
 test "the laboratory sees only codes, and its results are joined by them, once" with scenarios {
   with_server(() => {
@@ -553,17 +450,6 @@ test "a laboratory's list comes in pages by name, whatever is in the bags" with 
 
 // ## Quality checks
 
-// The third control fails, which holds the samples from 100 to 200 cm. The one at 350 cm is lost.
-const layout_b1 =
-  "SAND KH-1@0 KH-1@50 ORE KH-1@100 SAND KH-1@150 ORE KH-1@200 KH-1@250 KH-1@300 KH-1@350"
-
-const grades_b1 = "0.02 24 28 30.2 31 1.5 29 29.6 26 30 4 null"
-
-fn checks_in(geologist: TestClient, name: Str) -> Text {
-  batch = geologist.get("/batches/{name}")
-  List.filled_by(batch.int_at("samples.size"), i => batch.text_at("samples.{i}.check")).join(" ")
-}
-
 test "a batch shows which controls failed, and which samples they hold" with scenarios {
   with_server(() => {
     Team { geologist, lab, .. } = open_mine()
@@ -575,51 +461,6 @@ test "a batch shows which controls failed, and which samples they hold" with sce
 }
 
 // ## Accepting
-
-// B1 has been sent and reported.
-fn open_mine_with_results() -> Team {
-  team = open_mine()
-  expect send_batch(team.geologist, "B1", layout_b1).status() == 201
-  expect upload(team.lab, "B1", grades_b1).status() == 204
-  team
-}
-
-fn accept(senior: TestClient, batch: Str) -> Reply { senior.post("/batches/{batch}/accept", "") }
-
-// Each of the hole's intervals, as its grade if it has one, or else as its status.
-fn grades_in_log(geologist: TestClient, hole: Str = "KH-1") -> Text {
-  log = geologist.get("/holes/{hole}")
-  List
-    .filled_by(log.int_at("intervals.size"), i => {
-      status = log.text_at("intervals.{i}.status")
-      if status == "accepted" { log.json_at("intervals.{i}.grade") } else { status }
-    })
-    .join(" ")
-}
-
-// The report's retests, as in "0002 held by 0001, 0005 no_result".
-fn retests_in(report: Reply) -> Text {
-  body = json.parse(report.body)
-  retests = body.at("retest").items().map(retest => {
-    cause = if retest.at("failed_control").opt_text() is some(code) { " by {code}" } else { "" }
-    "{retest.at("code").text()} {retest.at("reason").text()}{cause}"
-  })
-
-  retests.join(", ").replace("{report.text_at("batch")}-", "")
-}
-
-// The layers of the report's first hole, as in "0 to 100 at 25.00, 300 to 400 at 28.00".
-fn layers_in(report: Reply) -> Text {
-  layers = List.filled_by(report.int_at("holes.0.layers.size"), i => {
-    layer = "holes.0.layers.{i}"
-    span = "{report.int_at("{layer}.from_cm")} to {report.int_at("{layer}.to_cm")}"
-    "{span} at {report.json_at("{layer}.grade")}"
-  })
-
-  layers.join(", ")
-}
-
-const log_after_b1 = "24.00 28.00 retest retest 26.00 30.00 4.00 retest"
 
 test "accepting joins the passing results to their depths, and lists the rest" with scenarios {
   with_server(() => {
@@ -737,43 +578,6 @@ test "nothing is accepted until a senior geologist has set the limits" with scen
 
 // ## Waste and stripping
 
-// Logs a new hole from `top` down, with beds such as "150 at 30, 5 at null". It then sends and
-// reports them in a batch of the same name, whose controls pass.
-fn report_beds(team: Team, hole: Str, beds: Str, top: Int = 0) {
-  var spans = List<(Int, Int)>(), layout = "SAND ORE", grades = "0 30", depth = top
-  for bed in beds.split(',') {
-    [cm, _, grade] = bed.words().list() else panic("a bed has three words")
-    length = cm.to_int() else panic("a bed begins with its length")
-    spans.push((depth, depth + length))
-    layout.add(" {hole}@{depth}")
-    grades.add(" {grade}")
-    depth += length
-  }
-
-  add_hole(team.geologist, hole, 0)
-  expect log_spans(team.geologist, hole, spans).status() == 201
-  expect send_batch(team.geologist, hole, layout).status() == 201
-  expect upload(team.lab, hole, grades).status() == 204
-}
-
-// A hole's layers, and then its ore_cm, strip_cm and any strip_ratio, as in
-// "0 to 140 at 20.57, 50 of waste, open below; 200 to 300 at 30.00 (240, 60, 0.25)".
-fn drawing(hole_json: Str) -> Text {
-  hole = json.parse(hole_json)
-  parts = hole.at("layers").items().map(layer => {
-    var text = "{layer.at("from_cm").int()} to {layer.at("to_cm").int()}"
-    text.add(" at {layer.at("grade").json()}")
-    if layer.at("waste_cm").int() != 0 { text.add(", {layer.at("waste_cm").int()} of waste") }
-    if layer.at("open_above").bool() { text.add(", open above") }
-    if layer.at("open_below").bool() { text.add(", open below") }
-    text
-  })
-
-  var figures = "{hole.at("ore_cm").int()}, {hole.at("strip_cm").int()}"
-  if hole_json.contains("strip_ratio") { figures.add(", {hole.at("strip_ratio").json()}") }
-  "{parts.join("; ")} ({figures})".trim()
-}
-
 // The preview, the acceptance, the later report and the hole's own list all have to agree.
 fn expect_drawing(mine_limits: Str, beds: Str, expected: Str, top: Int = 0) {
   with_server(() => {
@@ -840,13 +644,6 @@ test "a hole with no layers has no ore, nothing to strip and no ratio" with scen
 }
 
 // ## The limits on waste and partings
-
-// The usual grade and thickness, and these two as they're written.
-fn limits_with(max_waste: Str, min_parting: Str) -> Text {
-  limits.replace("}", ",\"max_waste_cm\":{max_waste},\"min_parting_cm\":{min_parting}}")
-}
-
-const digging_limits = limits_with("50", "30")
 
 test "the limits on waste and partings are shown while they're set, and outlast a restart"
     with scenarios {
@@ -1005,8 +802,6 @@ test "limits that were saved before open with the new two unset" with scenarios 
 
 // ## Canceling
 
-fn cancel(senior: TestClient, batch: Str) -> Reply { senior.post("/batches/{batch}/cancel", "") }
-
 test "a canceled batch gives no grades, and its intervals can be sent again" with scenarios {
   with_server(() => {
     Team { senior, geologist, lab, .. } = open_mine_with_results()
@@ -1060,41 +855,6 @@ test "an upload that races a cancel is kept just if it was confirmed" with scena
 }
 
 // ## Correcting an interval
-
-fn new_interval(from_cm: Int, to_cm: Int, rock: Str) -> Text {
-  json.object().put("from_cm", from_cm).put("to_cm", to_cm).put("rock", rock).finish()
-}
-
-// Corrects the interval of KH-1 that begins at the depth `at`.
-fn correct(geologist: TestClient, at: Int, from_cm: Int, to_cm: Int, rock: Str) -> Reply {
-  geologist.put("/holes/KH-1/intervals/{at}", new_interval(from_cm, to_cm, rock))
-}
-
-// A hole's depths and rock, as in "0-100 marl, 100-250 clay".
-fn beds_in_log(geologist: TestClient, hole: Str = "KH-1") -> Text {
-  log = json.parse(geologist.get("/holes/{hole}").body)
-  beds = log.at("intervals").items().map(bed => {
-    "{bed.at("from_cm").int()}-{bed.at("to_cm").int()} {bed.at("rock").text()}"
-  })
-
-  beds.join(", ")
-}
-
-// KH-1 has these beds, and nothing has been sent.
-fn with_beds(beds: [Text], scenario: fn(Team)) {
-  with_server(() => {
-    team = add_team()
-    for material in [sand, ore] {
-      expect team.senior.post("/materials", material).status() == 201
-    }
-
-    expect team.senior.put("/limits", limits).status() == 200
-    add_hole(team.geologist, "KH-1", 0)
-    body = "\{\"intervals\":[{beds.join(",")}]}"
-    expect team.geologist.post("/holes/KH-1/intervals", body).status() == 201
-    scenario(team)
-  })
-}
 
 const four_beds = "0-100 marl, 100-250 sandy phosphate, 250-300 clay, 400-500 limestone"
 
@@ -1339,47 +1099,6 @@ test "whatever fails, a correction is made whole or not at all" with scenarios {
 
 const low = `{"name":"LOW","expected":{"type":"reference","grade":15.00,"tolerance":0.30}}`
 
-// Sends and reports a batch B1, such as "SAND 0, 60, ORE 90". A bare result is for the next 100 cm
-// of a new hole, KH-2.
-fn report_bags(team: Team, bags: Str) {
-  add_hole(team.geologist, "KH-2", 0)
-  var layout = "", grades = "", depth = 0
-  for bag in bags.split(',') {
-    match bag.trim().cut(' ') {
-      (material, some(grade)) => {
-        layout.add("{material} ")
-        grades.add("{grade} ")
-      }
-      (grade, none) => {
-        expect log_spans(team.geologist, "KH-2", [(depth, depth + 100)]).status() == 201
-        layout.add("KH-2@{depth} ")
-        grades.add("{grade} ")
-        depth += 100
-      }
-    }
-  }
-
-  expect send_batch(team.geologist, "B1", layout).status() == 201
-  expect upload(team.lab, "B1", grades).status() == 204
-}
-
-data Decision { checks: Text, retests: Text, layers: Text, log: Text }
-
-// Accepts a batch that's from one hole. It has to show the same before that, and after a restart.
-fn decide(senior: TestClient, batch: Str) -> Decision {
-  checks = checks_in(senior, batch)
-  preview = senior.get("/batches/{batch}/report")
-  report = accept(senior, batch)
-  expect report.body == preview.body.replace(`"reported"`, `"accepted"`)
-
-  kill()
-  start([])
-  expect checks_in(senior, batch) == checks
-  expect senior.get("/batches/{batch}/report").body == report.body
-  log = grades_in_log(senior, report.text_at("holes.0.hole"))
-  Decision { checks, retests: retests_in(report), layers: layers_in(report), log }
-}
-
 fn expect_decision(bags: Str, expected: Decision) {
   with_server(() => {
     team = open_mine()
@@ -1520,18 +1239,6 @@ test "a saved reference that zero would pass stays, and so do its batch's grades
       expect grades_in_log(admin) == "60.00 unsampled unsampled"
     }
   })
-}
-
-fn retire(senior: TestClient, name: Str) -> Reply { senior.post("/materials/{name}/retire", "") }
-
-fn with_three_beds(scenario: fn(Team)) {
-  beds = [
-    new_interval(0, 100, "marl"),
-    new_interval(100, 110, "phosphate"),
-    new_interval(110, 300, "clay"),
-  ]
-
-  with_beds(beds, scenario)
 }
 
 test "a retired material goes in no new batch, and one that's sent is judged as before"
@@ -1852,10 +1559,6 @@ test "no write ignores a query parameter, or a body that it doesn't take" with s
 
 // This includes the replies that are kept for repeats.
 fn stored_size() -> Int { scenarios.stored_rows().sum(row => row.value.size) }
-
-fn with_key(client: TestClient, key: Str) -> TestClient {
-  client.with_header("idempotency-key", key)
-}
 
 test "a hole's hundredth interval takes about as much room as its first" with scenarios {
   with_server(() => {
