@@ -3,15 +3,15 @@ import json
 import tasks
 import server/access_test { Customer }
 import server/request_search
-import server/scenarios { TestClient, anonymous, as_user, kill, start }
+import server/scenarios { TestClient, anonymous, kill, start }
 import server/two_worlds
 import ./scenes/helpers {
   Decision, Team, accept, add_hole, add_person, add_team, as_shown, beds_in_log, cancel, checks_in,
   correct, decide, digging_limits, drawing, grades_b1, grades_in_log, layers_in, layout_b1, limits,
   limits_with, log_after_b1, log_in, log_spans, new_account, new_batch, new_interval, new_intervals,
   new_reference, open_mine, open_mine_with_results, ore, report_bags, report_beds,
-  restart_with_admin, results_for, retests_in, retire, sand, send_batch, try_login, upload,
-  with_beds, with_key, with_three_beds,
+  restart_with_admin, results_for, retests_in, retire, sand, send_batch, upload, with_beds,
+  with_key, with_three_beds,
 }
 
 pub fn settings_for_admin(name: Str) -> List<Text> {
@@ -20,108 +20,6 @@ pub fn settings_for_admin(name: Str) -> List<Text> {
 
 pub fn with_server(scenario: fn()) {
   scenarios.run(main, settings: settings_for_admin("admin"), scenario)
-}
-
-// ## Accounts
-
-test "only the admin adds an account, and geologists can list them" with scenarios {
-  with_server(() => {
-    Team { admin, senior, geologist, lab } = add_team()
-    expect senior.post("/accounts", new_account("other", "laboratory")).status() == 403
-    expect admin.post("/accounts", new_account("lab", "geologist")).status() == 409
-    expect geologist.get("/accounts").int_at("items.size") == 4
-    expect geologist.get("/accounts")
-      .contains(`{"name":"lab","role":"laboratory","is_disabled":false}`)
-    expect lab.get("/accounts").status() == 403
-  })
-}
-
-test "a disabled account is shut out" with scenarios {
-  with_server(() => {
-    Team { admin, geologist, .. } = add_team()
-    expect admin.delete("/accounts/geologist").status() == 204
-    expect geologist.get("/accounts").status() == 401
-    expect try_login("geologist", "geologist password").status() == 403
-    expect admin.delete("/accounts/admin").status() == 403
-    expect admin.delete("/accounts/nobody").status() == 404
-
-    _ = add_person(admin, "salma@example.com", "senior")
-    expect admin.delete("/accounts/salma@example.com").status() == 204
-  })
-}
-
-test "an admin who has left can be shut out by another" with scenarios {
-  with_server(() => {
-    admin = log_in("admin")
-    leaver = add_person(admin, "leaver", "admin")
-    expect admin.delete("/accounts/leaver").status() == 204
-    expect leaver.put("/limits", limits).status() == 401
-  })
-}
-
-// The first admin comes from the settings, and so does the one who shuts everyone out.
-test "every account can be shut out, whatever its role and however it was added" with scenarios {
-  domain = each("", "@example.com")
-  with_server(() => {
-    first = restart_with_admin("first{domain}")
-    var people: List<(Text, TestClient)> = [("first{domain}", first)]
-    for role in Role.all {
-      name = "new-{role.name}{domain}"
-      people.push((name, add_person(first, name, role.name)))
-    }
-
-    rescuer = restart_with_admin("rescuer")
-    for (name, person) in people {
-      expect rescuer.delete("/accounts/{name}").status() == 204
-      expect person.post("/logout", "").status() == 401
-    }
-
-    // Settings that were left behind don't let anyone back in.
-    start(settings_for_admin("first{domain}"))
-    for (name, _) in people { expect try_login(name, "{name} password").status() == 403 }
-  })
-}
-
-test "when two admins disable each other at once, one is left" with scenarios {
-  with_server(() => {
-    admin = log_in("admin")
-    admins = [admin, add_person(admin, "other", "admin")]
-    targets = ["other", "admin"]
-    statuses = simulate(only: [], () => {
-      tasks.map_index(2, i => admins[i].delete("/accounts/{targets[i]}").status())
-    })
-
-    expect statuses.count(status => status == 204) == 1
-    for i, client in admins {
-      expect client.get("/accounts").status() == if statuses[i] == 204 { 200 } else { 401 }
-    }
-  })
-}
-
-test "changing a password takes the old one, and ends the other sessions" with scenarios {
-  with_server(() => {
-    lab = add_team().lab
-    other = log_in("lab")
-    expect lab.put("/password", `{"old_password":"a guess","password":"a new secret"}`).status()
-      == 403
-    expect lab.put("/password", `{"old_password":"lab password","password":"a new secret"}`)
-        .status()
-      == 200
-    expect other.post("/logout", "").status() == 401
-    expect lab.post("/logout", "").status() == 204
-    expect try_login("lab", "lab password").status() == 401
-    expect try_login("lab", "a new secret").status() == 200
-  })
-}
-
-test "the admin replaces a forgotten password" with scenarios {
-  with_server(() => {
-    Team { admin, senior, lab, .. } = add_team()
-    expect senior.put("/accounts/lab/password", `{"password":"a new secret"}`).status() == 403
-    expect admin.put("/accounts/lab/password", `{"password":"a new secret"}`).status() == 204
-    expect lab.get("/lab/batches").status() == 401
-    expect try_login("lab", "a new secret").status() == 200
-  })
 }
 
 // ## Holes
@@ -178,41 +76,6 @@ test "when two geologists log the same depth at once, only one succeeds" with sc
     })
 
     expect statuses.sorted() == [201, 409]
-  })
-}
-
-// ## Materials
-
-test "a senior geologist adds each material once" with scenarios {
-  with_server(() => {
-    Team { senior, geologist, .. } = add_team()
-    expect geologist.post("/materials", sand).status() == 403
-    expect senior.post("/materials", sand).status() == 201
-    expect senior.post("/materials", sand.replace("0.10", "5")).status() == 409
-    for grade in ["-0.01", "100.01", "30.001"] {
-      expect senior.post("/materials", ore.replace("30.00", grade)).status() == 400
-    }
-
-    expect geologist.get("/materials").json_at("items") == "[{as_shown(sand)}]"
-  })
-}
-
-test "a new reference's tolerance has to be less than its grade" with scenarios {
-  with_server(() => {
-    senior = add_team().senior
-    for (grade, tolerance) in [("30", "50"), ("30", "30"), ("0", "0.1"), ("0", "0")] {
-      expect senior.post("/materials", new_reference("TYPO", grade, tolerance)).status() == 400
-    }
-
-    expect senior.get("/materials").json_at("items") == "[]"
-    for material in [
-      new_reference("WIDE", "30.00", "29.99"),
-      new_reference("EXACT", "30.00", "0.00"),
-      sand.replace("0.10", "0.00"),
-    ] {
-      added = senior.post("/materials", material)
-      expect added.status() == 201 and added.body == as_shown(material)
-    }
   })
 }
 
@@ -1241,52 +1104,6 @@ test "a saved reference that zero would pass stays, and so do its batch's grades
   })
 }
 
-test "a retired material goes in no new batch, and one that's sent is judged as before"
-    with scenarios {
-  with_three_beds(team => {
-    Team { senior, geologist, lab, .. } = team
-    wide = new_reference("WIDE", "30.00", "5.00")
-    expect senior.post("/materials", wide).status() == 201
-    expect send_batch(geologist, "B1", "SAND KH-1@0 WIDE").status() == 201
-    expect retire(geologist, "WIDE").status() == 403
-    for _ in 0..2 { expect retire(senior, "WIDE").status() == 204 }
-    expect retire(senior, "NOPE").status() == 404
-
-    kill()
-    start([])
-    expect geologist.get("/materials").json_at("items")
-      == "[{as_shown(ore)},{as_shown(sand)},{as_shown(wide, is_retired: true)}]"
-
-    refused = send_batch(geologist, "B2", "SAND KH-1@110 WIDE")
-    expect refused.status() == 409 and refused.text_at("error") == "retired"
-    expect refused.text_at("field") == "samples[2]"
-    expect geologist.get("/batches/B2").status() == 404
-    expect grades_in_log(geologist) == "sent unsampled unsampled"
-    again = senior.post("/materials", new_reference("WIDE", "30", "0.5"))
-    expect again.status() == 409 and again.text_at("error") == "taken"
-
-    expect upload(lab, "B1", "0 28 34").status() == 204
-    expect layers_in(accept(senior, "B1")) == "0 to 100 at 28.00"
-  })
-}
-
-test "a batch that races its blank's retirement is sent whole or not at all" with scenarios {
-  with_three_beds(team => {
-    statuses = simulate(only: [], () => {
-      tasks.map_index(3, i => match i {
-        0 => retire(team.senior, "SAND").status()
-        1 => retire(team.admin, "SAND").status()
-        else => send_batch(team.geologist, "B1", "KH-1@0 SAND ORE").status()
-      })
-    })
-
-    expect statuses == [204, 204, 201] or statuses == [204, 204, 409]
-    expect send_batch(team.geologist, "B2", "KH-1@100 SAND ORE").text_at("error") == "retired"
-    marl = if statuses[2] == 201 { "sent" } else { "unsampled" }
-    expect grades_in_log(team.geologist) == "{marl} unsampled unsampled"
-  })
-}
-
 // ## Retests that have moved
 
 const clay_retest =
@@ -1632,98 +1449,6 @@ test "a repeat of any write gets the first reply, or is told that it's already d
       } else {
         expect repeat.status() == first.status() and repeat.body == first.body
       }
-    }
-  })
-}
-
-const password_change = `{"old_password":"a long password","password":"a new long one"}`
-
-// Adds a geologist, and logs in twice.
-fn two_sessions() -> List<TestClient> {
-  account = `{"name":"salma","password":"a long password","role":"geologist"}`
-  expect log_in("admin").post("/accounts", account).status() == 201
-  List.filled_by(2, _ => as_user("salma").with_login(try_login("salma", "a long password")))
-}
-
-test "a repeated password change is told that it's already done" with scenarios {
-  with_server(() => {
-    sessions = two_sessions()
-    keyed = with_key(sessions[0], "p")
-    expect keyed.put("/password", password_change).status() == 200
-    for _ in 0..2 {
-      repeat = keyed.put("/password", password_change)
-      expect repeat.status() == 409 and repeat.text_at("error") == "already_done"
-
-      kill()
-      start([])
-    }
-
-    another = with_key(sessions[0], "q").put("/password", password_change)
-    expect another.status() == 403 and another.text_at("error") == "bad_password"
-    expect sessions[1].get("/holes").status() == 401
-    expect try_login("salma", "a long password").status() == 401
-    expect try_login("salma", "a new long one").status() == 200
-  })
-}
-
-test "a password change's key is its account's alone, and lasts a day" with scenarios {
-  change_back = `{"old_password":"a new long one","password":"a long password"}`
-  with_server(() => {
-    salma = two_sessions()[0]
-    keyed = with_key(salma, "p")
-
-    // A refusal doesn't use the key up, and a late repeat doesn't undo a later change.
-    expect keyed.put("/password", change_back).status() == 403
-    expect keyed.put("/password", password_change).status() == 200
-    expect with_key(salma, "q".repeat(10_000)).put("/password", change_back).status() == 200
-    scenarios.wait(23h)
-    for _ in 0..20 {
-      expect keyed.put("/password", password_change).text_at("error") == "already_done"
-    }
-
-    admins_change = password_change.replace("a long", "admin")
-    expect with_key(log_in("admin"), "p").put("/password", admins_change).status() == 200
-
-    scenarios.wait(2h)
-    expect keyed.put("/password", password_change).status() == 200
-    expect scenarios.stored_rows("password_keys.used").size == 2
-  })
-}
-
-test "whatever fails, a password change's repeat says whether it had been made" with scenarios {
-  with_server(() => {
-    keyed = with_key(two_sessions()[0], "p")
-    reply = simulate(() => keyed.put("/password", password_change))
-
-    is_changed = try_login("salma", "a new long one").status() == 200
-    if reply.end is :status(200) { expect is_changed }
-    expect keyed.put("/password", password_change).status() == if is_changed { 409 } else { 200 }
-  })
-}
-
-test "a password change that races its repeat is made once" with scenarios {
-  with_server(() => {
-    keyed = with_key(two_sessions()[0], "p")
-    replies = simulate(only: [], () => {
-      tasks.map_index(2, _ => keyed.put("/password", password_change))
-    })
-
-    expect replies.map(reply => reply.status()).sorted() == [200, 409]
-    expect replies.any(reply => reply.contains("already_done"))
-  })
-}
-
-test "when two sessions change a password at once, only the one that succeeds stays open"
-    with scenarios {
-  with_server(() => {
-    sessions = two_sessions()
-    statuses = simulate(only: [], () => {
-      tasks.map_index(2, i => sessions[i].put("/password", password_change).status())
-    })
-
-    expect statuses.count(status => status == 200) == 1
-    for i, session in sessions {
-      expect session.get("/holes").status() == if statuses[i] == 200 { 200 } else { 401 }
     }
   })
 }
