@@ -7,11 +7,11 @@ import server/scenarios { TestClient, anonymous, kill, start }
 import server/two_worlds
 import ./scenes/helpers {
   Decision, Team, accept, add_hole, add_person, add_team, as_shown, beds_in_log, cancel, checks_in,
-  correct, decide, digging_limits, drawing, grades_b1, grades_in_log, layers_in, layout_b1, limits,
-  limits_with, log_after_b1, log_in, log_spans, new_account, new_batch, new_interval, new_intervals,
-  new_reference, open_mine, open_mine_with_results, ore, report_bags, report_beds,
-  restart_with_admin, results_for, retests_in, retire, sand, send_batch, upload, with_beds,
-  with_key, with_three_beds,
+  correct, decide, digging_limits, drawing, four_beds, grades_b1, grades_in_log, layers_in,
+  layout_b1, limits, limits_with, log_after_b1, log_in, log_spans, new_account, new_batch,
+  new_interval, new_intervals, new_reference, open_mine, open_mine_with_results, ore, report_bags,
+  report_beds, restart_with_admin, results_for, retests_in, retire, sand, send_batch, upload,
+  with_four_beds, with_key, with_three_beds,
 }
 
 pub fn settings_for_admin(name: Str) -> List<Text> {
@@ -20,63 +20,6 @@ pub fn settings_for_admin(name: Str) -> List<Text> {
 
 pub fn with_server(scenario: fn()) {
   scenarios.run(main, settings: settings_for_admin("admin"), scenario)
-}
-
-// ## Holes
-
-test "a hole's name is used once, even after a crash" with scenarios {
-  with_server(() => {
-    admin = log_in("admin")
-    expect anonymous().post("/holes", `{"name":"KH-1"}`).status() == 401
-    expect admin.post("/holes", `{"name":"kh-1"}`).status() == 400
-    expect admin.post("/holes", `{"name":"KH-1"}`).status() == 201
-
-    kill()
-    start([])
-    expect admin.post("/holes", `{"name":"KH-1"}`).status() == 409
-  })
-}
-
-test "a log that overlaps by a centimeter is refused whole" with scenarios {
-  with_server(() => {
-    geologist = add_team().geologist
-    add_hole(geologist, "KH-1", 2)
-    refused = log_spans(geologist, "KH-1", [(200, 250), (99, 150)])
-    expect refused.status() == 409
-    expect refused.text_at("message") == "50 to 100 cm overlaps 99 to 150 cm."
-    expect geologist.get("/holes").int_at("items.0.interval_count") == 2
-
-    expect geologist.delete("/holes/KH-1/intervals/50").status() == 204
-    expect log_spans(geologist, "KH-1", [(200, 250), (99, 150)]).status() == 201
-    expect geologist.get("/holes/KH-1").int_at("intervals.1.from_cm") == 99
-  })
-}
-
-test "depths are whole centimeters that go down" with scenarios {
-  with_server(() => {
-    geologist = add_team().geologist
-    add_hole(geologist, "KH-1", 0)
-    for span in [(50, 50), (50, 49), (-1, 50), (0, 1_000_001)] {
-      expect log_spans(geologist, "KH-1", [span]).status() == 400
-    }
-
-    fraction = `{"intervals":[{"from_cm":0,"to_cm":10.5,"rock":"marl"}]}`
-    expect geologist.post("/holes/KH-1/intervals", fraction).status() == 400
-    expect log_spans(geologist, "KH-2", [(0, 50)]).status() == 404
-  })
-}
-
-test "when two geologists log the same depth at once, only one succeeds" with scenarios {
-  with_server(() => {
-    Team { senior, geologist, .. } = add_team()
-    add_hole(geologist, "KH-1", 0)
-    people = [senior, geologist]
-    statuses = simulate(only: [], () => {
-      tasks.map_index(2, i => log_spans(people[i], "KH-1", [(i, 50 + i)]).status())
-    })
-
-    expect statuses.sorted() == [201, 409]
-  })
 }
 
 // ## Batches
@@ -719,141 +662,6 @@ test "an upload that races a cancel is kept just if it was confirmed" with scena
 
 // ## Correcting an interval
 
-const four_beds = "0-100 marl, 100-250 sandy phosphate, 250-300 clay, 400-500 limestone"
-
-fn with_four_beds(scenario: fn(Team)) {
-  beds = [
-    new_interval(0, 100, "marl"),
-    new_interval(100, 250, "sandy phosphate"),
-    new_interval(250, 300, "clay"),
-    new_interval(400, 500, "limestone"),
-  ]
-
-  with_beds(beds, scenario)
-}
-
-test "a rock is renamed, and the same correction again changes nothing" with scenarios {
-  with_four_beds(team => {
-    log = team.geologist.get("/holes/KH-1").body
-    for _ in 0..2 {
-      expect correct(team.geologist, 100, 100, 250, "coprolitic phosphate").status() == 204
-      expect team.geologist.get("/holes/KH-1").body == log.replace("sandy", "coprolitic")
-    }
-  })
-}
-
-test "a correction outlasts a restart, and can be repeated with its key" with scenarios {
-  corrected = "0-90 marl, 90-270 sandy phosphate, 270-300 clay, 400-500 limestone"
-  with_four_beds(team => {
-    keyed = with_key(team.geologist, "contacts")
-    expect correct(keyed, 100, 90, 270, "sandy phosphate").status() == 204
-    expect beds_in_log(team.geologist) == corrected
-
-    kill()
-    start([])
-    expect beds_in_log(team.geologist) == corrected
-    expect correct(keyed, 100, 90, 270, "sandy phosphate").status() == 204
-    expect correct(team.geologist, 100, 90, 270, "sandy phosphate").status() == 404
-    expect beds_in_log(team.geologist) == corrected
-  })
-}
-
-fn expect_correction(at: Int, from_cm: Int, to_cm: Int, rock: Str, spans: Str) {
-  [marl, phosphate, clay, limestone] = spans.words().list() else panic("there are four beds")
-  with_four_beds(team => {
-    expect correct(team.geologist, at, from_cm, to_cm, rock).status() == 204
-    expect beds_in_log(team.geologist)
-      == "{marl} marl, {phosphate} sandy phosphate, {clay} clay, {limestone} limestone"
-  })
-}
-
-test "a neighbor follows the end that it touched, until it's 1 cm thick" with scenarios {
-  expect_correction(100, 120, 200, "sandy phosphate", "0-120 120-200 200-300 400-500")
-  expect_correction(100, 1, 299, "sandy phosphate", "0-1 1-299 299-300 400-500")
-  expect_correction(0, 20, 100, "marl", "20-100 100-250 250-300 400-500")
-}
-
-test "a neighbor that didn't touch stays where it is, and may be reached" with scenarios {
-  expect_correction(250, 250, 400, "clay", "0-100 100-250 250-400 400-500")
-  expect_correction(400, 310, 320, "limestone", "0-100 100-250 250-300 310-320")
-}
-
-test "a correction that a neighbor has no room for changes nothing, and says why" with scenarios {
-  with_four_beds(team => {
-    for (at, from_cm, to_cm, code, why) in [
-      (100, 0, 250, "too_thin", "leave the interval at 0 to 100 cm less than 1 cm thick"),
-      (100, 90, 300, "too_thin", "leave the interval at 250 to 300 cm less than 1 cm thick"),
-      (250, 240, 401, "overlap", "run into or past the interval at 400 to 500 cm"),
-      (400, 299, 500, "overlap", "run into or past the interval at 250 to 300 cm"),
-      (250, 600, 700, "overlap", "run into or past the interval at 400 to 500 cm"),
-    ] {
-      refused = correct(team.geologist, at, from_cm, to_cm, "chert")
-      expect refused.status() == 409 and refused.text_at("error") == code
-      expect refused.text_at("message") == "That would {why}."
-      expect beds_in_log(team.geologist) == four_beds
-    }
-  })
-}
-
-test "a rock is renamed after its sample has gone, and its results don't change" with scenarios {
-  paths = ["/holes/KH-1/layers", "/batches/B1", "/batches/B1/report"]
-  with_four_beds(team => {
-    Team { senior, geologist, lab, .. } = team
-    expect send_batch(geologist, "B1", "KH-1@100 SAND ORE").status() == 201
-    expect correct(geologist, 100, 100, 250, "phosphatic sand").status() == 204
-    expect geologist.get("/holes/KH-1").json_at("intervals.1")
-      == `{"from_cm":100,"to_cm":250,"rock":"phosphatic sand","status":"sent","code":"B1-0001"}`
-
-    expect upload(lab, "B1", "30 0 30").status() == 204
-    expect layers_in(accept(senior, "B1")) == "100 to 250 at 30.00"
-    before = paths.map(path => geologist.get(path).body)
-    expect correct(geologist, 100, 100, 250, "coprolitic phosphate").status() == 204
-    expect geologist.get("/holes/KH-1").json_at("intervals.1")
-      == `{"from_cm":100,"to_cm":250,"rock":"coprolitic phosphate","status":"accepted","code":"B1-0001","grade":30.00}`
-    expect paths.map(path => geologist.get(path).body) == before
-  })
-}
-
-test "neither end of a sent or accepted interval moves, even for a neighbor" with scenarios {
-  stage = each("at_lab", "reported", "accepted")
-  (code, why) = if stage == "accepted" {
-    ("already_accepted", "has a grade")
-  } else {
-    ("already_sent", "is in a batch")
-  }
-
-  with_four_beds(team => {
-    Team { senior, geologist, lab, .. } = team
-    expect send_batch(geologist, "B1", "KH-1@100 SAND ORE").status() == 201
-    if stage != "at_lab" { expect upload(lab, "B1", "30 0 30").status() == 204 }
-    if stage == "accepted" { expect accept(senior, "B1").status() == 200 }
-
-    log = geologist.get("/holes/KH-1").body
-    for (at, from_cm, to_cm) in [
-      (100, 99, 250),
-      (100, 101, 250),
-      (100, 100, 249),
-      (100, 100, 251),
-      (0, 0, 99),
-      (0, 0, 101),
-      (250, 249, 300),
-      (250, 251, 300),
-    ] {
-      refused = correct(geologist, at, from_cm, to_cm, "chert")
-      expect refused.status() == 409 and refused.text_at("error") == code
-      expect refused.text_at("message")
-        == "The interval at 100 to 250 cm {why}, so its ends can't move."
-      expect geologist.get("/holes/KH-1").body == log
-    }
-
-    // Its neighbors' other ends are free.
-    expect correct(geologist, 0, 10, 100, "chert").status() == 204
-    expect correct(geologist, 250, 250, 310, "clay").status() == 204
-    expect beds_in_log(geologist)
-      == "10-100 chert, 100-250 sandy phosphate, 250-310 clay, 400-500 limestone"
-  })
-}
-
 test "an interval is moved before its retest, and its old batch keeps the old depths"
     with scenarios {
   with_four_beds(team => {
@@ -883,78 +691,6 @@ test "moving a held interval changes nothing in its batch's report but `now`" wi
       == report
         .replace(`"now":{"from_cm":100,"to_cm":150}`, `"now":{"from_cm":100,"to_cm":160}`)
         .replace(`"now":{"from_cm":150,"to_cm":200}`, `"now":{"from_cm":160,"to_cm":200}`)
-  })
-}
-
-test "a correction needs a good body, a logged interval and a geologist" with scenarios {
-  with_four_beds(team => {
-    Team { geologist, lab, .. } = team
-    for (from_cm, to_cm) in [(250, 250), (-1, 250), (100, 1_000_001)] {
-      expect correct(geologist, 100, from_cm, to_cm, "sandy phosphate").status() == 400
-    }
-
-    for rock in ["", " ", "x".repeat(201)] {
-      expect correct(geologist, 100, 100, 250, rock).status() == 400
-    }
-
-    expect geologist.put("/holes/KH-1/intervals/100", `{"from_cm":100,"rock":"chert"}`).status()
-      == 400
-    expect correct(geologist, 150, 100, 250, "chert").status() == 404
-    expect geologist.put("/holes/KH-9/intervals/100", new_interval(100, 250, "chert")).status()
-      == 404
-    expect correct(lab, 100, 100, 250, "chert").status() == 403
-    expect beds_in_log(geologist) == four_beds
-  })
-}
-
-test "when a contact is corrected from both sides at once, it stays one contact" with scenarios {
-  with_four_beds(team => {
-    statuses = simulate(only: [], () => {
-      tasks.map_index(2, i => {
-        if i == 0 {
-          correct(team.geologist, 0, 0, 90, "marl").status()
-        } else {
-          correct(team.senior, 100, 110, 250, "sandy phosphate").status()
-        }
-      })
-    })
-
-    // If the marl goes first, no interval begins at 100 any more.
-    expect statuses == [204, 404] or statuses == [204, 204]
-    expect beds_in_log(team.geologist) == four_beds.replace("100", "90")
-  })
-}
-
-test "when an interval is sent as its neighbor moves, the batch has its logged depths"
-    with scenarios {
-  with_four_beds(team => {
-    statuses = simulate(only: [], () => {
-      tasks.map_index(2, i => {
-        if i == 0 {
-          correct(team.geologist, 250, 260, 300, "clay").status()
-        } else {
-          send_batch(team.senior, "B1", "KH-1@100 SAND ORE").status()
-        }
-      })
-    })
-
-    expect statuses == [204, 201] or statuses == [409, 201]
-    contact = if statuses[0] == 204 { 260 } else { 250 }
-    expect beds_in_log(team.geologist) == four_beds.replace("250", "{contact}")
-    expect team.geologist.get("/batches/B1").int_at("samples.0.to_cm") == contact
-  })
-}
-
-test "whatever fails, a correction is made whole or not at all" with scenarios {
-  corrected = "0-90 marl, 90-270 chert, 270-300 clay, 400-500 limestone"
-  with_four_beds(team => {
-    keyed = with_key(team.geologist, "contacts")
-    reply = simulate(() => correct(keyed, 100, 90, 270, "chert"))
-
-    beds = beds_in_log(team.geologist)
-    expect beds == corrected or (beds == four_beds and reply.end is not :status(204))
-    expect correct(keyed, 100, 90, 270, "chert").status() == 204
-    expect beds_in_log(team.geologist) == corrected
   })
 }
 

@@ -270,6 +270,19 @@ pub fn with_three_beds(scenario: fn(Team)) {
   with_beds(beds, scenario)
 }
 
+pub const four_beds = "0-100 marl, 100-250 sandy phosphate, 250-300 clay, 400-500 limestone"
+
+pub fn with_four_beds(scenario: fn(Team)) {
+  beds = [
+    new_interval(0, 100, "marl"),
+    new_interval(100, 250, "sandy phosphate"),
+    new_interval(250, 300, "clay"),
+    new_interval(400, 500, "limestone"),
+  ]
+
+  with_beds(beds, scenario)
+}
+
 // The third control fails, which holds the samples from 100 to 200 cm. The one at 350 cm is lost.
 pub const layout_b1 =
   "SAND KH-1@0 KH-1@50 ORE KH-1@100 SAND KH-1@150 ORE KH-1@200 KH-1@250 KH-1@300 KH-1@350"
