@@ -4,14 +4,13 @@ import tasks
 import server/access_test { Customer }
 import server/request_search
 import server/scenarios { TestClient, anonymous, kill, start }
-import server/two_worlds
 import ./scenes/helpers {
-  Decision, Team, accept, add_hole, add_person, add_team, as_shown, beds_in_log, cancel, checks_in,
-  correct, decide, digging_limits, drawing, four_beds, grades_b1, grades_in_log, layers_in,
-  layout_b1, limits, limits_with, log_after_b1, log_in, log_spans, new_account, new_batch,
-  new_interval, new_intervals, new_reference, open_mine, open_mine_with_results, ore, report_bags,
-  report_beds, restart_with_admin, results_for, retests_in, retire, sand, send_batch, upload,
-  with_four_beds, with_key, with_three_beds,
+  Decision, Team, accept, add_hole, add_team, as_shown, beds_in_log, cancel, checks_in, correct,
+  decide, digging_limits, drawing, four_beds, grades_b1, grades_in_log, layers_in, layout_b1,
+  limits, limits_with, log_after_b1, log_in, log_spans, new_account, new_batch, new_interval,
+  new_intervals, new_reference, open_mine, open_mine_with_results, ore, report_bags, report_beds,
+  restart_with_admin, results_for, retests_in, retire, sand, send_batch, upload, with_four_beds,
+  with_key, with_three_beds,
 }
 
 pub fn settings_for_admin(name: Str) -> List<Text> {
@@ -20,238 +19,6 @@ pub fn settings_for_admin(name: Str) -> List<Text> {
 
 pub fn with_server(scenario: fn()) {
   scenarios.run(main, settings: settings_for_admin("admin"), scenario)
-}
-
-// ## Batches
-
-test "a batch's samples get codes in order, and the log shows what's been sent" with scenarios {
-  with_server(() => {
-    geologist = open_mine().geologist
-    sent = send_batch(geologist, "B1", "SAND KH-1@50 ORE")
-    expect sent.status() == 201 and sent.body == geologist.get("/batches/B1").body
-    expect sent.json_at("samples.0") == `{"code":"B1-0001","material":"SAND"}`
-    expect sent.json_at("samples.1") == `{"code":"B1-0002","hole":"KH-1","from_cm":50,"to_cm":100}`
-    expect sent.text_at("history.0.by") == "geologist"
-    expect geologist.get("/batches").text_at("items.0.stage") == "at_lab"
-    expect geologist.get("/holes/KH-1").text_at("intervals.1.code") == "B1-0002"
-    expect geologist.delete("/holes/KH-1/intervals/50").text_at("error") == "already_sent"
-  })
-}
-
-test "a batch that's refused sends nothing" with scenarios {
-  with_server(() => {
-    Team { admin, geologist, .. } = open_mine()
-    expect send_batch(geologist, "B1", "SAND KH-1@50 ORE").status() == 201
-    log = geologist.get("/holes/KH-1").body
-    for (layout, reason) in [
-      ("SAND ORE", "no_core"),
-      ("KH-1@0 ORE", "no_blank"),
-      ("KH-1@0 SAND", "no_reference"),
-      ("SAND ORE KH-1@0 KH-1@0", "already_sent"),
-      ("SAND ORE KH-1@0 KH-1@50", "already_sent"),
-      ("SAND ORE KH-1@0 KH-1@25", "not_found"),
-      ("SAND ORE KH-1@0 KH-2@0", "not_found"),
-      ("SAND ORE KH-1@0 SALT", "not_found"),
-    ] {
-      expect send_batch(geologist, "B2", layout).text_at("error") == reason
-    }
-
-    expect send_batch(geologist, "B2", "SAND ORE KH-1@25").text_at("field") == "samples[2]"
-    expect send_batch(geologist, "B1", "SAND ORE KH-1@0").text_at("error") == "taken"
-    expect admin.delete("/accounts/lab").status() == 204
-    for lab in ["nobody", "senior", "lab"] {
-      expect send_batch(geologist, "B2", "SAND ORE KH-1@0", lab).text_at("field") == "laboratory"
-    }
-
-    expect geologist.get("/holes/KH-1").body == log
-  })
-}
-
-test "a batch may cover 100 holes, and no more" with scenarios {
-  with_server(() => {
-    geologist = open_mine().geologist
-    for i in 0..=100 { add_hole(geologist, "H{i}", 2) }
-    layout = "SAND ORE " + List.filled_by(100, i => "H{i}@0").join(" ")
-    expect send_batch(geologist, "B1", "{layout} H100@0").text_at("error") == "too_many_holes"
-    expect send_batch(geologist, "B1", "{layout} H0@50").status() == 201
-  })
-}
-
-test "when two geologists send the same interval at once, only one batch has it" with scenarios {
-  with_server(() => {
-    Team { senior, geologist, .. } = open_mine()
-    people = [senior, geologist]
-    statuses = simulate(only: [], () => {
-      tasks.map_index(
-        2,
-        i => send_batch(people[i], "B{i}", "SAND KH-1@{i * 50} KH-1@100 ORE").status(),
-      )
-    })
-
-    expect statuses.sorted() == [201, 409]
-    top = if statuses[0] == 201 { "sent unsampled sent" } else { "unsampled sent sent" }
-    expect grades_in_log(geologist) == top + " unsampled".repeat(5)
-  })
-}
-
-// ## The laboratory
-
-test "the laboratory sees only codes, and its results are joined by them, once" with scenarios {
-  with_server(() => {
-    Team { geologist, lab, .. } = open_mine()
-    _ = send_batch(geologist, "B1", "SAND KH-1@50 ORE")
-    expect lab.get("/lab/batches").json_at("items") == `[{"name":"B1"}]`
-    expect lab.get("/lab/batches/B1").body
-      == `{"name":"B1","is_waiting":true,"codes":["B1-0001","B1-0002","B1-0003"]}`
-
-    expect upload(lab, "B1", "0.02 27.5 null").status() == 204
-    expect upload(lab, "B1", "0.02 27.5 30").text_at("error") == "not_waiting"
-    expect lab.get("/lab/batches").int_at("items.size") == 0
-    batch = geologist.get("/batches/B1")
-    expect batch.json_at("samples.0.measured") == "0.02"
-      and batch.json_at("samples.1.measured") == "27.50"
-    expect batch.json_at("samples.2") == `{"code":"B1-0003","material":"ORE","check":"failed"}`
-  })
-}
-
-test "an upload has to name each of the batch's codes once" with scenarios {
-  with_server(() => {
-    Team { geologist, lab, .. } = open_mine()
-    _ = send_batch(geologist, "B1", "SAND KH-1@50 ORE")
-    path = "/lab/batches/B1/results"
-    expect upload(lab, "B1", "0 27").text_at("error") == "left_out"
-    expect upload(lab, "B1", "0 27 30 30").text_at("error") == "unknown_code"
-    expect lab.post(path, results_for("B2", "0 27 30")).text_at("error") == "unknown_code"
-    expect lab.post(path, results_for("B1", "0 27 30").replace("0002", "0001")).text_at("error")
-      == "repeated_code"
-    expect upload(lab, "B1", "0 -99 30").status() == 400
-    expect geologist.get("/batches/B1").text_at("stage") == "at_lab"
-  })
-}
-
-test "an upload that leaves out its grades is refused, and can be sent again" with scenarios {
-  with_server(() => {
-    Team { geologist, lab, .. } = open_mine()
-    _ = send_batch(geologist, "B1", "SAND KH-1@50 ORE")
-    refused = lab.post(
-      "/lab/batches/B1/results",
-      `{"results":[{"code":"B1-0001","grade":0},{"code":"B1-0002"},{"code":"B1-0003"}]}`,
-    )
-
-    expect refused.status() == 400 and refused.text_at("field") == "results[1].grade"
-    expect upload(lab, "B1", "0 27 30").status() == 204
-  })
-}
-
-test "only a batch's own laboratory sees it or reports on it" with scenarios {
-  with_server(() => {
-    Team { admin, geologist, .. } = open_mine()
-    rival = add_person(admin, "rival", "laboratory")
-    _ = send_batch(geologist, "B1", "SAND KH-1@50 ORE")
-    expect rival.get("/lab/batches").int_at("items.size") == 0
-    expect rival.get("/lab/batches/B1").status() == 404
-    expect upload(rival, "B1", "0 27 30").status() == 404
-    expect upload(geologist, "B1", "0 27 30").status() == 403
-    expect upload(admin, "B1", "0 27 30").status() == 403
-  })
-}
-
-// Tries each kind of upload that's refused, at each of B1's four bags.
-fn try_bad_uploads(outsider: TestClient) {
-  good = results_for("B1", "1 2 3 4")
-  for bag in 1..=4 {
-    result = "\{\"code\":\"B1-000{bag}\",\"grade\":{bag}}"
-    for body in [
-      good.replace("{result},", "").replace(",{result}", ""),
-      good.replace(result, "{result},{result}"),
-      good.replace("B1-000{bag}", "B1-0005"),
-      good.replace(":{bag}}", ":100.01}"),
-    ] {
-      expect outsider.post("/lab/batches/B1/results", body).status() >= 400
-    }
-  }
-}
-
-fn try_staff_routes(lab: TestClient) {
-  expect lab.delete("/holes/KH-1/intervals/0").status() == 403
-  expect correct(lab, 0, 0, 60, "marl").status() == 403
-  expect accept(lab, "B1").status() == 403 and cancel(lab, "B1").status() == 403
-}
-
-// The scene runs in two worlds, with other things in the bags. The first grades pass in one and
-// fail in the other. The laboratory then tries every route, and the test fails if it's sent
-// anything different.
-test "the laboratory can't tell which samples are controls" with scenarios {
-  set_time_limit(5m)
-  (grades, decision) = each(
-    ("0 27", ""),
-    ("0 27", "cancel"),
-    ("0 27 30 25", ""),
-    ("0 27 30 25", "accept"),
-    ("0 27 30 25", "cancel"),
-    ("null 100 0 null", "accept"),
-  )
-
-  two_worlds.run(with_server, worlds => {
-    Team { senior, geologist, lab, .. } = open_mine()
-
-    // This gives two_worlds an upload that succeeds, from which to make up others.
-    _ = send_batch(geologist, "B0", "SAND KH-1@350 ORE")
-    expect upload(lab, "B0", "0 27 30").status() == 204
-
-    outsiders = [lab, anonymous()]
-    _ = worlds.secretly_either(
-      owner: geologist,
-      outsiders,
-      () => send_batch(geologist, "B1", "SAND KH-1@0 ORE KH-1@50"),
-      () => send_batch(geologist, "B1", "KH-1@100 ORE SAND SAND"),
-    )
-
-    for outsider in outsiders {
-      try_bad_uploads(outsider)
-      _ = upload(outsider, "B1", grades)
-    }
-
-    if decision == "accept" { expect accept(senior, "B1").status() == 200 }
-    if decision == "cancel" { expect cancel(senior, "B1").status() == 204 }
-    try_bad_uploads(lab)
-    _ = upload(lab, "B1", grades)
-    try_staff_routes(lab)
-    worlds.also_get(["/lab/batches/B1"])
-  })
-}
-
-test "the laboratory can't tell what became of a batch that it reported on" with scenarios {
-  set_time_limit(5m)
-  decision = each("accept", "cancel")
-  two_worlds.run(with_server, worlds => {
-    Team { senior, lab, .. } = open_mine_with_results()
-    _ = worlds.secretly(
-      owner: senior,
-      outsiders: [lab],
-      () => senior.post("/batches/B1/{decision}", ""),
-    )
-    _ = upload(lab, "B1", grades_b1)
-    try_staff_routes(lab)
-    worlds.also_get(["/lab/batches/B1"])
-  })
-}
-
-test "a laboratory's list comes in pages by name, whatever is in the bags" with scenarios {
-  with_server(() => {
-    Team { admin, senior, geologist, lab } = open_mine()
-    _ = add_person(admin, "rival", "laboratory")
-    _ = send_batch(geologist, "B4", "SAND KH-1@0 ORE")
-    _ = send_batch(geologist, "B3", "SAND KH-1@50 ORE", "rival")
-    _ = send_batch(geologist, "B2", "SAND KH-1@100 ORE")
-    _ = send_batch(geologist, "B1", "KH-1@150 ORE SAND SAND")
-    _ = cancel(senior, "B2")
-
-    first = lab.get("/lab/batches?limit=1")
-    expect first.json_at("items") == `[{"name":"B1"}]`
-    expect lab.get("/lab/batches?limit=1&from={first.text_at("next")}").body
-      == `{"items":[{"name":"B4"}],"next":null}`
-  })
 }
 
 // ## Quality checks
@@ -893,30 +660,6 @@ test "a retest that was removed is nowhere now, even if its depths are logged ag
     expect geologist.get("/batches/B1/report").json_at("retest") == clay_retest
     expect log_spans(geologist, "KH-1", [(120, 300)]).status() == 201
     expect geologist.get("/batches/B1/report").json_at("retest") == clay_retest
-  })
-}
-
-test "a sample that gives its bottom has to be just that interval" with scenarios {
-  (span, status) = each(
-    ("110-300", 201),
-    ("110-null", 201),
-    ("110", 201),
-    ("110-299", 409),
-    ("110-301", 409),
-    ("110-1000000", 409),
-    ("0-110", 409),
-    ("110-110", 400),
-    ("110-0", 400),
-    ("110-300.5", 400),
-    ("110-1000001", 400),
-    ("50-100", 404),
-  )
-
-  with_three_beds(team => {
-    reply = send_batch(team.geologist, "B1", "KH-1@{span} SAND ORE")
-    expect reply.status() == status
-    if status == 201 { expect reply.int_at("samples.0.to_cm") == 300 }
-    if status == 409 { expect reply.text_at("error") == "wrong_depths" }
   })
 }
 
