@@ -1,16 +1,15 @@
 // These tests run the real server on a simulated network, disk and clock.
 import json
-import tasks
 import server/access_test { Customer }
 import server/request_search
 import server/scenarios { TestClient, anonymous, kill, start }
+import ./scenes/failed_controls { both_held }
 import ./scenes/helpers {
-  Decision, Team, accept, add_hole, add_team, as_shown, beds_in_log, cancel, checks_in, correct,
-  decide, digging_limits, drawing, four_beds, grades_b1, grades_in_log, layers_in, layout_b1,
-  limits, limits_with, log_after_b1, log_in, log_spans, new_account, new_batch, new_interval,
-  new_intervals, new_reference, open_mine, open_mine_with_results, ore, report_bags, report_beds,
-  restart_with_admin, results_for, retests_in, retire, sand, send_batch, upload, with_four_beds,
-  with_key, with_three_beds,
+  Team, accept, add_hole, add_team, as_shown, beds_in_log, cancel, checks_in, correct, decide,
+  digging_limits, drawing, grades_in_log, layers_in, limits, limits_with, log_in, log_spans,
+  new_account, new_batch, new_interval, new_intervals, new_reference, open_mine,
+  open_mine_with_results, ore, report_beds, restart_with_admin, results_for, retests_in, retire,
+  sand, send_batch, upload, with_key, with_three_beds,
 }
 
 pub fn settings_for_admin(name: Str) -> List<Text> {
@@ -19,80 +18,6 @@ pub fn settings_for_admin(name: Str) -> List<Text> {
 
 pub fn with_server(scenario: fn()) {
   scenarios.run(main, settings: settings_for_admin("admin"), scenario)
-}
-
-// ## Quality checks
-
-test "a batch shows which controls failed, and which samples they hold" with scenarios {
-  with_server(() => {
-    Team { geologist, lab, .. } = open_mine()
-    _ = send_batch(geologist, "B1", layout_b1)
-    _ = upload(lab, "B1", grades_b1)
-    expect checks_in(geologist, "B1")
-      == "passed passed passed passed held failed held passed passed passed passed no_result"
-  })
-}
-
-// ## Accepting
-
-test "accepting joins the passing results to their depths, and lists the rest" with scenarios {
-  with_server(() => {
-    Team { senior, geologist, .. } = open_mine_with_results()
-    expect accept(geologist, "B1").status() == 403
-    expect grades_in_log(geologist) == "sent ".repeat(8).trim()
-
-    report = accept(senior, "B1")
-    expect report.int_at("retest.size") == 3
-    expect report.json_at("retest.0")
-      == `{"code":"B1-0005","hole":"KH-1","from_cm":100,"to_cm":150,"reason":"held","failed_control":"B1-0006","now":{"from_cm":100,"to_cm":150}}`
-    expect report.text_at("retest.1.code") == "B1-0007"
-    expect report.json_at("retest.2")
-      == `{"code":"B1-0012","hole":"KH-1","from_cm":350,"to_cm":400,"reason":"no_result","now":{"from_cm":350,"to_cm":400}}`
-    expect grades_in_log(geologist) == log_after_b1
-    expect geologist.get("/batches/B1").text_at("history.2.by") == "senior"
-  })
-}
-
-test "a held sample can be sent again, and an accepted one is final" with scenarios {
-  with_server(() => {
-    Team { senior, geologist, lab, .. } = open_mine_with_results()
-    _ = accept(senior, "B1")
-    expect send_batch(geologist, "B2", "ORE KH-1@0 SAND").text_at("error") == "already_accepted"
-    expect geologist.delete("/holes/KH-1/intervals/0").text_at("error") == "already_accepted"
-
-    _ = send_batch(geologist, "B2", "ORE KH-1@150 KH-1@100 SAND")
-    expect accept(senior, "B2").text_at("message") == "That batch's stage is at_lab."
-    _ = upload(lab, "B2", "30 27 29 0")
-    expect accept(senior, "B2").int_at("retest.size") == 0
-    expect grades_in_log(geologist) == "24.00 28.00 29.00 27.00 26.00 30.00 4.00 retest"
-  })
-}
-
-test "when two people accept a batch at once, only one succeeds" with scenarios {
-  with_server(() => {
-    Team { admin, senior, .. } = open_mine_with_results()
-    people = [admin, senior]
-    statuses = simulate(only: [], () => tasks.map_index(2, i => accept(people[i], "B1").status()))
-    expect statuses.sorted() == [200, 409]
-    expect grades_in_log(senior) == log_after_b1
-  })
-}
-
-// This runs many times, with a crash, a power loss, a full disk or a failed sync at each step.
-test "whatever fails, a batch is accepted whole or not at all" with scenarios {
-  with_server(() => {
-    senior = open_mine_with_results().senior
-    keyed = senior.with_header("idempotency-key", "accept-b1")
-    reply = simulate(() => accept(keyed, "B1"))
-
-    is_accepted = senior.get("/batches/B1").text_at("stage") == "accepted"
-    if reply.end is :status(200) { expect is_accepted }
-    expect grades_in_log(senior)
-      == if is_accepted { log_after_b1 } else { "sent ".repeat(8).trim() }
-
-    expect accept(keyed, "B1").int_at("retest.size") == 3
-    expect grades_in_log(senior) == log_after_b1
-  })
 }
 
 // ## Layers
@@ -373,155 +298,6 @@ test "limits that were saved before open with the new two unset" with scenarios 
   })
 }
 
-// ## Canceling
-
-test "a canceled batch gives no grades, and its intervals can be sent again" with scenarios {
-  with_server(() => {
-    Team { senior, geologist, lab, .. } = open_mine_with_results()
-    expect cancel(geologist, "B1").status() == 403
-    expect cancel(senior, "B1").status() == 204
-    expect accept(senior, "B1").text_at("error") == "wrong_stage"
-    expect geologist.get("/batches/B1/report").text_at("error") == "wrong_stage"
-    expect geologist.get("/batches/B1").json_at("samples.1.measured") == "24.00"
-
-    expect send_batch(geologist, "B2", "ORE KH-1@0 SAND").status() == 201
-    expect send_batch(geologist, "B3", "ORE KH-1@50 SAND").status() == 201
-    expect cancel(senior, "B2").status() == 204
-    expect upload(lab, "B2", "30 25 0").text_at("error") == "not_waiting"
-    expect grades_in_log(geologist) == "retest sent" + " retest".repeat(6)
-  })
-}
-
-test "when a batch is accepted and canceled at once, only one happens" with scenarios {
-  with_server(() => {
-    Team { admin, senior, .. } = open_mine_with_results()
-    statuses = simulate(only: [], () => {
-      tasks.map_index(
-        2,
-        i => (if i == 0 { accept(senior, "B1") } else { cancel(admin, "B1") }).status(),
-      )
-    })
-
-    expect statuses == [200, 409] or statuses == [409, 204]
-    expect grades_in_log(senior)
-      == if statuses[0] == 200 { log_after_b1 } else { "retest ".repeat(8).trim() }
-  })
-}
-
-test "an upload that races a cancel is kept just if it was confirmed" with scenarios {
-  with_server(() => {
-    Team { senior, geologist, lab, .. } = open_mine()
-    _ = send_batch(geologist, "B1", layout_b1)
-    statuses = simulate(only: [], () => {
-      tasks.map_index(
-        2,
-        i => (if i == 0 { upload(lab, "B1", grades_b1) } else { cancel(senior, "B1") }).status(),
-      )
-    })
-
-    expect statuses == [204, 204] or statuses == [409, 204]
-    batch = geologist.get("/batches/B1")
-    expect batch.text_at("stage") == "canceled"
-    expect batch.contains(`"measured":24.00`) == (statuses[0] == 204)
-    expect grades_in_log(geologist) == "retest ".repeat(8).trim()
-  })
-}
-
-// ## Correcting an interval
-
-test "an interval is moved before its retest, and its old batch keeps the old depths"
-    with scenarios {
-  with_four_beds(team => {
-    Team { senior, geologist, .. } = team
-    expect send_batch(geologist, "B1", "KH-1@100 SAND ORE").status() == 201
-    expect cancel(senior, "B1").status() == 204
-    expect correct(geologist, 100, 100, 260, "sandy phosphate").status() == 204
-    expect beds_in_log(geologist) == four_beds.replace("250", "260")
-    expect geologist.get("/holes/KH-1").json_at("intervals.1")
-      == `{"from_cm":100,"to_cm":260,"rock":"sandy phosphate","status":"retest","code":"B1-0001"}`
-
-    expect send_batch(geologist, "B2", "KH-1@100 SAND ORE").json_at("samples.0")
-      == `{"code":"B2-0001","hole":"KH-1","from_cm":100,"to_cm":260}`
-    expect geologist.get("/batches/B1").json_at("samples.0")
-      == `{"code":"B1-0001","hole":"KH-1","from_cm":100,"to_cm":250}`
-  })
-}
-
-test "moving a held interval changes nothing in its batch's report but `now`" with scenarios {
-  with_server(() => {
-    Team { senior, geologist, .. } = open_mine_with_results()
-    report = accept(senior, "B1").body
-    expect correct(geologist, 100, 100, 160, "marl").status() == 204
-    expect beds_in_log(geologist).contains("100-160 marl, 160-200 phosphate")
-    expect grades_in_log(geologist) == log_after_b1
-    expect geologist.get("/batches/B1/report").body
-      == report
-        .replace(`"now":{"from_cm":100,"to_cm":150}`, `"now":{"from_cm":100,"to_cm":160}`)
-        .replace(`"now":{"from_cm":150,"to_cm":200}`, `"now":{"from_cm":160,"to_cm":200}`)
-  })
-}
-
-// ## A failed reference
-
-const low = `{"name":"LOW","expected":{"type":"reference","grade":15.00,"tolerance":0.30}}`
-
-fn expect_decision(bags: Str, expected: Decision) {
-  with_server(() => {
-    team = open_mine()
-    expect team.senior.post("/materials", low).status() == 201
-    report_bags(team, bags)
-    expect decide(team.senior, "B1") == expected
-  })
-}
-
-const both_held = Decision {
-  checks: "passed held held passed failed",
-  retests: "0002 held by 0005, 0003 held by 0005",
-  layers: "",
-  log: "retest retest",
-}
-
-test "passing blanks don't vouch for samples when the only reference fails" with scenarios {
-  expect_decision("SAND 0, 60, 60, SAND 0, ORE 90", both_held)
-}
-
-test "a failed reference's hold runs past blanks, to the passing references" with scenarios {
-  expect_decision("ORE 30, 25, SAND 0, 26, ORE 36, 27, SAND 0, 28, ORE 30.5, 29", Decision {
-    checks: "passed held passed held failed held passed held passed passed",
-    retests: "0002 held by 0005, 0004 held by 0005, 0006 held by 0005, 0008 held by 0005",
-    layers: "400 to 500 at 29.00",
-    log: "retest retest retest retest 29.00",
-  })
-}
-
-test "a passing reference ends a failed blank's hold" with scenarios {
-  expect_decision("SAND 0, 25, ORE 30, 26, SAND 0.11, 27, ORE 30, 28, SAND 0", Decision {
-    checks: "passed passed passed held failed held passed passed passed",
-    retests: "0004 held by 0005, 0006 held by 0005",
-    layers: "0 to 100 at 25.00, 300 to 400 at 28.00",
-    log: "25.00 retest retest 28.00",
-  })
-}
-
-test "a lost reference holds even a lost sample, until any reference passes" with scenarios {
-  expect_decision("ORE null, 25, SAND 0, null, LOW 15, 27", Decision {
-    checks: "failed held passed held passed passed",
-    retests: "0002 held by 0001, 0004 held by 0001",
-    layers: "200 to 300 at 27.00",
-    log: "retest retest 27.00",
-  })
-}
-
-test "a retest names the nearest control that holds it, looking before it first" with scenarios {
-  bags = "ORE 36, SAND 0, 25, SAND 1, 26, ORE 30, 27, SAND 0, 28, SAND 1, ORE 29.49"
-  expect_decision(bags, Decision {
-    checks: "failed passed held failed held passed held passed held failed failed",
-    retests: "0003 held by 0001, 0005 held by 0004, 0007 held by 0011, 0009 held by 0010",
-    layers: "",
-    log: "retest retest retest retest",
-  })
-}
-
 // ## Data from when a passing blank ended a failed reference's hold
 
 // The last build with that rule wrote these files. They have the accounts admin and lab, the usual
@@ -607,89 +383,7 @@ test "a saved reference that zero would pass stays, and so do its batch's grades
   })
 }
 
-// ## Retests that have moved
-
-const clay_retest =
-  `[{"code":"B1-0001","hole":"KH-1","from_cm":110,"to_cm":300,"reason":"no_result"}]`
-
-fn clay_retest_now_from(top: Int) -> Text {
-  clay_retest.replace("}", ",\"now\":\{\"from_cm\":{top},\"to_cm\":300}}")
-}
-
-// B1 has been accepted with no result for the clay, whose top has since moved down to 120 cm.
-fn with_moved_retest(scenario: fn(TestClient)) {
-  with_three_beds(team => {
-    Team { senior, geologist, lab, .. } = team
-    expect send_batch(geologist, "B1", "KH-1@110 SAND ORE").status() == 201
-    expect upload(lab, "B1", "null 0 30").status() == 204
-    expect geologist.get("/batches/B1/report").json_at("retest") == clay_retest_now_from(110)
-    expect accept(senior, "B1").json_at("retest") == clay_retest_now_from(110)
-    expect correct(geologist, 100, 110, 120, "phosphate").status() == 204
-    scenario(geologist)
-  })
-}
-
-test "a report says where a retest is now, and its old depths can't be sent" with scenarios {
-  with_moved_retest(geologist => {
-    expect geologist.get("/batches/B1/report").json_at("retest") == clay_retest_now_from(120)
-
-    log = geologist.get("/holes/KH-1").body
-    refused = send_batch(geologist, "B2", "KH-1@110-300 SAND ORE")
-    expect refused.status() == 409 and refused.text_at("error") == "wrong_depths"
-    expect geologist.get("/holes/KH-1").body == log
-    expect geologist.get("/batches/B2").status() == 404
-
-    expect send_batch(geologist, "B2", "KH-1@120-300 SAND ORE").status() == 201
-    expect geologist.get("/batches/B1/report").json_at("retest") == clay_retest
-  })
-}
-
-// Otherwise it would seem that the retest had been done.
-test "a retest's old depths are wrong, even if the bed that has its top was sent" with scenarios {
-  with_moved_retest(geologist => {
-    expect send_batch(geologist, "B2", "KH-1@110-120 SAND ORE").status() == 201
-    expect send_batch(geologist, "B3", "KH-1@110-300 SAND ORE").text_at("message")
-      == "samples[0]: The interval that begins at 110 cm ends at 120 cm."
-  })
-}
-
-test "a retest that was removed is nowhere now, even if its depths are logged again"
-    with scenarios {
-  with_moved_retest(geologist => {
-    expect geologist.delete("/holes/KH-1/intervals/120").status() == 204
-    expect geologist.get("/batches/B1/report").json_at("retest") == clay_retest
-    expect log_spans(geologist, "KH-1", [(120, 300)]).status() == 201
-    expect geologist.get("/batches/B1/report").json_at("retest") == clay_retest
-  })
-}
-
 // ## Failed controls in a report
-
-// B1 is SAND, ORE and the marl. Its preview, its acceptance and its later report have to agree.
-fn expect_failures(grades: Str, failed: Str, layers: Str, retests: Str) {
-  with_three_beds(team => {
-    expect send_batch(team.geologist, "B1", "SAND ORE KH-1@0").status() == 201
-    expect upload(team.lab, "B1", grades).status() == 204
-    decision = decide(team.senior, "B1")
-    expect decision.layers == layers and decision.retests == retests
-    expect team.geologist.get("/batches/B1/report").json_at("failed_controls") == failed
-  })
-}
-
-test "a report lists a failed control, even if it holds nothing" with scenarios {
-  failed = `[{"code":"B1-0001","material":"SAND","measured":40.00}]`
-  expect_failures("40 30 45", failed, layers: "0 to 100 at 45.00", retests: "")
-}
-
-test "a report lists no control that's just at its limit" with scenarios {
-  expect_failures("0.1 30.5 45", "[]", layers: "0 to 100 at 45.00", retests: "")
-}
-
-test "a report lists failed controls in code order, and a lost one has no result" with scenarios {
-  failed =
-    `[{"code":"B1-0001","material":"SAND"},{"code":"B1-0002","material":"ORE","measured":30.51}]`
-  expect_failures("null 30.51 45", failed, layers: "", retests: "0003 held by 0002")
-}
 
 test "a batch that was accepted under the old rule shows its failed control" with scenarios {
   with_old_data(old_data, admin => {
