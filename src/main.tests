@@ -4,12 +4,12 @@ import server/access_test { Customer }
 import server/request_search
 import server/scenarios { TestClient, anonymous, kill, start }
 import ./scenes/failed_controls { both_held }
+import ./scenes/layers { one_bed, two_beds }
 import ./scenes/helpers {
   Team, accept, add_hole, add_team, as_shown, beds_in_log, cancel, checks_in, correct, decide,
-  digging_limits, drawing, grades_in_log, layers_in, limits, limits_with, log_in, log_spans,
-  new_account, new_batch, new_interval, new_intervals, new_reference, open_mine,
-  open_mine_with_results, ore, report_beds, restart_with_admin, results_for, retests_in, retire,
-  sand, send_batch, upload, with_key, with_three_beds,
+  digging_limits, drawing, grades_in_log, layers_in, limits, log_in, log_spans, new_account,
+  new_batch, new_interval, new_intervals, new_reference, open_mine, ore, restart_with_admin,
+  results_for, retests_in, retire, sand, send_batch, upload, with_key, with_three_beds,
 }
 
 pub fn settings_for_admin(name: Str) -> List<Text> {
@@ -20,267 +20,7 @@ pub fn with_server(scenario: fn()) {
   scenarios.run(main, settings: settings_for_admin("admin"), scenario)
 }
 
-// ## Layers
-
-const upper_layer = `{"from_cm":0,"to_cm":100,"thickness_cm":100,"grade":26.00,"waste_cm":0,"open_above":false,"open_below":true}`
-const lower_layer = `{"from_cm":200,"to_cm":300,"thickness_cm":100,"grade":28.00,"waste_cm":0,"open_above":true,"open_below":false}`
-
-test "a preview shows the layers that accepting gives, and saves nothing" with scenarios {
-  with_server(() => {
-    Team { senior, geologist, .. } = open_mine_with_results()
-    preview = geologist.get("/batches/B1/report")
-    expect preview.json_at("holes.0.layers") == "[{upper_layer},{lower_layer}]"
-    expect preview.json_at("limits") == limits
-    expect geologist.get("/holes/KH-1/layers").int_at("layers.size") == 0
-
-    report = accept(senior, "B1")
-    expect report.body == preview.body.replace(`"reported"`, `"accepted"`)
-    expect geologist.get("/batches/B1/report").body == report.body
-    expect geologist.get("/holes/KH-1/layers").body == report.json_at("holes.0")
-  })
-}
-
-test "a retest joins two layers, and the layers follow the limits" with scenarios {
-  with_server(() => {
-    Team { senior, geologist, lab, .. } = open_mine_with_results()
-    _ = accept(senior, "B1")
-    _ = send_batch(geologist, "B2", "ORE KH-1@100 KH-1@150 SAND")
-    expect geologist.get("/batches/B2/report").text_at("error") == "wrong_stage"
-    _ = upload(lab, "B2", "30 29 27 0")
-    expect geologist.get("/batches/B1/report").int_at("holes.0.layers.size") == 2
-    expect accept(senior, "B2").json_at("holes.0.layers")
-      == `[{"from_cm":0,"to_cm":300,"thickness_cm":300,"grade":27.33,"waste_cm":0,"open_above":false,"open_below":false}]`
-
-    expect senior.put("/limits", `{"min_grade":28,"min_thickness_cm":150}`).status() == 200
-    expect geologist.get("/holes/KH-1/layers").json_at("layers")
-      == `[{"from_cm":50,"to_cm":300,"thickness_cm":250,"grade":28.00,"waste_cm":100,"open_above":false,"open_below":false}]`
-  })
-}
-
-test "nothing is accepted until a senior geologist has set the limits" with scenarios {
-  with_server(() => {
-    Team { senior, geologist, lab, .. } = add_team()
-    for material in [sand, ore] { _ = senior.post("/materials", material) }
-    add_hole(geologist, "KH-1", 1)
-    _ = send_batch(geologist, "B1", "ORE KH-1@0 SAND")
-    _ = upload(lab, "B1", "30 25 0")
-    expect accept(senior, "B1").text_at("error") == "no_limits"
-    expect grades_in_log(geologist) == "sent" and geologist.get("/limits").status() == 404
-
-    expect senior.put("/limits", limits.replace("100", "0")).status() == 400
-    expect senior.put("/limits", limits).status() == 200
-    expect geologist.get("/limits").body == limits
-    expect accept(senior, "B1").status() == 200
-  })
-}
-
-// ## Waste and stripping
-
-// The preview, the acceptance, the later report and the hole's own list all have to agree.
-fn expect_drawing(mine_limits: Str, beds: Str, expected: Str, top: Int = 0) {
-  with_server(() => {
-    team = open_mine()
-    expect team.senior.put("/limits", mine_limits).status() == 200
-    report_beds(team, "KH-2", beds, top)
-    preview = team.geologist.get("/batches/KH-2/report").json_at("holes.0")
-    expect drawing(preview) == expected
-    expect accept(team.senior, "KH-2").json_at("holes.0") == preview
-    expect team.geologist.get("/batches/KH-2/report").json_at("holes.0") == preview
-    expect team.geologist.get("/holes/KH-2/layers").body == preview
-  })
-}
-
-test "a layer's waste adds up, and rock that's just at the grade limit isn't waste" with scenarios {
-  expect_drawing(
-    limits,
-    "10 at 5, 30 at 40, 10 at 19.99, 20 at 20, 15 at 0, 30 at 40, 10 at 5",
-    "10 to 115 at 28.57, 25 of waste (105, 10, 0.10)",
-  )
-}
-
-test "a layer is open where the next centimeter is unlogged or has no grade" with scenarios {
-  expect_drawing(limits, "100 at 30", "0 to 100 at 30.00, open below (100, 0, 0.00)")
-  expect_drawing(
-    limits,
-    "100 at 30, 1 at 0",
-    "1 to 101 at 30.00, open above (100, 1, 0.01)",
-    top: 1,
-  )
-  expect_drawing(
-    limits,
-    "1 at null, 100 at 30, 1 at 0, 1 at null, 1 at 0, 100 at 30, 1 at null",
-    "1 to 101 at 30.00, open above; 104 to 204 at 30.00, open below (200, 4, 0.02)",
-  )
-  expect_drawing(
-    limits,
-    "100 at 30",
-    "999900 to 1000000 at 30.00, open above, open below (100, 999900, 9999.00)",
-    top: 999_900,
-  )
-}
-
-test "a hole strips all other rock above its lowest layer's bottom, graded or not" with scenarios {
-  expect_drawing(
-    limits,
-    "5 at null, 100 at 30, 10 at 0, 100 at 30, 500 at 0",
-    "15 to 115 at 30.00, open above; 125 to 225 at 30.00 (200, 25, 0.13)",
-    top: 10,
-  )
-  expect_drawing(
-    limits,
-    "201 at 30, 1 at 0",
-    "25 to 226 at 30.00, open above (201, 25, 0.12)",
-    top: 25,
-  )
-}
-
-test "a hole with no layers has no ore, nothing to strip and no ratio" with scenarios {
-  with_server(() => {
-    expect open_mine().geologist.get("/holes/KH-1/layers").body
-      == `{"hole":"KH-1","layers":[],"ore_cm":0,"strip_cm":0}`
-  })
-}
-
 // ## The limits on waste and partings
-
-test "the limits on waste and partings are shown while they're set, and outlast a restart"
-    with scenarios {
-  with_server(() => {
-    Team { senior, geologist, .. } = open_mine_with_results()
-    for (given, shown) in [
-      (limits_with("50", "51"), limits_with("50", "51")),
-      (limits_with("null", "null"), limits),
-      (limits_with("0", "1"), limits_with("0", "1")),
-      (limits, limits),
-      (limits_with("1000000", "1000000"), limits_with("1000000", "1000000")),
-    ] {
-      reply = senior.put("/limits", given)
-      expect reply.status() == 200 and reply.body == shown
-
-      kill()
-      start([])
-      expect geologist.get("/limits").body == shown
-      expect geologist.get("/batches/B1/report").json_at("limits") == shown
-    }
-
-    expect accept(senior, "B1").json_at("limits") == limits_with("1000000", "1000000")
-  })
-}
-
-test "limits on waste and partings that don't fit together change nothing" with scenarios {
-  with_server(() => {
-    Team { senior, geologist, .. } = add_team()
-    expect senior.put("/limits", digging_limits).status() == 200
-    for refused in [
-      limits_with("50", "52"),
-      limits_with("50", "0"),
-      limits_with("-1", "1"),
-      limits_with("50.5", "30"),
-      limits_with("50", "30.5"),
-      limits_with("1000001", "30"),
-      limits_with("1000000", "1000001"),
-      limits_with("50", "null"),
-      limits_with("null", "1"),
-      limits.replace("}", `,"max_waste_cm":50}`),
-      limits.replace("}", `,"min_parting_cm":30}`),
-    ] {
-      expect senior.put("/limits", refused).status() == 400
-      expect geologist.get("/limits").body == digging_limits
-    }
-
-    expect geologist.put("/limits", limits_with("50", "51")).status() == 403
-    expect geologist.get("/limits").body == digging_limits
-  })
-}
-
-test "a run of waste is broken by rock that's just at the grade limit" with scenarios {
-  expect_drawing(
-    digging_limits,
-    "40 at 30, 40 at 15, 10 at 20, 40 at 15, 70 at 30",
-    "25 to 225 at 23.50, 80 of waste, open above, open below (200, 25, 0.13)",
-    top: 25,
-  )
-}
-
-test "a layer takes in no more unbroken waste than the mine does" with scenarios {
-  beds = "90 at 32, 50 at 0, 50 at 0, 90 at 32"
-  expect_drawing(
-    limits_with("100", "30"),
-    beds,
-    "0 to 280 at 20.57, 100 of waste, open below (280, 0, 0.00)",
-  )
-  expect_drawing(digging_limits, beds, "0 to 140 at 20.57, 50 of waste (140, 0, 0.00)")
-  expect_drawing(limits_with("49", "30"), beds, "(0, 0)")
-}
-
-const one_bed = `{"hole":"KH-1","layers":[{"from_cm":1000,"to_cm":1305,"thickness_cm":305,"grade":29.83,"waste_cm":5,"open_above":true,"open_below":true}],"ore_cm":305,"strip_cm":1000,"strip_ratio":3.28}`
-
-const two_beds =
-  "1000 to 1150 at 30.00, open above; 1155 to 1305 at 30.00, open below (300, 1005, 3.35)"
-
-test "two beds are one layer while their parting is too thin to strip" with scenarios {
-  with_server(() => {
-    team = open_mine()
-    expect team.senior.put("/limits", digging_limits).status() == 200
-    report_beds(team, "KH-2", "150 at 30, 5 at 19.9, 150 at 30", top: 1_000)
-    expect accept(team.senior, "KH-2").status() == 200
-    expect team.geologist.get("/holes/KH-2/layers").body == one_bed.replace("KH-1", "KH-2")
-
-    expect team.senior.put("/limits", limits).status() == 200
-    expect drawing(team.geologist.get("/holes/KH-2/layers").body) == two_beds
-    expect drawing(team.geologist.get("/batches/KH-2/report").json_at("holes.0")) == two_beds
-  })
-}
-
-test "a parting may be just as thin as the mine strips" with scenarios {
-  expect_drawing(
-    digging_limits,
-    "150 at 30, 30 at 10, 150 at 30, 40 at 5",
-    "0 to 150 at 30.00; 180 to 330 at 30.00 (300, 30, 0.10)",
-  )
-  expect_drawing(
-    digging_limits,
-    "150 at 30, 29 at 10, 150 at 30, 40 at 5",
-    "0 to 329 at 28.24, 29 of waste (329, 0, 0.00)",
-  )
-}
-
-test "some ore may be stripped with a thin parting" with scenarios {
-  expect_drawing(
-    digging_limits,
-    "100 at 30, 25 at 0, 5 at 21, 100 at 30",
-    "0 to 100 at 30.00; 130 to 230 at 30.00, open below (200, 30, 0.15)",
-  )
-}
-
-test "a bed that lies too near a better one is given up" with scenarios {
-  expect_drawing(
-    digging_limits,
-    "100 at 21, 20 at 0, 100 at 22",
-    "120 to 220 at 22.00, open below (100, 120, 1.20)",
-  )
-}
-
-test "an ungraded parting keeps two layers apart until its retest is accepted" with scenarios {
-  apart =
-    "0 to 150 at 30.00, open below; 155 to 305 at 30.00, open above, open below (300, 5, 0.02)"
-  joined = "0 to 305 at 29.67, 5 of waste, open below (305, 0, 0.00)"
-  with_server(() => {
-    team = open_mine()
-    Team { senior, geologist, lab, .. } = team
-    expect senior.put("/limits", digging_limits).status() == 200
-    report_beds(team, "KH-2", "150 at 30, 5 at null, 150 at 30")
-    expect drawing(accept(senior, "KH-2").json_at("holes.0")) == apart
-
-    expect send_batch(geologist, "B2", "SAND KH-2@150 ORE").status() == 201
-    expect upload(lab, "B2", "0 10 30").status() == 204
-    expect drawing(geologist.get("/batches/B2/report").json_at("holes.0")) == joined
-    expect drawing(geologist.get("/holes/KH-2/layers").body) == apart
-
-    expect drawing(accept(senior, "B2").json_at("holes.0")) == joined
-    expect drawing(geologist.get("/holes/KH-2/layers").body) == joined
-  })
-}
 
 // The last build without those two limits wrote these files. They have the usual limits, and a hole
 // KH-1 with 150 at 30, 5 at 19.9 and 150 at 30 from 1,000 cm down, accepted in a batch B1.
