@@ -224,7 +224,7 @@ search for layers, they don't rule out a panic, which fails the request and save
 - That a tie between two ways to draw layers goes to the upper one. The depths and grades are
   compared with a model that tries every way.
 - That data from before the rule changed still opens, and that its batches are read as they should be.
-  test/old-data has a folder that the last such version wrote.
+  test/old-holds has a folder that the last such version wrote.
 - That limits from before there were any on waste and partings still open, with those two unset.
   test/old-limits has such a folder.
 - That a saved reference which zero would pass still opens, with its batch's checks and grades.
