@@ -1,9 +1,9 @@
 // Correcting an interval's depths or rock.
 import tasks
-import server/scenarios { kill, start }
+import server/scenarios
 import ./helpers {
-  Team, accept, beds_in_log, correct, four_beds, layers_in, new_interval, send_batch, upload,
-  with_four_beds, with_key,
+  Team, accept, beds_in_log, correct, four_beds, layers_in, new_interval, restart, send_batch,
+  upload, with_four_beds, with_key,
 }
 
 // ## Before anything is sent
@@ -146,8 +146,7 @@ test "a correction outlasts a restart, and can be repeated with its key" with sc
     expect correct(keyed, 100, 90, 270, "sandy phosphate").status() == 204
     expect beds_in_log(team.geologist) == corrected
 
-    kill()
-    start([])
+    restart()
     expect beds_in_log(team.geologist) == corrected
     expect correct(keyed, 100, 90, 270, "sandy phosphate").status() == 204
     expect correct(team.geologist, 100, 90, 270, "sandy phosphate").status() == 404

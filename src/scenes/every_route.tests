@@ -4,8 +4,8 @@ import server/request_search
 import server/scenarios
 import ../main { with_server }
 import ./helpers {
-  Team, add_hole, add_team, digging_limits, limits, log_spans, new_interval, ore, sand, send_batch,
-  upload,
+  Team, add_hole, add_team, digging_limits, even_beds, limits, log_spans, new_interval, ore, sand,
+  send_batch, upload,
 }
 
 // Everyone works for one mine, so `name` only keeps one set-up's names from another's.
@@ -13,7 +13,7 @@ fn set_up_mine(name: Str) -> Customer {
   Team { admin, senior, geologist, lab } = add_team(name)
   id = name.upper_ascii()
   for given in [limits, digging_limits] { expect senior.put("/limits", given).status() == 200 }
-  add_hole(geologist, id, 8)
+  add_hole(geologist, id, even_beds(8))
   for material in [sand, ore] {
     expect senior.post("/materials", material.replace(`"name":"`, `"name":"` + id)).status() == 201
   }

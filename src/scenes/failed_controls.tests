@@ -2,8 +2,8 @@
 import server/scenarios
 import ../main { with_server }
 import ./helpers {
-  Decision, Team, checks_in, decide, grades_b1, layout_b1, open_mine, report_bags, send_batch,
-  upload, with_three_beds,
+  Decision, Team, checks_in, decide, grades_b1, layout_b1, new_reference, open_mine, report_bags,
+  send_batch, upload, with_three_beds,
 }
 
 // ## Holds
@@ -18,7 +18,7 @@ test "a batch shows which controls failed, and which samples they hold" with sce
   })
 }
 
-const low = `{"name":"LOW","expected":{"type":"reference","grade":15.00,"tolerance":0.30}}`
+const low = new_reference("LOW", "15.00", "0.30")
 
 fn expect_decision(bags: Str, expected: Decision) {
   with_server(() => {

@@ -13,11 +13,6 @@ pub fn log_in(name: Str) -> TestClient {
   as_user(name).with_login(try_login(name, "{name} password"))
 }
 
-pub fn restart_with_admin(name: Str) -> TestClient {
-  start(settings_for_admin(name))
-  log_in(name)
-}
-
 pub fn new_account(name: Str, role: Str) -> Text {
   json.object().put("name", name).put("password", "{name} password").put("role", role).finish()
 }
@@ -44,6 +39,19 @@ pub fn with_key(client: TestClient, key: Str) -> TestClient {
   client.with_header("idempotency-key", key)
 }
 
+// ## Restarts
+
+// The server is killed first, so it has no chance to save anything more.
+pub fn restart() {
+  kill()
+  start([])
+}
+
+pub fn restart_with_admin(name: Str) -> TestClient {
+  start(settings_for_admin(name))
+  log_in(name)
+}
+
 // ## Limits and materials
 
 pub const limits = `{"min_grade":20.00,"min_thickness_cm":100}`
@@ -61,8 +69,7 @@ pub fn new_reference(name: Str, grade: Str, tolerance: Str) -> Text {
 }
 
 pub const sand = `{"name":"SAND","expected":{"type":"blank","max_grade":0.10}}`
-
-pub const ore = `{"name":"ORE","expected":{"type":"reference","grade":30.00,"tolerance":0.50}}`
+pub const ore = new_reference("ORE", "30.00", "0.50")
 
 // How the server shows a material that was added with this body.
 pub fn as_shown(material: Str, is_retired: Bool = false) -> Text {
@@ -79,23 +86,28 @@ pub fn new_interval(from_cm: Int, to_cm: Int, rock: Str) -> Text {
   json.object().put("from_cm", from_cm).put("to_cm", to_cm).put("rock", rock).finish()
 }
 
-pub fn new_intervals(spans: [(Int, Int)]) -> Text {
-  intervals = spans.map(((from_cm, to_cm)) => {
-    json.object().put("from_cm", from_cm).put("to_cm", to_cm).put("rock", "phosphate").finish()
-  })
+pub fn new_intervals(beds: [Text]) -> Text { "\{\"intervals\":[{beds.join(",")}]}" }
 
-  "\{\"intervals\":[{intervals.join(",")}]}"
+pub fn phosphate_at(spans: [(Int, Int)]) -> List<Text> {
+  spans.map(((from_cm, to_cm)) => new_interval(from_cm, to_cm, "phosphate"))
+}
+
+// Phosphate from the surface down, in `count` intervals of 50 cm.
+pub fn even_beds(count: Size) -> List<Text> {
+  phosphate_at(List.filled_by(count, i => (i * 50, i * 50 + 50)))
+}
+
+fn log_beds(geologist: TestClient, hole: Str, beds: [Text]) -> Reply {
+  geologist.post("/holes/{hole}/intervals", new_intervals(beds))
 }
 
 pub fn log_spans(geologist: TestClient, hole: Str, spans: [(Int, Int)]) -> Reply {
-  geologist.post("/holes/{hole}/intervals", new_intervals(spans))
+  log_beds(geologist, hole, phosphate_at(spans))
 }
 
-// Adds a hole that's logged from the surface in `count` intervals of 50 cm.
-pub fn add_hole(geologist: TestClient, name: Str, count: Size) {
+pub fn add_hole(geologist: TestClient, name: Str, beds: [Text]) {
   expect geologist.post("/holes", json.object().put("name", name).finish()).status() == 201
-  expect log_spans(geologist, name, List.filled_by(count, i => (i * 50, i * 50 + 50))).status()
-    == 201
+  expect log_beds(geologist, name, beds).status() == 201
 }
 
 // Corrects the interval of KH-1 that begins at the depth `at`.
@@ -222,8 +234,7 @@ pub fn decide(senior: TestClient, batch: Str) -> Decision {
   report = accept(senior, batch)
   expect report.body == preview.body.replace(`"reported"`, `"accepted"`)
 
-  kill()
-  start([])
+  restart()
   expect checks_in(senior, batch) == checks
   expect senior.get("/batches/{batch}/report").body == report.body
   log = grades_in_log(senior, report.text_at("holes.0.hole"))
@@ -232,43 +243,25 @@ pub fn decide(senior: TestClient, batch: Str) -> Decision {
 
 // ## Mines to start from
 
-// A team, the limits, both materials, and a hole KH-1 with eight intervals of 50 cm.
-pub fn open_mine() -> Team {
+// A team, the limits, both materials, and a hole KH-1 with these beds. Nothing has been sent.
+pub fn open_mine(beds: [Text] = even_beds(8)) -> Team {
   team = add_team()
   for material in [sand, ore] {
     expect team.senior.post("/materials", material).status() == 201
   }
 
   expect team.senior.put("/limits", limits).status() == 200
-  add_hole(team.geologist, "KH-1", 8)
+  add_hole(team.geologist, "KH-1", beds)
   team
 }
 
-// KH-1 has these beds, and nothing has been sent.
-pub fn with_beds(beds: [Text], scenario: fn(Team)) {
-  with_server(() => {
-    team = add_team()
-    for material in [sand, ore] {
-      expect team.senior.post("/materials", material).status() == 201
-    }
+const three_beds: List<Text> = [
+  new_interval(0, 100, "marl"),
+  new_interval(100, 110, "phosphate"),
+  new_interval(110, 300, "clay"),
+]
 
-    expect team.senior.put("/limits", limits).status() == 200
-    add_hole(team.geologist, "KH-1", 0)
-    body = "\{\"intervals\":[{beds.join(",")}]}"
-    expect team.geologist.post("/holes/KH-1/intervals", body).status() == 201
-    scenario(team)
-  })
-}
-
-pub fn with_three_beds(scenario: fn(Team)) {
-  beds = [
-    new_interval(0, 100, "marl"),
-    new_interval(100, 110, "phosphate"),
-    new_interval(110, 300, "clay"),
-  ]
-
-  with_beds(beds, scenario)
-}
+pub fn with_three_beds(scenario: fn(Team)) { with_server(() => scenario(open_mine(three_beds))) }
 
 pub const four_beds = "0-100 marl, 100-250 sandy phosphate, 250-300 clay, 400-500 limestone"
 
@@ -280,7 +273,7 @@ pub fn with_four_beds(scenario: fn(Team)) {
     new_interval(400, 500, "limestone"),
   ]
 
-  with_beds(beds, scenario)
+  with_server(() => scenario(open_mine(beds)))
 }
 
 // The third control fails, which holds the samples from 100 to 200 cm. The one at 350 cm is lost.
@@ -312,7 +305,7 @@ pub fn report_beds(team: Team, hole: Str, beds: Str, top: Int = 0) {
     depth += length
   }
 
-  add_hole(team.geologist, hole, 0)
+  add_hole(team.geologist, hole, [])
   expect log_spans(team.geologist, hole, spans).status() == 201
   expect send_batch(team.geologist, hole, layout).status() == 201
   expect upload(team.lab, hole, grades).status() == 204
@@ -321,7 +314,7 @@ pub fn report_beds(team: Team, hole: Str, beds: Str, top: Int = 0) {
 // Sends and reports a batch B1, such as "SAND 0, 60, ORE 90". A bare result is for the next 100 cm
 // of a new hole, KH-2.
 pub fn report_bags(team: Team, bags: Str) {
-  add_hole(team.geologist, "KH-2", 0)
+  add_hole(team.geologist, "KH-2", [])
   var layout = "", grades = "", depth = 0
   for bag in bags.split(',') {
     match bag.trim().cut(' ') {

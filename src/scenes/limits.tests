@@ -1,16 +1,16 @@
 // Setting the mine's limits. layers.tests has what they do to a hole's layers.
-import server/scenarios { kill, start }
+import server/scenarios
 import ../main { with_server }
 import ./helpers {
-  Team, accept, add_hole, add_team, digging_limits, grades_in_log, limits, limits_with,
-  open_mine_with_results, ore, sand, send_batch, upload,
+  Team, accept, add_hole, add_team, digging_limits, even_beds, grades_in_log, limits, limits_with,
+  open_mine_with_results, ore, restart, sand, send_batch, upload,
 }
 
 test "nothing is accepted until a senior geologist has set the limits" with scenarios {
   with_server(() => {
     Team { senior, geologist, lab, .. } = add_team()
     for material in [sand, ore] { _ = senior.post("/materials", material) }
-    add_hole(geologist, "KH-1", 1)
+    add_hole(geologist, "KH-1", even_beds(1))
     _ = send_batch(geologist, "B1", "ORE KH-1@0 SAND")
     _ = upload(lab, "B1", "30 25 0")
     expect accept(senior, "B1").text_at("error") == "no_limits"
@@ -37,8 +37,7 @@ test "the limits on waste and partings are shown while they're set, and outlast 
       reply = senior.put("/limits", given)
       expect reply.status() == 200 and reply.body == shown
 
-      kill()
-      start([])
+      restart()
       expect geologist.get("/limits").body == shown
       expect geologist.get("/batches/B1/report").json_at("limits") == shown
     }

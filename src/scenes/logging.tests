@@ -1,8 +1,8 @@
 // Adding holes, and logging their intervals.
 import tasks
-import server/scenarios { anonymous, kill, start }
+import server/scenarios { anonymous }
 import ../main { with_server }
-import ./helpers { Team, add_hole, add_team, log_in, log_spans }
+import ./helpers { Team, add_hole, add_team, even_beds, log_in, log_spans, restart }
 
 test "a hole's name is used once, even after a crash" with scenarios {
   with_server(() => {
@@ -11,8 +11,7 @@ test "a hole's name is used once, even after a crash" with scenarios {
     expect admin.post("/holes", `{"name":"kh-1"}`).status() == 400
     expect admin.post("/holes", `{"name":"KH-1"}`).status() == 201
 
-    kill()
-    start([])
+    restart()
     expect admin.post("/holes", `{"name":"KH-1"}`).status() == 409
   })
 }
@@ -20,7 +19,7 @@ test "a hole's name is used once, even after a crash" with scenarios {
 test "a log that overlaps by a centimeter is refused whole" with scenarios {
   with_server(() => {
     geologist = add_team().geologist
-    add_hole(geologist, "KH-1", 2)
+    add_hole(geologist, "KH-1", even_beds(2))
     refused = log_spans(geologist, "KH-1", [(200, 250), (99, 150)])
     expect refused.status() == 409
     expect refused.text_at("message") == "50 to 100 cm overlaps 99 to 150 cm."
@@ -35,7 +34,7 @@ test "a log that overlaps by a centimeter is refused whole" with scenarios {
 test "depths are whole centimeters that go down" with scenarios {
   with_server(() => {
     geologist = add_team().geologist
-    add_hole(geologist, "KH-1", 0)
+    add_hole(geologist, "KH-1", [])
     for span in [(50, 50), (50, 49), (-1, 50), (0, 1_000_001)] {
       expect log_spans(geologist, "KH-1", [span]).status() == 400
     }
@@ -49,7 +48,7 @@ test "depths are whole centimeters that go down" with scenarios {
 test "when two geologists log the same depth at once, only one succeeds" with scenarios {
   with_server(() => {
     Team { senior, geologist, .. } = add_team()
-    add_hole(geologist, "KH-1", 0)
+    add_hole(geologist, "KH-1", [])
     people = [senior, geologist]
     statuses = simulate(only: [], () => {
       tasks.map_index(2, i => log_spans(people[i], "KH-1", [(i, 50 + i)]).status())

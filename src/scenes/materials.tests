@@ -1,10 +1,10 @@
 // The materials that blanks and references are made of.
 import tasks
-import server/scenarios { kill, start }
+import server/scenarios
 import ../main { with_server }
 import ./helpers {
-  Team, accept, add_team, as_shown, grades_in_log, layers_in, new_reference, ore, retire, sand,
-  send_batch, upload, with_three_beds,
+  Team, accept, add_team, as_shown, grades_in_log, layers_in, new_reference, ore, restart, retire,
+  sand, send_batch, upload, with_three_beds,
 }
 
 // ## Adding
@@ -55,8 +55,7 @@ test "a retired material goes in no new batch, and one that's sent is judged as 
     for _ in 0..2 { expect retire(senior, "WIDE").status() == 204 }
     expect retire(senior, "NOPE").status() == 404
 
-    kill()
-    start([])
+    restart()
     expect geologist.get("/materials").json_at("items")
       == "[{as_shown(ore)},{as_shown(sand)},{as_shown(wide, is_retired: true)}]"
 

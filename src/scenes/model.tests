@@ -1,11 +1,11 @@
 // The server against a plain model of its logs and batches. The proofs would pass a server that
 // refused everything, so this says just what each request gets.
 import json
-import server/scenarios { kill, start }
+import server/scenarios
 import ../main { with_server }
 import ./helpers {
-  Team, accept, add_hole, beds_in_log, cancel, correct, grades_in_log, log_spans, new_interval,
-  open_mine, send_batch, upload,
+  Team, accept, add_hole, beds_in_log, cancel, correct, even_beds, grades_in_log, log_spans,
+  new_interval, open_mine, restart, send_batch, upload,
 }
 
 type Slot = Int where 0 <= it < 8  // KH-1's top four intervals, and then KH-2's
@@ -260,10 +260,7 @@ fn Model.act(edit self, team: Team, action: Action) {
       }
     }
     :correct(slot, top_drop, bottom_drop) => @correct(team, slot, top_drop, bottom_drop)
-    :crash => {
-      kill()
-      start([])
-    }
+    :crash => restart()
   }
 }
 
@@ -278,7 +275,7 @@ test "the server agrees with a plain model of the logs and batches" (
   set_time_limit(5m)
   with_server(() => {
     team = open_mine()
-    add_hole(team.geologist, "KH-2", 8)
+    add_hole(team.geologist, "KH-2", even_beds(8))
     var model = Model {
       log: List<Text>.filled(8, "unsampled"),
       beds: List.filled_by(8, slot => first_bed(slot)),

@@ -1,13 +1,13 @@
 // Data that earlier versions saved still opens, and means what it did. Each section has a folder in
 // test/.
-import server/scenarios { TestClient, kill, start }
+import server/scenarios { TestClient }
 import ../main { with_stopped_server }
 import ./failed_controls { both_held }
 import ./layers { one_bed, two_beds }
 import ./helpers {
   accept, as_shown, beds_in_log, checks_in, decide, digging_limits, drawing, grades_in_log,
-  layers_in, limits, log_in, log_spans, new_interval, new_reference, restart_with_admin, retests_in,
-  retire, send_batch, upload,
+  layers_in, limits, log_in, log_spans, new_interval, new_reference, restart, restart_with_admin,
+  retests_in, retire, send_batch, upload,
 }
 
 fn with_old_data(files: [(Str, [u8])], scenario: fn(TestClient)) {
@@ -67,8 +67,7 @@ test "a hole with grades from the old rule can still be logged, sent and accepte
     expect upload(log_in("lab"), "B2", "0 30 30").status() == 204
     expect layers_in(accept(admin, "B2")) == "0 to 300 at 50.00"
 
-    kill()
-    start([])
+    restart()
     expect grades_in_log(admin, "ACCEPTED") == "60.00 60.00 30.00"
     expect retests_in(admin.get("/batches/ACCEPTED/report")) == ""
   })

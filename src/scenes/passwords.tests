@@ -1,8 +1,8 @@
 // Changing and replacing passwords.
 import tasks
-import server/scenarios { TestClient, as_user, kill, start }
+import server/scenarios { TestClient, as_user }
 import ../main { with_server }
-import ./helpers { Team, add_team, log_in, try_login, with_key }
+import ./helpers { Team, add_team, log_in, restart, try_login, with_key }
 
 const password_change = `{"old_password":"a long password","password":"a new long one"}`
 
@@ -65,8 +65,7 @@ test "a repeated password change is told that it's already done" with scenarios 
       repeat = keyed.put("/password", password_change)
       expect repeat.status() == 409 and repeat.text_at("error") == "already_done"
 
-      kill()
-      start([])
+      restart()
     }
 
     another = with_key(sessions[0], "q").put("/password", password_change)

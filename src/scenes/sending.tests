@@ -2,7 +2,9 @@
 import tasks
 import server/scenarios
 import ../main { with_server }
-import ./helpers { Team, add_hole, grades_in_log, open_mine, send_batch, with_three_beds }
+import ./helpers {
+  Team, add_hole, even_beds, grades_in_log, open_mine, send_batch, with_three_beds,
+}
 
 test "a batch's samples get codes in order, and the log shows what's been sent" with scenarios {
   with_server(() => {
@@ -74,7 +76,7 @@ test "a sample that gives its bottom has to be just that interval" with scenario
 test "a batch may cover 100 holes, and no more" with scenarios {
   with_server(() => {
     geologist = open_mine().geologist
-    for i in 0..=100 { add_hole(geologist, "H{i}", 2) }
+    for i in 0..=100 { add_hole(geologist, "H{i}", even_beds(2)) }
     layout = "SAND ORE " + List.filled_by(100, i => "H{i}@0").join(" ")
     expect send_batch(geologist, "B1", "{layout} H100@0").text_at("error") == "too_many_holes"
     expect send_batch(geologist, "B1", "{layout} H0@50").status() == 201

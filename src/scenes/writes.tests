@@ -1,11 +1,11 @@
 // What all writes have in common: they need every field, ignore nothing, and can be repeated.
 import json
-import server/scenarios { TestClient, anonymous, kill, start }
+import server/scenarios { TestClient, anonymous }
 import ../main { with_server }
 import ./helpers {
-  Team, add_hole, add_team, as_shown, digging_limits, grades_in_log, limits, log_spans, new_account,
-  new_batch, new_interval, new_intervals, open_mine, ore, results_for, sand, send_batch, with_key,
-  with_three_beds,
+  Team, add_hole, add_team, as_shown, digging_limits, even_beds, grades_in_log, limits, log_spans,
+  new_account, new_batch, new_interval, new_intervals, open_mine, ore, restart, results_for, sand,
+  send_batch, with_key, with_three_beds,
 }
 
 data Write { client: TestClient, method: Text, path: Text, body: Text }
@@ -23,7 +23,7 @@ fn every_write(team: Team) -> List<Write> {
     (senior, "POST", "/materials", sand),
     (senior, "POST", "/materials", ore),
     (geologist, "POST", "/holes", `{"name":"X"}`),
-    (geologist, "POST", "/holes/X/intervals", new_intervals([(0, 50), (50, 100)])),
+    (geologist, "POST", "/holes/X/intervals", new_intervals(even_beds(2))),
     (geologist, "PUT", "/holes/X/intervals/0", new_interval(0, 50, "marl")),
     (geologist, "DELETE", "/holes/X/intervals/0", ""),
     (geologist, "POST", "/batches", new_batch("B1", "SAND X@50 ORE", "lab")),
@@ -84,7 +84,7 @@ test "a write is refused if any of its fields is left out" with scenarios {
       (senior, "POST", "/materials", sand),
       (senior, "POST", "/materials", ore),
       (geologist, "POST", "/holes", `{"name":"KH-1"}`),
-      (geologist, "POST", "/holes/KH-1/intervals", new_intervals([(0, 50)])),
+      (geologist, "POST", "/holes/KH-1/intervals", new_intervals(even_beds(1))),
       (geologist, "PUT", "/holes/KH-1/intervals/0", new_interval(0, 60, "marl")),
       (geologist, "POST", "/batches", new_batch("B1", "SAND KH-1@0 ORE", "lab")),
       (lab, "POST", "/lab/batches/B1/results", results_for("B1", "0 null 30")),
@@ -169,8 +169,7 @@ test "a repeat of any write gets the first reply, or is told that it's already d
       first = keyed.call(method, path, body)
       expect first.status() < 300
 
-      kill()
-      start([])
+      restart()
       repeat = keyed.call(method, path, body)
       if path == "/login" {
         // A token is never kept, so this begins another session.
@@ -192,7 +191,7 @@ fn stored_size() -> Int { scenarios.stored_rows().sum(row => row.value.size) }
 test "a hole's hundredth interval takes about as much room as its first" with scenarios {
   with_server(() => {
     geologist = add_team().geologist
-    add_hole(geologist, "KH-1", 0)
+    add_hole(geologist, "KH-1", [])
     empty = stored_size()
     expect log_spans(with_key(geologist, "first"), "KH-1", [(0, 1)]).status() == 201
     first = stored_size() - empty
@@ -212,7 +211,7 @@ fn room_for_writes(team: Team, hole: Str) -> List<Int> {
     (geologist, "POST", "/batches", new_batch("{hole}-1", "SAND {hole}@0 ORE", "lab")),
     (senior, "POST", "/batches/{hole}-1/cancel", ""),
     (geologist, "DELETE", "/holes/{hole}/intervals/0", ""),
-    (geologist, "POST", "/holes/{hole}/intervals", new_intervals([(0, 50)])),
+    (geologist, "POST", "/holes/{hole}/intervals", new_intervals(even_beds(1))),
     (geologist, "POST", "/holes/{hole}/intervals", new_intervals([])),
     (geologist, "PUT", "/holes/{hole}/intervals/0", new_interval(0, 60, "marl")),
     (geologist, "POST", "/batches", new_batch("{hole}-2", "SAND {hole}@0 ORE", "lab")),
@@ -235,7 +234,7 @@ test "a write can be repeated, and takes no more room in a long log than in a sh
     with scenarios {
   with_server(() => {
     team = open_mine()
-    add_hole(team.geologist, "KH-2", 100)
+    add_hole(team.geologist, "KH-2", even_beds(100))
     expect room_for_writes(team, "KH-1") == room_for_writes(team, "KH-2")
   })
 }
