@@ -2,7 +2,7 @@
 import tasks
 import server/scenarios
 import ./helpers {
-  Team, accept, beds_in_log, correct, four_beds, layers_in, new_interval, restart, send_batch,
+  Team, accept, beds_in_log, correct, drawing_in, four_beds, new_interval, restart, send_batch,
   upload, with_four_beds, with_key,
 }
 
@@ -88,7 +88,8 @@ test "a rock is renamed after its sample has gone, and its results don't change"
       == `{"from_cm":100,"to_cm":250,"rock":"phosphatic sand","status":"sent","code":"B1-0001"}`
 
     expect upload(lab, "B1", "30 0 30").status() == 204
-    expect layers_in(accept(senior, "B1")) == "100 to 250 at 30.00"
+    expect drawing_in(accept(senior, "B1"))
+      == "100 to 250 at 30.00, open above, open below (150, 100, 0.67)"
     before = paths.map(path => geologist.get(path).body)
     expect correct(geologist, 100, 100, 250, "coprolitic phosphate").status() == 204
     expect geologist.get("/holes/KH-1").json_at("intervals.1")

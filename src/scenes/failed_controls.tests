@@ -6,6 +6,8 @@ import ./helpers {
   send_batch, upload, with_three_beds,
 }
 
+const no_layers = "(0, 0)"  // no ore, and nothing to strip
+
 // ## Holds
 
 test "a batch shows which controls failed, and which samples they hold" with scenarios {
@@ -32,7 +34,7 @@ fn expect_decision(bags: Str, expected: Decision) {
 pub const both_held = Decision {
   checks: "passed held held passed failed",
   retests: "0002 held by 0005, 0003 held by 0005",
-  layers: "",
+  layers: no_layers,
   log: "retest retest",
 }
 
@@ -44,7 +46,7 @@ test "a failed reference's hold runs past blanks, to the passing references" wit
   expect_decision("ORE 30, 25, SAND 0, 26, ORE 36, 27, SAND 0, 28, ORE 30.5, 29", Decision {
     checks: "passed held passed held failed held passed held passed passed",
     retests: "0002 held by 0005, 0004 held by 0005, 0006 held by 0005, 0008 held by 0005",
-    layers: "400 to 500 at 29.00",
+    layers: "400 to 500 at 29.00, open above, open below (100, 400, 4.00)",
     log: "retest retest retest retest 29.00",
   })
 }
@@ -53,7 +55,7 @@ test "a passing reference ends a failed blank's hold" with scenarios {
   expect_decision("SAND 0, 25, ORE 30, 26, SAND 0.11, 27, ORE 30, 28, SAND 0", Decision {
     checks: "passed passed passed held failed held passed passed passed",
     retests: "0004 held by 0005, 0006 held by 0005",
-    layers: "0 to 100 at 25.00, 300 to 400 at 28.00",
+    layers: "0 to 100 at 25.00, open below; 300 to 400 at 28.00, open above, open below (200, 200, 1.00)",
     log: "25.00 retest retest 28.00",
   })
 }
@@ -62,7 +64,7 @@ test "a lost reference holds even a lost sample, until any reference passes" wit
   expect_decision("ORE null, 25, SAND 0, null, LOW 15, 27", Decision {
     checks: "failed held passed held passed passed",
     retests: "0002 held by 0001, 0004 held by 0001",
-    layers: "200 to 300 at 27.00",
+    layers: "200 to 300 at 27.00, open above, open below (100, 200, 2.00)",
     log: "retest retest 27.00",
   })
 }
@@ -72,7 +74,7 @@ test "a retest names the nearest control that holds it, looking before it first"
   expect_decision(bags, Decision {
     checks: "failed passed held failed held passed held passed held failed failed",
     retests: "0003 held by 0001, 0005 held by 0004, 0007 held by 0011, 0009 held by 0010",
-    layers: "",
+    layers: no_layers,
     log: "retest retest retest retest",
   })
 }
@@ -90,17 +92,19 @@ fn expect_failures(grades: Str, failed: Str, layers: Str, retests: Str) {
   })
 }
 
+const marl_layer = "0 to 100 at 45.00, open below (100, 0, 0.00)"
+
 test "a report lists a failed control, even if it holds nothing" with scenarios {
   failed = `[{"code":"B1-0001","material":"SAND","measured":40.00}]`
-  expect_failures("40 30 45", failed, layers: "0 to 100 at 45.00", retests: "")
+  expect_failures("40 30 45", failed, layers: marl_layer, retests: "")
 }
 
 test "a report lists no control that's just at its limit" with scenarios {
-  expect_failures("0.1 30.5 45", "[]", layers: "0 to 100 at 45.00", retests: "")
+  expect_failures("0.1 30.5 45", "[]", layers: marl_layer, retests: "")
 }
 
 test "a report lists failed controls in code order, and a lost one has no result" with scenarios {
   failed =
     `[{"code":"B1-0001","material":"SAND"},{"code":"B1-0002","material":"ORE","measured":30.51}]`
-  expect_failures("null 30.51 45", failed, layers: "", retests: "0003 held by 0002")
+  expect_failures("null 30.51 45", failed, layers: no_layers, retests: "0003 held by 0002")
 }

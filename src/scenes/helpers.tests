@@ -196,17 +196,6 @@ pub fn retests_in(report: Reply) -> Text {
   retests.join(", ").replace("{report.text_at("batch")}-", "")
 }
 
-// The layers of the report's first hole, as in "0 to 100 at 25.00, 300 to 400 at 28.00".
-pub fn layers_in(report: Reply) -> Text {
-  layers = List.filled_by(report.int_at("holes.0.layers.size"), i => {
-    layer = "holes.0.layers.{i}"
-    span = "{report.int_at("{layer}.from_cm")} to {report.int_at("{layer}.to_cm")}"
-    "{span} at {report.json_at("{layer}.grade")}"
-  })
-
-  layers.join(", ")
-}
-
 // A hole's layers, and then its ore_cm, strip_cm and any strip_ratio, as in
 // "0 to 140 at 20.57, 50 of waste, open below; 200 to 300 at 30.00 (240, 60, 0.25)".
 pub fn drawing(hole_json: Str) -> Text {
@@ -225,20 +214,29 @@ pub fn drawing(hole_json: Str) -> Text {
   "{parts.join("; ")} ({figures})".trim()
 }
 
+// The drawing of the report's first hole.
+pub fn drawing_in(report: Reply) -> Text { drawing(report.json_at("holes.0")) }
+
 pub data Decision { checks: Text, retests: Text, layers: Text, log: Text }
 
-// Accepts a batch that's from one hole. It has to show the same before that, and after a restart.
+// Accepts a batch that's from one hole. The preview, the acceptance, the later report and the
+// hole's own layers all have to agree, and a restart mustn't change them.
 pub fn decide(senior: TestClient, batch: Str) -> Decision {
   checks = checks_in(senior, batch)
   preview = senior.get("/batches/{batch}/report")
   report = accept(senior, batch)
   expect report.body == preview.body.replace(`"reported"`, `"accepted"`)
 
-  restart()
-  expect checks_in(senior, batch) == checks
-  expect senior.get("/batches/{batch}/report").body == report.body
-  log = grades_in_log(senior, report.text_at("holes.0.hole"))
-  Decision { checks, retests: retests_in(report), layers: layers_in(report), log }
+  hole = report.text_at("holes.0.hole")
+  for is_restarted in [false, true] {
+    if is_restarted { restart() }
+    expect checks_in(senior, batch) == checks
+    expect senior.get("/batches/{batch}/report").body == report.body
+    expect senior.get("/holes/{hole}/layers").body == report.json_at("holes.0")
+  }
+
+  log = grades_in_log(senior, hole)
+  Decision { checks, retests: retests_in(report), layers: drawing_in(report), log }
 }
 
 // ## Mines to start from
@@ -292,45 +290,30 @@ pub fn open_mine_with_results() -> Team {
   team
 }
 
-// Logs a new hole from `top` down, with beds such as "150 at 30, 5 at null". It then sends and
-// reports them in a batch of the same name, whose controls pass.
-pub fn report_beds(team: Team, hole: Str, beds: Str, top: Int = 0) {
-  var spans = List<(Int, Int)>(), layout = "SAND ORE", grades = "0 30", depth = top
-  for bed in beds.split(',') {
-    [cm, _, grade] = bed.words().list() else panic("a bed has three words")
-    length = cm.to_int() else panic("a bed begins with its length")
+// Sends and reports a batch B1, such as "SAND 0, 150 at 30, 60, ORE null". Its drill samples make
+// up a new hole KH-2, from `top` down. One that gives only its result is 100 cm long.
+pub fn report_bags(team: Team, bags: Str, top: Int = 0) {
+  var spans = List<(Int, Int)>(), layout = "", grades = "", depth = top
+  for bag in bags.split(',') {
+    words = bag.words().list()
+    grades.add(" {words[words.size - 1]}")
+    if words is [material, _] {
+      layout.add(" {material}")
+      continue
+    }
+
+    length = if words is [cm, "at", _] {
+      cm.to_int() else panic("that isn't a length")
+    } else {
+      100
+    }
+
     spans.push((depth, depth + length))
-    layout.add(" {hole}@{depth}")
-    grades.add(" {grade}")
+    layout.add(" KH-2@{depth}")
     depth += length
   }
 
-  add_hole(team.geologist, hole, [])
-  expect log_spans(team.geologist, hole, spans).status() == 201
-  expect send_batch(team.geologist, hole, layout).status() == 201
-  expect upload(team.lab, hole, grades).status() == 204
-}
-
-// Sends and reports a batch B1, such as "SAND 0, 60, ORE 90". A bare result is for the next 100 cm
-// of a new hole, KH-2.
-pub fn report_bags(team: Team, bags: Str) {
-  add_hole(team.geologist, "KH-2", [])
-  var layout = "", grades = "", depth = 0
-  for bag in bags.split(',') {
-    match bag.trim().cut(' ') {
-      (material, some(grade)) => {
-        layout.add("{material} ")
-        grades.add("{grade} ")
-      }
-      (grade, none) => {
-        expect log_spans(team.geologist, "KH-2", [(depth, depth + 100)]).status() == 201
-        layout.add("KH-2@{depth} ")
-        grades.add("{grade} ")
-        depth += 100
-      }
-    }
-  }
-
+  add_hole(team.geologist, "KH-2", phosphate_at(spans))
   expect send_batch(team.geologist, "B1", layout).status() == 201
   expect upload(team.lab, "B1", grades).status() == 204
 }

@@ -2,8 +2,8 @@
 import server/scenarios
 import ../main { with_server }
 import ./helpers {
-  Team, accept, digging_limits, drawing, limits, limits_with, open_mine, open_mine_with_results,
-  report_beds, send_batch, upload,
+  Team, accept, decide, digging_limits, drawing, drawing_in, limits, limits_with, open_mine,
+  open_mine_with_results, report_bags, send_batch, upload,
 }
 
 const upper_layer = `{"from_cm":0,"to_cm":100,"thickness_cm":100,"grade":26.00,"waste_cm":0,"open_above":false,"open_below":true}`
@@ -44,17 +44,18 @@ test "a retest joins two layers, and the layers follow the limits" with scenario
 
 // ## Waste and stripping
 
-// The preview, the acceptance, the later report and the hole's own list all have to agree.
+// KH-2 has beds such as "150 at 30, 5 at null", which have been reported in B1. Its controls pass.
+fn open_mine_with_grades(mine_limits: Str, beds: Str, top: Int = 0) -> Team {
+  team = open_mine()
+  expect team.senior.put("/limits", mine_limits).status() == 200
+  report_bags(team, "SAND 0, ORE 30, {beds}", top)
+  team
+}
+
 fn expect_drawing(mine_limits: Str, beds: Str, expected: Str, top: Int = 0) {
   with_server(() => {
-    team = open_mine()
-    expect team.senior.put("/limits", mine_limits).status() == 200
-    report_beds(team, "KH-2", beds, top)
-    preview = team.geologist.get("/batches/KH-2/report").json_at("holes.0")
-    expect drawing(preview) == expected
-    expect accept(team.senior, "KH-2").json_at("holes.0") == preview
-    expect team.geologist.get("/batches/KH-2/report").json_at("holes.0") == preview
-    expect team.geologist.get("/holes/KH-2/layers").body == preview
+    team = open_mine_with_grades(mine_limits, beds, top)
+    expect decide(team.senior, "B1").layers == expected
   })
 }
 
@@ -138,15 +139,13 @@ pub const two_beds =
 
 test "two beds are one layer while their parting is too thin to strip" with scenarios {
   with_server(() => {
-    team = open_mine()
-    expect team.senior.put("/limits", digging_limits).status() == 200
-    report_beds(team, "KH-2", "150 at 30, 5 at 19.9, 150 at 30", top: 1_000)
-    expect accept(team.senior, "KH-2").status() == 200
+    team = open_mine_with_grades(digging_limits, "150 at 30, 5 at 19.9, 150 at 30", top: 1_000)
+    expect accept(team.senior, "B1").status() == 200
     expect team.geologist.get("/holes/KH-2/layers").body == one_bed.replace("KH-1", "KH-2")
 
     expect team.senior.put("/limits", limits).status() == 200
     expect drawing(team.geologist.get("/holes/KH-2/layers").body) == two_beds
-    expect drawing(team.geologist.get("/batches/KH-2/report").json_at("holes.0")) == two_beds
+    expect drawing_in(team.geologist.get("/batches/B1/report")) == two_beds
   })
 }
 
@@ -184,18 +183,16 @@ test "an ungraded parting keeps two layers apart until its retest is accepted" w
     "0 to 150 at 30.00, open below; 155 to 305 at 30.00, open above, open below (300, 5, 0.02)"
   joined = "0 to 305 at 29.67, 5 of waste, open below (305, 0, 0.00)"
   with_server(() => {
-    team = open_mine()
+    team = open_mine_with_grades(digging_limits, "150 at 30, 5 at null, 150 at 30")
     Team { senior, geologist, lab, .. } = team
-    expect senior.put("/limits", digging_limits).status() == 200
-    report_beds(team, "KH-2", "150 at 30, 5 at null, 150 at 30")
-    expect drawing(accept(senior, "KH-2").json_at("holes.0")) == apart
+    expect drawing_in(accept(senior, "B1")) == apart
 
     expect send_batch(geologist, "B2", "SAND KH-2@150 ORE").status() == 201
     expect upload(lab, "B2", "0 10 30").status() == 204
-    expect drawing(geologist.get("/batches/B2/report").json_at("holes.0")) == joined
+    expect drawing_in(geologist.get("/batches/B2/report")) == joined
     expect drawing(geologist.get("/holes/KH-2/layers").body) == apart
 
-    expect drawing(accept(senior, "B2").json_at("holes.0")) == joined
+    expect drawing_in(accept(senior, "B2")) == joined
     expect drawing(geologist.get("/holes/KH-2/layers").body) == joined
   })
 }

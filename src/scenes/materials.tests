@@ -3,7 +3,7 @@ import tasks
 import server/scenarios
 import ../main { with_server }
 import ./helpers {
-  Team, accept, add_team, as_shown, grades_in_log, layers_in, new_reference, ore, restart, retire,
+  Team, accept, add_team, as_shown, drawing_in, grades_in_log, new_reference, ore, restart, retire,
   sand, send_batch, upload, with_three_beds,
 }
 
@@ -68,7 +68,7 @@ test "a retired material goes in no new batch, and one that's sent is judged as 
     expect again.status() == 409 and again.text_at("error") == "taken"
 
     expect upload(lab, "B1", "0 28 34").status() == 204
-    expect layers_in(accept(senior, "B1")) == "0 to 100 at 28.00"
+    expect drawing_in(accept(senior, "B1")) == "0 to 100 at 28.00, open below (100, 0, 0.00)"
   })
 }
 

@@ -5,9 +5,9 @@ import ../main { with_stopped_server }
 import ./failed_controls { both_held }
 import ./layers { one_bed, two_beds }
 import ./helpers {
-  accept, as_shown, beds_in_log, checks_in, decide, digging_limits, drawing, grades_in_log,
-  layers_in, limits, log_in, log_spans, new_interval, new_reference, restart, restart_with_admin,
-  retests_in, retire, send_batch, upload,
+  accept, as_shown, beds_in_log, checks_in, decide, digging_limits, drawing, drawing_in,
+  grades_in_log, limits, log_in, log_spans, new_interval, new_reference, restart,
+  restart_with_admin, retests_in, retire, send_batch, upload,
 }
 
 fn with_old_data(files: [(Str, [u8])], scenario: fn(TestClient)) {
@@ -31,7 +31,8 @@ test "a batch that was accepted under the old rule stays as it was decided" with
   with_old_data(old_holds, admin => {
     report = admin.get("/batches/ACCEPTED/report")
     expect checks_in(admin, "ACCEPTED") == "passed passed passed passed failed"
-    expect retests_in(report) == "" and layers_in(report) == "0 to 200 at 60.00"
+    expect retests_in(report) == ""
+    expect drawing_in(report) == "0 to 200 at 60.00, open below (200, 0, 0.00)"
     expect admin.get("/holes/ACCEPTED/layers").body == report.json_at("holes.0")
 
     expect checks_in(admin, "MIXED") == "failed held passed passed no_result passed held failed"
@@ -44,7 +45,8 @@ test "a batch that was accepted under the old rule stays as it was decided" with
 test "a batch that was accepted under the old rule shows its failed control" with scenarios {
   with_old_data(old_holds, admin => {
     report = admin.get("/batches/ACCEPTED/report")
-    expect retests_in(report) == "" and layers_in(report) == "0 to 200 at 60.00"
+    expect retests_in(report) == ""
+    expect drawing_in(report) == "0 to 200 at 60.00, open below (200, 0, 0.00)"
     expect report.json_at("failed_controls")
       == `[{"code":"ACCEPTED-0005","material":"ORE","measured":90.00}]`
   })
@@ -65,7 +67,7 @@ test "a hole with grades from the old rule can still be logged, sent and accepte
     expect log_spans(admin, "ACCEPTED", [(200, 300)]).status() == 201
     expect send_batch(admin, "B2", "SAND ACCEPTED@200 ORE").status() == 201
     expect upload(log_in("lab"), "B2", "0 30 30").status() == 204
-    expect layers_in(accept(admin, "B2")) == "0 to 300 at 50.00"
+    expect drawing_in(accept(admin, "B2")) == "0 to 300 at 50.00, open below (300, 0, 0.00)"
 
     restart()
     expect grades_in_log(admin, "ACCEPTED") == "60.00 60.00 30.00"
@@ -92,7 +94,7 @@ test "limits that were saved before open with the new two unset" with scenarios 
   with_old_data(old_limits, admin => {
     expect admin.get("/limits").body == limits
     expect drawing(admin.get("/holes/KH-1/layers").body) == two_beds
-    expect drawing(admin.get("/batches/B1/report").json_at("holes.0")) == two_beds
+    expect drawing_in(admin.get("/batches/B1/report")) == two_beds
 
     expect admin.put("/limits", digging_limits).status() == 200
     expect admin.get("/holes/KH-1/layers").body == one_bed
