@@ -19,17 +19,18 @@ fn every_write(team: Team) -> List<Write> {
     (anonymous(), "POST", "/login", `{"name":"X","password":"X password"}`),
     (admin, "PUT", "/accounts/X/password", `{"password":"a new secret"}`),
     (admin, "DELETE", "/accounts/X", ""),
+    (senior, "PUT", "/limits", digging_limits),
     (senior, "PUT", "/limits", limits),
     (senior, "POST", "/materials", sand),
     (senior, "POST", "/materials", ore),
     (geologist, "POST", "/holes", `{"name":"X"}`),
-    (geologist, "POST", "/holes/X/intervals", new_intervals(even_beds(2))),
+    (geologist, "POST", "/holes/X/intervals", new_intervals(even_beds(3))),
     (geologist, "PUT", "/holes/X/intervals/0", new_interval(0, 50, "marl")),
     (geologist, "DELETE", "/holes/X/intervals/0", ""),
     (geologist, "POST", "/batches", new_batch("B1", "SAND X@50 ORE", "lab")),
     (senior, "POST", "/batches/B1/cancel", ""),
-    (geologist, "POST", "/batches", new_batch("B2", "SAND X@50 ORE", "lab")),
-    (lab, "POST", "/lab/batches/B2/results", results_for("B2", "0 27 30")),
+    (geologist, "POST", "/batches", new_batch("B2", "SAND X@50 X@100 ORE", "lab")),
+    (lab, "POST", "/lab/batches/B2/results", results_for("B2", "0 27 null 30")),
     (senior, "POST", "/batches/B2/accept", ""),
     (senior, "POST", "/materials/ORE/retire", ""),
     (lab, "PUT", "/password", `{"old_password":"lab password","password":"a new secret"}`),
@@ -75,23 +76,11 @@ fn with_a_field_missing(whole: json.Tree) -> List<json.Tree> {
 // Little that's saved here can be changed later, so none of it may come from a default.
 test "a write is refused if any of its fields is left out" with scenarios {
   with_server(() => {
-    Team { admin, senior, geologist, lab } = add_team()
-    for (client, method, path, body) in [
-      (admin, "POST", "/accounts", new_account("rival", "laboratory")),
-      (admin, "PUT", "/accounts/rival/password", `{"password":"a new secret"}`),
-      (senior, "PUT", "/limits", limits),
-      (senior, "PUT", "/limits", digging_limits),
-      (senior, "POST", "/materials", sand),
-      (senior, "POST", "/materials", ore),
-      (geologist, "POST", "/holes", `{"name":"KH-1"}`),
-      (geologist, "POST", "/holes/KH-1/intervals", new_intervals(even_beds(1))),
-      (geologist, "PUT", "/holes/KH-1/intervals/0", new_interval(0, 60, "marl")),
-      (geologist, "POST", "/batches", new_batch("B1", "SAND KH-1@0 ORE", "lab")),
-      (lab, "POST", "/lab/batches/B1/results", results_for("B1", "0 null 30")),
-      (lab, "PUT", "/password", `{"old_password":"lab password","password":"a new secret"}`),
-    ] {
-      for partial in with_a_field_missing(json.parse(body).tree()) {
-        expect client.call(method, path, partial.json()).status() == 400
+    for Write { client, method, path, body } in every_write(add_team()) {
+      if body != "" {
+        for partial in with_a_field_missing(json.parse(body).tree()) {
+          expect client.call(method, path, partial.json()).status() == 400
+        }
       }
 
       expect client.call(method, path, body).status() < 300
