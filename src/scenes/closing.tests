@@ -1,10 +1,11 @@
 // Closing a batch, by accepting or canceling it.
+import json
 import tasks
 import server/scenarios
 import ../main { with_server }
 import ./helpers {
-  Team, accept, cancel, grades_b1, grades_in_log, layout_b1, log_after_b1, open_mine,
-  open_mine_with_results, send_batch, upload,
+  Team, accept, add_hole, cancel, grades_b1, grades_in_log, layout_b1, log_after_b1, open_mine,
+  open_mine_with_results, send_batch, three_beds, upload, with_three_beds,
 }
 
 // ## Accepting
@@ -24,6 +25,21 @@ test "accepting joins the passing results to their depths, and lists the rest" w
       == `{"code":"B1-0012","hole":"KH-1","from_cm":350,"to_cm":400,"reason":"no_result","now":{"from_cm":350,"to_cm":400}}`
     expect grades_in_log(geologist) == log_after_b1
     expect geologist.get("/batches/B1").text_at("history.2.by") == "senior"
+  })
+}
+
+test "a report has its holes in order of name, and its retests in order of code" with scenarios {
+  with_three_beds(team => {
+    Team { senior, geologist, lab, .. } = team
+    for hole in ["KH-2", "KH-10"] { add_hole(geologist, hole, three_beds) }
+    expect send_batch(geologist, "B1", "KH-2@0 KH-10@0 KH-1@0 SAND ORE").status() == 201
+    expect upload(lab, "B1", "null 25 null 0 30").status() == 204
+
+    report = json.parse(accept(senior, "B1").body)
+    holes = report.at("holes").items().map(it => "{it.at("hole").text()} {it.at("ore_cm").int()}")
+    expect holes.join(", ") == "KH-1 0, KH-10 100, KH-2 0"
+    retests = report.at("retest").items().map(it => "{it.at("code").text()} {it.at("hole").text()}")
+    expect retests.join(", ") == "B1-0001 KH-2, B1-0003 KH-1"
   })
 }
 
@@ -70,6 +86,26 @@ test "a canceled batch gives no grades, and its intervals can be sent again" wit
     expect cancel(senior, "B2").status() == 204
     expect upload(lab, "B2", "30 25 0").text_at("error") == "not_waiting"
     expect grades_in_log(geologist) == "retest sent" + " retest".repeat(6)
+  })
+}
+
+test "a disabled laboratory's batches can still be accepted or canceled" with scenarios {
+  with_three_beds(team => {
+    Team { admin, senior, geologist, lab } = team
+    expect send_batch(geologist, "B1", "SAND KH-1@0 ORE").status() == 201
+    expect send_batch(geologist, "B2", "SAND KH-1@110 ORE").status() == 201
+    expect upload(lab, "B1", "0 28 30").status() == 204
+    expect admin.delete("/accounts/lab").status() == 204
+
+    expect accept(senior, "B1").status() == 200
+    expect grades_in_log(geologist) == "28.00 unsampled sent"
+    expect geologist.get("/batches/B1").text_at("history.1.by") == "lab"
+
+    expect cancel(senior, "B2").status() == 204
+    expect grades_in_log(geologist) == "28.00 unsampled retest"
+    expect geologist.get("/holes/KH-1").text_at("intervals.2.code") == "B2-0002"
+    samples = geologist.get("/batches/B2").json_at("samples")
+    expect not samples.contains(`"check"`) and not samples.contains(`"measured"`)
   })
 }
 

@@ -253,7 +253,7 @@ pub fn open_mine(beds: [Text] = even_beds(8)) -> Team {
   team
 }
 
-const three_beds: List<Text> = [
+pub const three_beds: List<Text> = [
   new_interval(0, 100, "marl"),
   new_interval(100, 110, "phosphate"),
   new_interval(110, 300, "clay"),

@@ -2,7 +2,9 @@
 import tasks
 import server/scenarios { anonymous }
 import ../main { with_server }
-import ./helpers { Team, add_hole, add_team, even_beds, log_in, log_spans, restart }
+import ./helpers {
+  Team, add_hole, add_team, even_beds, log_in, log_spans, restart, with_three_beds,
+}
 
 test "a hole's name is used once, even after a crash" with scenarios {
   with_server(() => {
@@ -13,6 +15,21 @@ test "a hole's name is used once, even after a crash" with scenarios {
 
     restart()
     expect admin.post("/holes", `{"name":"KH-1"}`).status() == 409
+  })
+}
+
+test "holes are listed by name, 50 to a page unless up to 200 are asked for" with scenarios {
+  with_three_beds(team => {
+    geologist = team.geologist
+    names = List.filled_by(50, i => "A{(i + 1).zero_pad(2)}")
+    for name in names { add_hole(geologist, name, []) }
+
+    first = geologist.get("/holes")
+    expect List.filled_by(first.int_at("items.size"), i => first.text_at("items.{i}.name")) == names
+    expect geologist.get("/holes?from={first.text_at("next")}").body
+      == `{"items":[{"name":"KH-1","interval_count":3}],"next":null}`
+    expect geologist.get("/holes?limit=200").int_at("items.size") == 51
+    for limit in [0, 201] { expect geologist.get("/holes?limit={limit}").status() == 400 }
   })
 }
 

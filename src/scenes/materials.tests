@@ -3,8 +3,8 @@ import tasks
 import server/scenarios
 import ../main { with_server }
 import ./helpers {
-  Team, accept, add_team, as_shown, drawing_in, grades_in_log, new_reference, ore, restart, retire,
-  sand, send_batch, upload, with_three_beds,
+  Team, accept, add_team, as_shown, drawing_in, grades_in_log, new_reference, ore, restart,
+  retests_in, retire, sand, send_batch, upload, with_three_beds,
 }
 
 // ## Adding
@@ -69,6 +69,22 @@ test "a retired material goes in no new batch, and one that's sent is judged as 
 
     expect upload(lab, "B1", "0 28 34").status() == 204
     expect drawing_in(accept(senior, "B1")) == "0 to 100 at 28.00, open below (100, 0, 0.00)"
+  })
+}
+
+test "retiring a failed reference changes nothing in its batch's report" with scenarios {
+  with_three_beds(team => {
+    Team { senior, geologist, lab, .. } = team
+    expect send_batch(geologist, "B1", "SAND KH-1@0 ORE").status() == 201
+    expect upload(lab, "B1", "0 28 31").status() == 204
+    preview = geologist.get("/batches/B1/report")
+    expect retests_in(preview) == "0002 held by 0003"
+    expect preview.json_at("failed_controls")
+      == `[{"code":"B1-0003","material":"ORE","measured":31.00}]`
+
+    expect retire(senior, "ORE").status() == 204
+    expect geologist.get("/batches/B1/report").body == preview.body
+    expect accept(senior, "B1").body == preview.body.replace(`"reported"`, `"accepted"`)
   })
 }
 

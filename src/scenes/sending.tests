@@ -3,7 +3,7 @@ import tasks
 import server/scenarios
 import ../main { with_server }
 import ./helpers {
-  Team, add_hole, even_beds, grades_in_log, open_mine, send_batch, with_three_beds,
+  Team, add_hole, even_beds, grades_in_log, open_mine, retire, send_batch, with_three_beds,
 }
 
 test "a batch's samples get codes in order, and the log shows what's been sent" with scenarios {
@@ -49,6 +49,25 @@ test "a batch that's refused sends nothing" with scenarios {
   })
 }
 
+test "a batch is refused for its first bad bag, before its mix is judged" with scenarios {
+  with_three_beds(team => {
+    expect retire(team.senior, "ORE").status() == 204
+    for (layout, status, code, field) in [
+      ("SAND ORE KH-1@50", 409, "retired", "samples[1]"),
+      ("KH-1@50 SAND ORE", 404, "not_found", "samples[0]"),
+      ("KH-1@0 ORE", 409, "retired", "samples[1]"),
+    ] {
+      refused = send_batch(team.geologist, "B1", layout)
+      expect refused.status() == status and refused.text_at("error") == code
+      expect refused.text_at("field") == field
+    }
+
+    no_core = send_batch(team.geologist, "B1", "SAND")
+    expect no_core.status() == 400 and no_core.text_at("error") == "no_core"
+    expect grades_in_log(team.geologist) == "unsampled unsampled unsampled"
+  })
+}
+
 test "a sample that gives its bottom has to be just that interval" with scenarios {
   (span, status) = each(
     ("110-300", 201),
@@ -70,6 +89,19 @@ test "a sample that gives its bottom has to be just that interval" with scenario
     expect reply.status() == status
     if status == 201 { expect reply.int_at("samples.0.to_cm") == 300 }
     if status == 409 { expect reply.text_at("error") == "wrong_depths" }
+  })
+}
+
+test "a batch may have 1,000 samples, and no more" with scenarios {
+  with_three_beds(team => {
+    geologist = team.geologist
+    refused = send_batch(geologist, "B1", "KH-1@0 ORE" + " SAND".repeat(999))
+    expect refused.status() == 400 and refused.text_at("field") == "samples"
+    expect grades_in_log(geologist) == "unsampled unsampled unsampled"
+
+    sent = send_batch(geologist, "B1", "KH-1@0 ORE" + " SAND".repeat(998))
+    expect sent.status() == 201 and sent.text_at("samples.999.code") == "B1-1000"
+    expect geologist.get("/batches").int_at("items.0.sample_count") == 1_000
   })
 }
 
