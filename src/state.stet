@@ -75,133 +75,146 @@ pub State is saved_state.Stored {
   // This runs after every change, whichever route made it. If a rule is broken, nothing is saved.
   fn rules(before: State, after: State, edit tx: Tx) {
     // A new table won't compile until it's listed here.
-    State { holes, materials, retired, batches, limits, password_keys: _ } = after
+    State { holes: _, materials: _, retired: _, batches: _, limits, password_keys: _ } = after
 
-    is_geologist = tx.role >= Role.geologist.rank
-    only_geologists = holes.all_changes(before.holes, (_, _, _) => is_geologist)
-    kept_only_geologists = tx.keeps_rule("only a geologist changes a log", only_geologists)
-    proved require kept_only_geologists
+    // Keep a `proved require` here, or those in the functions below won't be passed on to the
+    // routes.
+    senior_sets_limits = tx.keeps_rule(
+      "only a senior geologist sets the limits",
+      tx.role >= Role.senior.rank or limits == before.limits,
+    )
+    proved require senior_sets_limits
 
-    is_senior = tx.role >= Role.senior.rank
-    only_added = materials.all_changes(before.materials, (_, was, _) => is_senior and was is none)
-    kept_only_added =
-      tx.keeps_rule("a senior geologist adds a material, and it never changes", only_added)
-    proved require kept_only_added
+    material_rules(before, after, edit tx)
+    log_rules(before, after, edit tx)
+    batch_rules(before, after, edit tx)
+    agreement_rules(before, after, edit tx)
+  }
+}
 
-    // A reference that zero passes says no more about calibration than a blank does. Earlier
-    // versions saved some, so this can't be a rule of the type.
-    needs_phosphate = materials.all_changes(before.materials, (_, _, now) => {
+// No row was added, edited or removed, since `all_changes` would have failed it.
+inline fn is_unchanged<Row: Equal + Copy + Owned, By: store.Indexes<Text, Row>>(
+  before: store.Table<Text, Row, store.InMemory, By>,
+  after: store.Table<Text, Row, store.InMemory, By>,
+) -> Bool {
+  after.all_changes(before, (_, _, _) => false)
+}
+
+// ## Rules for the materials
+
+fn material_rules(before: State, after: State, edit tx: Tx) {
+  State { materials, retired, .. } = after
+  is_senior = tx.role >= Role.senior.rank
+
+  senior_only_adds = tx.keeps_rule(
+    "a senior geologist adds a material, and it never changes",
+    materials.all_changes(before.materials, (_, was, _) => is_senior and was is none),
+  )
+  proved require senior_only_adds
+
+  // A reference that zero passes says no more about calibration than a blank does. Earlier
+  // versions saved some, so this can't be a rule of the type.
+  zero_fails_references = tx.keeps_rule(
+    "a new reference fails if it reads zero",
+    materials.all_changes(before.materials, (_, _, now) => {
       now is not some(material) or material is :blank(_) or not material.passes(0)
-    })
+    }),
+  )
+  proved require zero_fails_references
 
-    kept_references = tx.keeps_rule("a new reference fails if it reads zero", needs_phosphate)
-    proved require kept_references
-
-    for_good = retired.all_changes(before.retired, (name, was, _) => {
+  senior_retires_for_good = tx.keeps_rule(
+    "a senior geologist retires a material, for good",
+    retired.all_changes(before.retired, (name, was, _) => {
       is_senior and was is none and materials.has(name)
-    })
+    }),
+  )
+  proved require senior_retires_for_good
 
-    kept_retired = tx.keeps_rule("a senior geologist retires a material, for good", for_good)
-    proved require kept_retired
+  retiring_spares_results = tx.keeps_rule(
+    "retiring a material changes no log or batch",
+    is_unchanged(before.retired, retired)
+      or (is_unchanged(before.holes, after.holes) and is_unchanged(before.batches, after.batches)),
+  )
+  proved require retiring_spares_results
+}
 
-    // A table passes a test of `false` just when none of its rows changed.
-    retires_only = retired.all_changes(before.retired, (_, _, _) => false)
-      or (holes.all_changes(before.holes, (_, _, _) => false)
-        and batches.all_changes(before.batches, (_, _, _) => false))
-    kept_results = tx.keeps_rule("retiring a material changes no log or batch", retires_only)
-    proved require kept_results
+// ## Rules for the logs
 
-    kept_limits =
-      tx.keeps_rule("only a senior geologist sets the limits", is_senior or limits == before.limits)
-    proved require kept_limits
+fn log_rules(before: State, after: State, edit tx: Tx) {
+  is_geologist = tx.role >= Role.geologist.rank
+  only_geologists_log = tx.keeps_rule(
+    "only a geologist changes a log",
+    after.holes.all_changes(before.holes, (_, _, _) => is_geologist),
+  )
+  proved require only_geologists_log
 
-    in_order = batches.all_changes(before.batches, (_, was, now) => {
+  grades_stay = tx.keeps_rule(
+    "a hole is never removed, and an accepted grade never changes",
+    after.holes.all_changes(before.holes, (_, was, now) => {
+      now is some(later) and (was is not some(earlier) or keeps_grades(earlier, later))
+    }),
+  )
+  proved require grades_stay
+}
+
+fn keeps_grades(earlier: Hole, later: Hole) -> Bool {
+  claim result == later.has_grades_of(earlier)
+
+  earlier.intervals.all(interval => interval.status is not :accepted(_, _) or later.keeps(interval))
+}
+
+// ## Rules for the batches
+
+fn batch_rules(before: State, after: State, edit tx: Tx) {
+  moves_forward = tx.keeps_rule(
+    "a batch moves forward, each step by the right person",
+    after.batches.all_changes(before.batches, (_, was, now) => {
       now is some(batch)
         and may_move(was?.stage, batch.stage, Role.of_rank(tx.role), tx.user_id == batch.lab)
-    })
+    }),
+  )
+  proved require moves_forward
 
-    kept_in_order = tx.keeps_rule("a batch moves forward, each step by the right person", in_order)
-    proved require kept_in_order
-
-    is_kept = batches.all_changes(before.batches, (_, was, now) => {
+  samples_stay = tx.keeps_rule(
+    "a batch's samples never change, and nor does a result",
+    after.batches.all_changes(before.batches, (_, was, now) => {
       was is not some(earlier) or (now is some(later) and keeps_samples(earlier, later))
-    })
+    }),
+  )
+  proved require samples_stay
 
-    kept_samples = tx.keeps_rule("a batch's samples never change, and nor does a result", is_kept)
-    proved require kept_samples
-
-    is_mixed = batches.all_changes(before.batches, (_, was, now) => {
+  new_has_each_kind = tx.keeps_rule(
+    "a new batch has a drill sample, a blank and a reference",
+    after.batches.all_changes(before.batches, (_, was, now) => {
       was is not none or (now is some(batch) and has_each_kind(batch))
-    })
+    }),
+  )
+  proved require new_has_each_kind
 
-    kept_mix = tx.keeps_rule("a new batch has a drill sample, a blank and a reference", is_mixed)
-    proved require kept_mix
-
-    none_retired = batches.all_changes(before.batches, (_, was, now) => {
+  new_has_none_retired = tx.keeps_rule(
+    "a new batch has no retired material",
+    after.batches.all_changes(before.batches, (_, was, now) => {
       was is not none or (now is some(batch) and not after.has_retired_control(batch))
-    })
+    }),
+  )
+  proved require new_has_none_retired
 
-    kept_in_use = tx.keeps_rule("a new batch has no retired material", none_retired)
-    proved require kept_in_use
-
-    is_final = holes.all_changes(before.holes, (_, was, now) => {
-      now is some(later) and (was is not some(earlier) or keeps_grades(earlier, later))
-    })
-
-    kept_final =
-      tx.keeps_rule("a hole is never removed, and an accepted grade never changes", is_final)
-    proved require kept_final
-
-    is_earned = holes.all_changes(before.holes, (name, was, now) => {
-      earlier = was else Hole()
-      now is not some(later) or later.intervals.all(interval => {
-        interval.status is not :accepted(_, _)
-          or earlier.has(interval)
-          or after.has_accepted(name, interval)
-      })
-    })
-
-    tx.guard_rule("a log's grades are the passing results of accepted batches", is_earned)
-
-    // The `sent` marks and the samples of open batches match one for one. That takes two rules,
-    // since a change to either table could break it.
-    is_logged = batches.all_changes(before.batches, (name, _, now) => {
-      now is some(batch) and after.logs_follow(name, batch)
-    })
-
-    tx.guard_rule("a log shows what became of each of a batch's drill samples", is_logged)
-
-    is_marked = holes.all_changes(before.holes, (name, was, now) => {
-      now is some(later) and after.marks_follow(name, was else Hole(), later)
-    })
-
-    tx.guard_rule("an interval is marked as sent just while it's in an open batch", is_marked)
-
-    is_recorded = batches.all_changes(before.batches, (_, was, now) => {
+  step_is_recorded = tx.keeps_rule(
+    "a batch's history says who took each step, and when",
+    after.batches.all_changes(before.batches, (_, was, now) => {
       now is some(batch) and adds_step(was, batch, tx.user_id, tx.now)
-    })
+    }),
+  )
+  proved require step_is_recorded
 
-    kept_history = tx.keeps_rule("a batch's history says who took each step, and when", is_recorded)
-    proved require kept_history
-
-    // Without this record, a batch would pass for one that was accepted under the old rule.
-    is_current = batches.all_changes(before.batches, (_, _, now) => {
+  // Without this record, a batch would pass for one that was accepted under the old rule.
+  uses_todays_holds = tx.keeps_rule(
+    "a batch is accepted under today's rule for holds",
+    after.batches.all_changes(before.batches, (_, _, now) => {
       now is some(batch) and (batch.stage is not :accepted or batch.accepted_under == :to_reference)
-    })
-
-    kept_current = tx.keeps_rule("a batch is accepted under today's rule for holds", is_current)
-    proved require kept_current
-
-    // The three guarded rules rely on the logs and the batches agreeing before the change.
-    if not tx.skips_proof {
-      proved require if before.agrees() { after.logs_are_backed() }
-      proved require if before.agrees() { after.samples_are_logged() }
-      proved require if before.agrees() { after.batches_have_controls() }
-      proved require if before.agrees() { is_earned }
-      proved require if before.agrees() { is_logged }
-      proved require if before.agrees() { is_marked }
-    }
-  }
+    }),
+  )
+  proved require uses_todays_holds
 }
 
 table may_move(was: Stage?, now: Stage, role: Role, is_its_lab: Bool) -> Bool {
@@ -210,6 +223,12 @@ table may_move(was: Stage?, now: Stage, role: Role, is_its_lab: Bool) -> Bool {
   some(:reported)                  | :accepted | :senior or :admin               | _    => true
   some(:at_lab) or some(:reported) | :canceled | :senior or :admin               | _    => true
   _                                | _         | _                               | _    => false
+}
+
+fn keeps_samples(earlier: Batch, later: Batch) -> Bool {
+  if earlier.lab != later.lab { return false }
+  if later.stage is not :reported { return earlier.samples == later.samples }
+  earlier.samples.map(sample => sample.content) == later.samples.map(sample => sample.content)
 }
 
 fn has_each_kind(batch: Batch) -> Bool {
@@ -224,22 +243,53 @@ fn State.has_retired_control(self, batch: Batch) -> Bool {
   batch.samples.any(sample => sample.content is :control(control) and @retired.has(control.name))
 }
 
-fn keeps_samples(earlier: Batch, later: Batch) -> Bool {
-  if earlier.lab != later.lab { return false }
-  if later.stage is not :reported { return earlier.samples == later.samples }
-  earlier.samples.map(sample => sample.content) == later.samples.map(sample => sample.content)
-}
-
 fn adds_step(was: Batch?, now: Batch, by: Str, at: Moment) -> Bool {
   step = Step { stage: now.stage, by, at }
   earlier = was else return now.history == [step]
   now.history == earlier.history + [step]
 }
 
-fn keeps_grades(earlier: Hole, later: Hole) -> Bool {
-  claim result == later.has_grades_of(earlier)
+// ## Rules that keep the logs and the batches in agreement
 
-  earlier.intervals.all(interval => interval.status is not :accepted(_, _) or later.keeps(interval))
+fn agreement_rules(before: State, after: State, edit tx: Tx) {
+  grades_are_earned = after.holes.all_changes(before.holes, (name, was, now) => {
+    earlier = was else Hole()
+    now is not some(later) or later.intervals.all(interval => {
+      interval.status is not :accepted(_, _)
+        or earlier.has(interval)
+        or after.has_accepted(name, interval)
+    })
+  })
+
+  tx.guard_rule("a log's grades are the passing results of accepted batches", grades_are_earned)
+
+  // The `sent` marks and the samples of open batches match one for one. That takes two rules,
+  // since a change to either table could break it.
+  logs_follow_batches = after.batches.all_changes(before.batches, (name, _, now) => {
+    now is some(batch) and after.logs_follow(name, batch)
+  })
+
+  tx.guard_rule("a log shows what became of each of a batch's drill samples", logs_follow_batches)
+
+  marks_follow_batches = after.holes.all_changes(before.holes, (name, was, now) => {
+    now is some(later) and after.marks_follow(name, was else Hole(), later)
+  })
+
+  tx.guard_rule(
+    "an interval is marked as sent just while it's in an open batch",
+    marks_follow_batches,
+  )
+
+  // These three rules rely on the logs and the batches agreeing before the change, so each change
+  // has to keep them so for the next.
+  if not tx.skips_proof {
+    proved require if before.agrees() { after.logs_are_backed() }
+    proved require if before.agrees() { after.samples_are_logged() }
+    proved require if before.agrees() { after.batches_have_controls() }
+    proved require if before.agrees() { grades_are_earned }
+    proved require if before.agrees() { logs_follow_batches }
+    proved require if before.agrees() { marks_follow_batches }
+  }
 }
 
 // Whether an accepted batch has a sample from just this depth of this hole, which passed with the

@@ -188,7 +188,8 @@ const logged_rule = "a log shows what became of each of a batch's drill samples"
 
 test "a batch can't be sent without marking its intervals" {
   sent = with_batch(:at_lab)
-  twin = sent.batches.get("B1") else panic("it has that batch")
+  var twin = sent.batches.get("B1") else panic("it has that batch")
+  twin.move_to(:at_lab, "geologist", Moment.epoch())
   expect broken_rule(sent, :geologist, state => state.batches.put("B2", twin)) == logged_rule
   expect broken_rule(State {}, :geologist, state => state.batches.put("B1", twin)) == logged_rule
 }
@@ -196,11 +197,11 @@ test "a batch can't be sent without marking its intervals" {
 test "a batch can't be closed with a mark left behind, or a passing result left out" {
   stage = each(Stage.accepted, Stage.canceled)
   expect broken_rule(with_batch(:reported), :senior, state => {
-    _ = state.batches.update("B1", row => { row.stage = stage })
+    _ = state.batches.update("B1", row => row.move_to(stage, "senior", Moment.epoch()))
   }) == logged_rule
 
   expect broken_rule(with_batch(:reported), :senior, state => {
-    _ = state.batches.update("B1", row => { row.stage = :accepted })
+    _ = state.batches.update("B1", row => row.move_to(:accepted, "senior", Moment.epoch()))
     give_grade(edit state, none)
   }) == logged_rule
 }
