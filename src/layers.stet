@@ -1,26 +1,9 @@
 // Finding the minable layers in a hole.
 part proofs/layers
 
-import json { Json }
 import ./hole { Hole, Interval, Span }
-import ./units { Depth, Grade, Percent }
-
-pub type Thickness = Depth where it >= 1
-
-// `max_waste_cm` is the most unbroken waste that the mine digs with a layer, and `min_parting_cm`
-// is the least rock that it can strip from between two.
-pub data Limits {
-  min_grade: Grade,
-  min_thickness_cm: Thickness,
-  max_waste_cm: Depth? = none,
-  min_parting_cm: Thickness? = none,
-}
-  where (max_waste_cm is none) == (min_parting_cm is none),
-    "max_waste_cm and min_parting_cm must be given together",
-    max_waste_cm is not some(waste) or min_parting_cm is not some(parting) or parting <= waste + 1,
-    "min_parting_cm must be at most one more than max_waste_cm"
-
-pub Limits is Json
+import ./limits { Limits }
+import ./units { Percent }
 
 // It's made of the hole's `intervals[start..end]`.
 pub data Layer { start: Size, end: Size, span: Span, grade: Percent }
@@ -313,14 +296,14 @@ fn measure(hole: Hole, start: Size, end: Size, limits: Limits) -> Layer? {
   Layer { start, end, span, grade: Percent.units((2 * phosphate + thickness) / (2 * thickness)) }
 }
 
-fn Limits.is_waste(self, interval: Interval) -> Bool {
-  interval.status is :accepted(_, grade) and grade < @min_grade
+fn is_waste(interval: Interval, limits: Limits) -> Bool {
+  interval.status is :accepted(_, grade) and grade < limits.min_grade
 }
 
 pub fn Layer.waste_cm(self, hole: Hole, limits: Limits) -> Int {
   claim result == waste_in(self, hole, limits)
 
-  hole.intervals[@start..@end].sum(interval => if limits.is_waste(interval) {
+  hole.intervals[@start..@end].sum(interval => if is_waste(interval, limits) {
     interval.span.length()
   } else {
     0
@@ -375,7 +358,7 @@ fn first_starts(hole: Hole, limits: Limits) -> List<Size> {
     }
 
     if interval.status is not :accepted(_, _) { first = at + 1 }
-    if not limits.is_waste(interval) { waste = at + 1 }
+    if not is_waste(interval, limits) { waste = at + 1 }
 
     // A layer may start partway down a run of waste that's too thick to take whole.
     if limits.max_waste_cm is some(most) {

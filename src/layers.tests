@@ -1,4 +1,5 @@
 import ./hole { SampleId, Status }
+import ./units { Grade }
 
 // Rock from the surface down. A `gap` isn't in the log, and `ungraded` rock is.
 type Bed = graded(Int, Grade) | ungraded(Int) | gap(Int)

@@ -3,7 +3,8 @@ import json { Json }
 import ./acceptance { earned }
 import ./batch { Batch, Core, Stage, code_of, is_code_of }
 import ./hole { Hole, Interval, SampleId, Span }
-import ./layers { Layer, Limits, Thickness }
+import ./layers { Layer }
+import ./limits { Limits, Thickness }
 import ./quality
 import ./units { Depth, Grade, Percent }
 

@@ -6,7 +6,7 @@ import ./acceptance { Outcome, all_earned }
 import ./access { Geologist, Senior, require_role }
 import ./batch { Batch, Step }
 import ./hole { Hole }
-import ./layers { Limits }
+import ./limits { Limits }
 import ./report { HoleLayers, Report }
 import ./state { State, database }
 import ./strict { require_no_body }

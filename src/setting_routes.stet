@@ -5,7 +5,7 @@ import server/http { Created, Reply, Request, Response }
 import server/verbs { Verbs }
 import ./access { Geologist, Senior, require_role }
 import ./controls { Material }
-import ./layers { Limits }
+import ./limits { Limits }
 import ./names { Name }
 import ./paging { Listing, Wanted, listing }
 import ./state { database }

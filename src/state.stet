@@ -8,7 +8,7 @@ import ./access { Role }
 import ./batch { Batch, Control, Core, Stage, Step }
 import ./controls { Material }
 import ./hole { Hole, Interval, SampleId, Span, Status }
-import ./layers { Limits }
+import ./limits { Limits }
 import ./password_keys { PasswordKeys }
 import ./quality
 import ./units
