@@ -1,4 +1,4 @@
-// Why the one pass in `best_choices` finds the best way to draw a hole's layers.
+// Why `find` returns the best way to draw a hole's layers: the terms and lemmas for its search.
 part of layers
 
 // `intervals[start..end]` all have grades, and have no gaps between them.
@@ -6,26 +6,6 @@ spec fn is_unbroken(hole: Hole, start: Int, end: Int) -> Bool {
   0 <= start <= end <= hole.intervals.size and every i in start..end {
     hole.intervals[i].status is :accepted(_, _) and (i == start or not has_gap_above(hole, i))
   }
-}
-
-spec fn has_gap_above(hole: Hole, at: Int) -> Bool { bottom_of(hole, at - 1) != top_of(hole, at) }
-spec fn top_of(hole: Hole, at: Int) -> Int { hole.intervals.get(at)?.span.from_cm else 0 }
-spec fn bottom_of(hole: Hole, at: Int) -> Int { hole.intervals.get(at)?.span.to_cm else 0 }
-
-// The interval that this centimeter is in, if it's logged.
-spec fn index_at(hole: Hole, cm: Int) -> Int {
-  claim if any interval in hole.intervals { interval.span.covers(cm) } {
-    0 <= result < hole.intervals.size and top_of(hole, result) <= cm < bottom_of(hole, result)
-  }
-
-  hole.intervals.find_where(interval => interval.span.covers(cm)) else 0
-}
-
-proof fn all_of_an_interval_is_waste(hole: Hole, limits: Limits, at: Int, cm: Int) {
-  require 0 <= at < hole.intervals.size and hole.intervals[at].span.covers(cm)
-  require has_waste_at(hole, limits, cm)
-
-  claim counts_as_waste(hole.intervals[at], limits)
 }
 
 // They're a minable layer, if they're thick enough and their grade is high enough.
@@ -212,13 +192,4 @@ proof fn no_way_is_better(
   } else {
     no_way_is_better(choices, hole, limits, ends, way, count - 1)
   }
-}
-
-proof fn layers_are_few(way: [Layer], hole: Hole, limits: Limits) {
-  require is_way(way, hole, limits)
-
-  claim way.size <= 1_000_000
-
-  prove every i in 0..way.size { i <= way[i].start }
-  prove every i in 0..hole.intervals.size { i <= hole.intervals[i].span.from_cm }
 }
