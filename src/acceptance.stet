@@ -1,13 +1,7 @@
-// What accepting a batch does to the logs of its holes.
+// The grades that accepting a batch puts in the logs of its holes.
 import ./batch { Batch }
-import ./hole { Hole }
 import ./quality
 import ./units { Grade }
-
-// A batch, its name, and the grade that each of its samples has earned.
-pub type Outcome { name: Text, batch: Batch, grades: List<Grade?> }
-  claim @grades.size == @batch.samples.size
-  claim every at in 0..@batch.samples.size { @grades[at] == earned(@batch, at) }
 
 // Only rock that was measured, and isn't held, has a grade.
 pub spec fn earned(batch: Batch, at: Int) -> Grade? {
@@ -24,11 +18,11 @@ pub spec fn all_earned(batch: Batch) -> [Grade?] {
   range_list(0, batch.samples.size).map(at => earned(batch, at))
 }
 
-pub fn Outcome.new(name: Str, batch: Batch) -> Outcome {
-  claim result.name == name and result.batch == batch
+// Returns an item for each of the batch's samples.
+pub fn passing_grades(batch: Batch) -> List<Grade?> {
+  claim result == all_earned(batch)
 
-  grades = List.filled_by(batch.samples.size, at => passing_grade(batch, at))
-  Outcome { name, batch, grades }
+  List.filled_by(batch.samples.size, at => passing_grade(batch, at))
 }
 
 fn passing_grade(batch: Batch, at: Size) -> Grade? {
@@ -41,12 +35,4 @@ fn passing_grade(batch: Batch, at: Size) -> Grade? {
   } else {
     none
   }
-}
-
-// Joins the passing results to their depths in this hole, and marks the batch's other intervals for
-// a retest.
-pub fn Outcome.apply(self, edit hole: Hole) {
-  claim hole.is_settled(old hole, @name, all_earned(@batch))
-
-  hole.settle(@name, @grades)
 }

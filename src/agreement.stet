@@ -1,5 +1,5 @@
 // What it means for the logs and the batches to agree. `State.rules` proves that every change keeps
-// them so, which is why `Outcome.apply` may trust an interval's mark.
+// them so, which is why `Hole.settle` may trust an interval's mark.
 part of state
 
 // The batch has this rock at this place.

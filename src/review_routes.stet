@@ -2,7 +2,7 @@
 import error
 import server/http { Request, Response }
 import server/verbs { Verbs }
-import ./acceptance { Outcome, all_earned }
+import ./acceptance { passing_grades }
 import ./access { Geologist, Senior, require_role }
 import ./batch { Batch, Step }
 import ./hole { Hole }
@@ -25,7 +25,8 @@ fn show_report(_: Geologist, request: Request, name: Str) -> Report {
     batch = error.found(state.batches.get(name))
     if batch.stage is not (:reported | :accepted) { fail wrong_stage(batch) }
 
-    Report(name, batch, holes_once_accepted(state, name, batch), limits_of(state))
+    holes = holes_once_closed(state, name, batch, passing_grades(batch))
+    Report(name, batch, holes, limits_of(state))
   })
 }
 
@@ -44,8 +45,8 @@ fn accept(by: Senior, request: Request, name: Str) -> Response {
     var batch = error.found(state.batches.get(name))
     if batch.stage is not :reported { fail wrong_stage(batch) }
 
-    holes = holes_once_accepted(state, name, batch)
     batch.move_to(:accepted, tx.user_id, tx.now)
+    holes = holes_once_closed(state, name, batch, passing_grades(batch))
     report = Report(name, batch, holes, limits_of(state))
     state.save_batch(name, batch, holes)
     http.json_of(200, report)
@@ -61,36 +62,23 @@ fn cancel(by: Senior, request: Request, name: Str) -> Response {
     var batch = error.found(state.batches.get(name))
     if not batch.is_open() { fail wrong_stage(batch) }
 
-    holes = holes_once_canceled(state, name, batch)
     batch.move_to(:canceled, tx.user_id, tx.now)
+    no_grades = List<Grade?>.filled(batch.samples.size, none)
+    holes = holes_once_closed(state, name, batch, no_grades)
     state.save_batch(name, batch, holes)
     http.empty(204)
   })
 }
 
-// The logs of the batch's holes, by name, with its passing results joined to them.
-fn holes_once_accepted(state: State, name: Str, batch: Batch) -> Map<Text, Hole> {
-  claim state.settles_to(result, name, batch, all_earned(batch))
+// The logs of the batch's holes, by name, once it's closed with these grades. A drill sample whose
+// grade is none is marked for a retest.
+fn holes_once_closed(state: State, name: Str, batch: Batch, grades: [Grade?]) -> Map<Text, Hole> {
+  claim state.settles_to(result, name, batch, grades)
 
-  outcome = Outcome(name, batch)
   var holes = Map<Text, Hole>()
   for hole_name in batch.holes() {
     var hole = state.holes.get(hole_name) else panic("a hole is never removed")
-    outcome.apply(edit hole)
-    holes[hole_name] = hole
-  }
-
-  holes
-}
-
-fn holes_once_canceled(state: State, name: Str, batch: Batch) -> Map<Text, Hole> {
-  claim state.settles_to(result, name, batch, List<Grade?>.filled(batch.samples.size, none))
-
-  no_grades = List<Grade?>.filled(batch.samples.size, none)
-  var holes = Map<Text, Hole>()
-  for hole_name in batch.holes() {
-    var hole = state.holes.get(hole_name) else panic("a hole is never removed")
-    hole.settle(name, no_grades)
+    hole.settle(name, grades)
     holes[hole_name] = hole
   }
 
