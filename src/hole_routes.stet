@@ -90,13 +90,8 @@ data NewIntervals is Json { intervals: List<NewInterval> }
 
 // A write's response is stored for its repeats, so the whole log is only added to it afterward.
 fn log_intervals(by: Geologist, request: Request, name: Str, new: NewIntervals) -> Response {
-  written = database.write(request, by.caller, (state, tx) => {
-    require_role(tx, :geologist)
-    var hole = error.found(state.holes.get(name))
-    hole.log(new.intervals.map(given => given.unsampled())) catch e { fail refusal(e) }
-    state.holes.put(name, hole)
-    http.empty(204)
-  })
+  written =
+    change_log(by, request, name, hole => hole.log(new.intervals.map(given => given.unsampled())))
 
   if written.status != 204 { return written }
 
@@ -112,21 +107,25 @@ fn correct_interval(
   from_cm: Depth,
   new: NewInterval,
 ) -> Response {
-  database.write(request, by.caller, (state, tx) => {
-    require_role(tx, :geologist)
-    var hole = error.found(state.holes.get(name))
-    hole.correct(from_cm, new.span(), new.rock) catch e { fail refusal(e) }
-    state.holes.put(name, hole)
-    http.empty(204)
-  })
+  change_log(by, request, name, hole => hole.correct(from_cm, new.span(), new.rock))
 }
 
 fn remove_interval(by: Geologist, request: Request, name: Str, from_cm: Depth) -> Response {
   require_no_body(request)
+  change_log(by, request, name, hole => hole.remove(from_cm))
+}
+
+// Saves a change to this hole's log, and replies 204. If it's refused, nothing is saved.
+fn change_log(
+  by: Geologist,
+  request: Request,
+  name: Str,
+  change: fn(edit Hole) fails LogError,
+) -> Response {
   database.write(request, by.caller, (state, tx) => {
     require_role(tx, :geologist)
     var hole = error.found(state.holes.get(name))
-    hole.remove(from_cm) catch e { fail refusal(e) }
+    change(edit hole) catch e { fail refusal(e) }
     state.holes.put(name, hole)
     http.empty(204)
   })
