@@ -43,7 +43,7 @@ pub spec fn State.samples_are_logged(self) -> Bool {
     if @batches.row(name) is some(batch) {
       every index, sample in batch.samples {
         if sample.content is :core(core) and needs_log(batch, index) {
-          @holes.row(core.hole) is some(hole) and hole.names(name, index)
+          @holes.row(core.hole) is some(hole) and hole.has_sent_or_accepted(name, index)
         }
       }
     }

@@ -68,7 +68,7 @@ spec fn Packing.is_from(self, state: State, batch: Str) -> Bool {
   })
     and every index, content in @contents {
       if content is :core(core) {
-        @logs.get(core.hole) is some(log) and log.names(batch, index)
+        @logs.get(core.hole) is some(log) and log.has_sent_or_accepted(batch, index)
       }
     }
 }

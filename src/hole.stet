@@ -18,13 +18,6 @@ pub data SampleId { batch: Text, index: Size }
 
 pub type Status = unsampled | sent(SampleId) | retest(SampleId) | accepted(SampleId, Grade)
 
-// A report asks this of whole logs, so the index is compared first, which is quicker.
-fn Status.has_code_of(self, sample: SampleId) -> Bool {
-  self is :sent(id) | :retest(id) | :accepted(id, _)
-    and id.index == sample.index
-    and id.batch == sample.batch
-}
-
 pub data Interval { span: Span, rock: Rock, status: Status = :unsampled }
 
 pub type Hole { pub readonly intervals: List<Interval> = [] }
@@ -42,6 +35,37 @@ pub proof fn no_depth_is_logged_twice(hole: Hole, upper: Int, lower: Int, cm: In
   claim not (hole.intervals[upper].span.covers(cm) and hole.intervals[lower].span.covers(cm))
 }
 
+// ## Looking up by depth
+
+// Returns the index of the interval that begins at this depth.
+pub fn Hole.find(self, from_cm: Int) -> Size? {
+  claim if result is some(at) {
+    at < @intervals.size and @intervals[at].span.from_cm == from_cm
+  }
+
+  claim every at, interval in @intervals {
+    if interval.span.from_cm == from_cm { result is some(found) and found == at }
+  }
+
+  at = @intervals.partition_point(interval => interval.span.from_cm < from_cm)
+  if @intervals.get(at)?.span.from_cm == from_cm { at } else { none }
+}
+
+// Whether an interval has just the same depths, rock and status.
+pub fn Hole.has_exact_interval(self, interval: Interval) -> Bool {
+  claim result == @intervals.has(interval)
+
+  @find(interval.span.from_cm) is some(at) and @intervals[at] == interval
+}
+
+// Whether an interval has just these depths and this status, whatever its rock is called.
+pub fn Hole.has_span_with_status(self, span: Span, status: Status) -> Bool {
+  claim result == any interval in @intervals { interval.span == span and interval.status == status }
+
+  at = @find(span.from_cm) else return false
+  @intervals[at].span == span and @intervals[at].status == status
+}
+
 // Each grade is still at just the same depths, whatever the rock there is now called.
 pub spec fn Hole.has_grades_of(self, earlier: Hole) -> Bool {
   every was in earlier.intervals {
@@ -51,12 +75,43 @@ pub spec fn Hole.has_grades_of(self, earlier: Hole) -> Bool {
   }
 }
 
+pub spec fn Hole.has_grade_at(self, cm: Int) -> Bool {
+  any interval in @intervals {
+    interval.span.covers(cm) and interval.status is :accepted(_, _)
+  }
+}
+
+// Whether this centimeter is rock that's unlogged or has no grade. There's none above the surface.
+pub fn Hole.has_ungraded_rock_at(self, cm: Int) -> Bool {
+  claim result == (cm >= 0 and not @has_grade_at(cm))
+
+  at = @intervals.partition_point(interval => interval.span.to_cm <= cm)
+  interval = @intervals.get(at) else return cm >= 0
+  cm >= 0 and (cm < interval.span.from_cm or interval.status is not :accepted(_, _))
+}
+
+// ## Looking up by sample
+
+// Where the interval with this sample's code is today, which a correction may have changed.
+pub fn Hole.span_of(self, sample: SampleId) -> Span? {
+  @intervals.first_where(interval => interval.status.has_code_of(sample))?.span
+}
+
+// A report asks this of whole logs, so the index is compared first, which is quicker.
+fn Status.has_code_of(self, sample: SampleId) -> Bool {
+  self is :sent(id) | :retest(id) | :accepted(id, _)
+    and id.index == sample.index
+    and id.batch == sample.batch
+}
+
 // An interval is waiting for this sample, or has its grade.
-pub spec fn Hole.names(self, batch: Str, index: Int) -> Bool {
+pub spec fn Hole.has_sent_or_accepted(self, batch: Str, index: Int) -> Bool {
   any interval in @intervals {
     interval.status is :sent(id) | :accepted(id, _) and id.batch == batch and id.index == index
   }
 }
+
+// ## Changing a log
 
 // The last four refuse a correction, and hold the depths of the interval that's in its way.
 pub type LogError =
@@ -87,69 +142,10 @@ pub fn Hole.log(edit self, new: [Interval]) {
   @intervals = merged
 }
 
-// Returns the index of the interval that begins at this depth.
-pub fn Hole.find(self, from_cm: Int) -> Size? {
-  claim if result is some(at) {
-    at < @intervals.size and @intervals[at].span.from_cm == from_cm
-  }
-
-  claim every at, interval in @intervals {
-    if interval.span.from_cm == from_cm { result is some(found) and found == at }
-  }
-
-  at = @intervals.partition_point(interval => interval.span.from_cm < from_cm)
-  if @intervals.get(at)?.span.from_cm == from_cm { at } else { none }
-}
-
-pub fn Hole.has(self, interval: Interval) -> Bool {
-  claim result == @intervals.has(interval)
-
-  @find(interval.span.from_cm) is some(at) and @intervals[at] == interval
-}
-
-pub spec fn Hole.has_grade_at(self, cm: Int) -> Bool {
-  any interval in @intervals {
-    interval.span.covers(cm) and interval.status is :accepted(_, _)
-  }
-}
-
-// Whether this centimeter is rock that's unlogged or has no grade. There's none above the surface.
-pub fn Hole.is_ungraded(self, cm: Int) -> Bool {
-  claim result == (cm >= 0 and not @has_grade_at(cm))
-
-  at = @intervals.partition_point(interval => interval.span.to_cm <= cm)
-  interval = @intervals.get(at) else return cm >= 0
-  cm >= 0 and (cm < interval.span.from_cm or interval.status is not :accepted(_, _))
-}
-
-// Returns none unless an interval has just this top and this bottom.
-pub fn Hole.status_at(self, span: Span) -> Status? {
-  claim every logged in @intervals {
-    if logged.span == span { result == logged.status }
-  }
-
-  interval = @intervals[try @find(span.from_cm)]
-  if interval.span == span { interval.status } else { none }
-}
-
-// Where the interval with this sample's code is today, which a correction may have changed.
-pub fn Hole.span_of(self, sample: SampleId) -> Span? {
-  @intervals.first_where(interval => interval.status.has_code_of(sample))?.span
-}
-
-// Like `has`, but the rock may have another name.
-pub fn Hole.keeps(self, was: Interval) -> Bool {
-  claim result == any now in @intervals { now.span == was.span and now.status == was.status }
-
-  at = @find(was.span.from_cm) else return false
-  @intervals[at].span == was.span and @intervals[at].status == was.status
-}
-
-// Like `find`, for an interval that may be sent or removed.
-fn Hole.find_free(self, from_cm: Int) -> Size {
-  at = @find(from_cm) else fail LogError.not_logged
-  match @intervals[at].status {
-    :unsampled | :retest(_) => at
+// Only an interval that has no result, and isn't waiting for one, may be sent or removed.
+fn Interval.require_free(self) {
+  match @status {
+    :unsampled | :retest(_) => {}
     :sent(_) => fail LogError.already_sent
     :accepted(_, _) => fail LogError.already_accepted
   }
@@ -158,14 +154,16 @@ fn Hole.find_free(self, from_cm: Int) -> Size {
 // Records that the interval which begins at this depth has gone to a laboratory. If `to_cm` is
 // given, the interval has to end there.
 pub fn Hole.send(edit self, from_cm: Int, to_cm: Depth?, sample: SampleId) -> Span {
-  if to_cm is some(bottom) and @find(from_cm) is some(named) {
-    logged = @intervals[named].span
-    if logged.to_cm != bottom { fail LogError.ends_elsewhere(logged) }
-  }
+  at = @find(from_cm) else fail LogError.not_logged
+  span = @intervals[at].span
 
-  at = @find_free(from_cm)
+  // The depths are checked before the status. After a correction, a retest's old top may be that of
+  // another bed, and to be told that it's already sent or accepted would make the retest look done.
+  if to_cm is some(bottom) and bottom != span.to_cm { fail LogError.ends_elsewhere(span) }
+  @intervals[at].require_free()
+
   @intervals[at].status = :sent(sample)
-  @intervals[at].span
+  span
 }
 
 // Closes each interval that's waiting for this batch. `grades` has an item for each of the batch's
@@ -211,8 +209,12 @@ pub fn Hole.remove(edit self, from_cm: Int) {
     }
   }
 
-  _ = @intervals.remove(@find_free(from_cm))
+  at = @find(from_cm) else fail LogError.not_logged
+  @intervals[at].require_free()
+  _ = @intervals.remove(at)
 }
+
+// ## Correcting an interval
 
 // Where the interval at `i` begins and ends, once the one at `named` has been given this span.
 spec fn Hole.ends_after(self, named: Int, span: Span, i: Int) -> (Int, Int) {

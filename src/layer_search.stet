@@ -144,7 +144,7 @@ fn last_ends(hole: Hole, limits: Limits) -> List<Size> {
     invariant every i in end + 1..at { is_unbroken(hole, i - 1, i) and not has_gap_above(hole, i) }
 
     from_cm = interval.span.from_cm
-    if limits.min_parting_cm is some(least) and not hole.is_ungraded(from_cm - 1) {
+    if limits.min_parting_cm is some(least) and not hole.has_ungraded_rock_at(from_cm - 1) {
       while end < at and from_cm - intervals[end].span.to_cm >= least {
         invariant end <= at and (end == 0 or can_part(hole, limits, end, at))
 

@@ -67,8 +67,8 @@ fn LayerView.new(layer: Layer, hole: Hole, limits: Limits) -> LayerView {
     thickness_cm: layer.span.length(),
     grade: layer.grade,
     waste_cm: layer.waste_cm(hole, limits),
-    open_above: hole.is_ungraded(from_cm - 1),
-    open_below: hole.is_ungraded(to_cm),
+    open_above: hole.has_ungraded_rock_at(from_cm - 1),
+    open_below: hole.has_ungraded_rock_at(to_cm),
   }
 }
 
@@ -168,7 +168,7 @@ pub fn Report.new(name: Str, batch: Batch, holes: Map<Text, Hole>, limits: Limit
 }
 
 // The places of the drill samples that earn no grade, among the batch's first `count` samples.
-spec fn ungraded(batch: Batch, count: Int) -> [Int] {
+spec fn retest_places(batch: Batch, count: Int) -> [Int] {
   range_list(0, count)
     .filter(at => batch.samples.get(at)?.content is some(:core(_)) and earned(batch, at) is none)
 }
@@ -210,7 +210,7 @@ spec fn Retest.describes(self, name: Str, batch: Batch, holes: Map<Text, Hole>, 
 
 // Each drill sample either earns a grade or is listed once, and never both. No control is listed.
 spec fn lists_retests(listed: [Retest], name: Str, batch: Batch, holes: Map<Text, Hole>) -> Bool {
-  places = ungraded(batch, batch.samples.size)
+  places = retest_places(batch, batch.samples.size)
   listed.size == places.size
     and every i in 0..listed.size { listed[i].describes(name, batch, holes, places[i]) }
 }
@@ -220,7 +220,7 @@ fn retests(name: Str, batch: Batch, holes: Map<Text, Hole>) -> List<Retest> {
 
   var found = List<Retest>()
   for index, sample in batch.samples {
-    spec places = ungraded(batch, index)
+    spec places = retest_places(batch, index)
 
     invariant found.size == places.size
 
@@ -251,7 +251,7 @@ fn retests(name: Str, batch: Batch, holes: Map<Text, Hole>) -> List<Retest> {
 }
 
 // The places of the failed controls, among the batch's first `count` samples.
-spec fn failures(batch: Batch, count: Int) -> [Int] {
+spec fn failure_places(batch: Batch, count: Int) -> [Int] {
   range_list(0, count)
     .filter(at => batch.samples.get(at) is some(sample) and quality.is_failed_control(sample))
 }
@@ -266,7 +266,7 @@ spec fn FailedControl.describes(self, name: Str, batch: Batch, at: Int) -> Bool 
 
 // Each failed control is listed once, in order, whether or not it holds a sample. Nothing else is.
 spec fn lists_failures(listed: [FailedControl], name: Str, batch: Batch) -> Bool {
-  places = failures(batch, batch.samples.size)
+  places = failure_places(batch, batch.samples.size)
   listed.size == places.size
     and every i in 0..listed.size { listed[i].describes(name, batch, places[i]) }
 }
@@ -276,7 +276,7 @@ fn failed_controls(name: Str, batch: Batch) -> List<FailedControl> {
 
   var found = List<FailedControl>()
   for index, sample in batch.samples {
-    spec places = failures(batch, index)
+    spec places = failure_places(batch, index)
 
     invariant found.size == places.size
     invariant every i in 0..found.size { found[i].describes(name, batch, places[i]) }

@@ -160,7 +160,10 @@ fn log_rules(before: State, after: State, edit tx: Tx) {
 fn keeps_grades(earlier: Hole, later: Hole) -> Bool {
   claim result == later.has_grades_of(earlier)
 
-  earlier.intervals.all(interval => interval.status is not :accepted(_, _) or later.keeps(interval))
+  earlier.intervals.all(
+    interval => interval.status is not :accepted(_, _)
+      or later.has_span_with_status(interval.span, interval.status)
+  )
 }
 
 // ## Rules for the batches
@@ -256,7 +259,7 @@ fn agreement_rules(before: State, after: State, edit tx: Tx) {
     earlier = was else Hole()
     now is not some(later) or later.intervals.all(interval => {
       interval.status is not :accepted(_, _)
-        or earlier.has(interval)
+        or earlier.has_exact_interval(interval)
         or after.has_accepted(name, interval)
     })
   })
@@ -309,7 +312,9 @@ fn State.logs_follow(self, name: Str, batch: Batch) -> Bool {
   for index, sample in batch.samples {
     :core(core) = sample.content else continue
     status = status_owed(batch, SampleId { batch: name, index })
-    if @holes.read(core.hole, hole => hole.status_at(core.span) == status) != true { return false }
+    if @holes.read(core.hole, hole => hole.has_span_with_status(core.span, status)) != true {
+      return false
+    }
   }
 
   true
@@ -330,7 +335,7 @@ fn State.marks_follow(self, hole: Str, earlier: Hole, later: Hole) -> Bool {
       // Most intervals are still where they were, which is the quickest thing to test.
       later.intervals.get(at) == interval
         or not @is_waiting(hole, interval)
-        or later.keeps(interval)
+        or later.has_span_with_status(interval.span, interval.status)
     }
 }
 
