@@ -2,7 +2,7 @@
 import error
 import server/http { Request, Response }
 import server/verbs { Verbs }
-import ./acceptance { passing_grades }
+import ./acceptance { all_earned, passing_grades }
 import ./access { Geologist, Senior, require_role }
 import ./batch { Batch, Step }
 import ./hole { Hole }
@@ -25,7 +25,7 @@ fn show_report(_: Geologist, request: Request, name: Str) -> Report {
     batch = error.found(state.batches.get(name))
     if batch.stage is not (:reported | :accepted) { fail wrong_stage(batch) }
 
-    holes = holes_once_closed(state, name, batch, passing_grades(batch))
+    holes = holes_once_accepted(state, name, batch)
     Report(name, batch, holes, limits_of(state))
   })
 }
@@ -46,7 +46,7 @@ fn accept(by: Senior, request: Request, name: Str) -> Response {
     if batch.stage is not :reported { fail wrong_stage(batch) }
 
     batch.move_to(:accepted, tx.user_id, tx.now)
-    holes = holes_once_closed(state, name, batch, passing_grades(batch))
+    holes = holes_once_accepted(state, name, batch)
     report = Report(name, batch, holes, limits_of(state))
     state.save_batch(name, batch, holes)
     http.json_of(200, report)
@@ -68,6 +68,13 @@ fn cancel(by: Senior, request: Request, name: Str) -> Response {
     state.save_batch(name, batch, holes)
     http.empty(204)
   })
+}
+
+// A preview and an acceptance share this. The proofs of `State.rules` rely on its claim.
+fn holes_once_accepted(state: State, name: Str, batch: Batch) -> Map<Text, Hole> {
+  claim state.settles_to(result, name, batch, all_earned(batch))
+
+  holes_once_closed(state, name, batch, passing_grades(batch))
 }
 
 // The logs of the batch's holes, by name, once it's closed with these grades. A drill sample whose
