@@ -7,17 +7,9 @@ import ./units { Grade }
 pub data Worksheet { name: Text, is_waiting: Bool, codes: List<Text> }
 pub Worksheet is Json
 
+// blindness.stet proves that this gives away neither what's in the bags nor what was accepted.
 pub fn worksheet(name: Str, batch: Batch) -> Worksheet {
   Worksheet { name, is_waiting: batch.stage is :at_lab, codes: codes(name, batch.samples.size) }
-}
-
-// Two batches of one size look the same to a laboratory, whatever is in their bags. Once it has
-// reported, it isn't told whether they were accepted.
-pub proof fn worksheet_is_blind(name: Str, one: Batch, other: Batch) {
-  require one.samples.size == other.samples.size
-  require (one.stage is :at_lab) == (other.stage is :at_lab)
-
-  claim worksheet(name, one) == worksheet(name, other)
 }
 
 fn codes(batch: Str, count: Size) -> List<Text> {
