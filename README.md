@@ -1,66 +1,32 @@
 # Drill Hole Assay Intake
 
-An HTTP service that joins laboratory results to phosphate drill logs, holds the samples near a
-failed quality check, and previews the minable layers in each hole.
+This HTTP service joins a laboratory's results to the logs of phosphate drill holes. It holds back
+the results that can't be trusted, and shows which layers in each hole are worth mining.
 
-A geologist logs a hole, and sends some of its intervals to a laboratory in a batch, mixed with
-blanks and references. The laboratory sees only the codes on the bags, and uploads a grade for each.
-A senior geologist accepts the batch, and gets the layers, the samples to retest and every control
-that failed, even one that holds nothing.
+A geologist logs a hole as intervals of rock, and sends some of them to a laboratory in a batch of
+bags. Among those drill samples go two kinds of *control*, whose grades are already known:
 
-A slip in a log is corrected in place, and a neighbor that touched the interval follows its end. Any
-rock can be renamed, but an interval that's sent or accepted keeps its depths, since its result is for
-just the rock that was in the bag. A correction that would move one, even as a neighbor, gets 409.
+- A *blank* has next to no phosphate. If it reads high, the samples near it may be contaminated.
+- A *reference* has a known grade. If it reads wrong, the laboratory may be badly calibrated.
 
-A correction can move an interval that awaits a retest. Its report keeps the depths that were sent,
-and has today's in `now`, so send those. Give a drill sample's `to_cm` as well as its `from_cm`, and
-the batch gets 409 `wrong_depths` unless the interval ends there. Without `to_cm`, it takes whichever
-bed begins at `from_cm` today, and one bed's grade could be accepted for another, for good.
-
-A failed blank holds the samples out to the nearest passing control on each side. A failed reference
-holds them out to the nearest passing reference, since a blank says nothing about calibration.
-
-A new reference's tolerance has to be less than its grade. Other slips can't be recognized, such as
-30 ± 5 for 30 ± 0.5 or a blank's limit of 10 for 0.10, and such a control passes results that it
-shouldn't. Retire it, and add the right one under a new name. A new batch that names a retired
-material gets 409 `retired`. Those already sent are judged as before, so cancel any that you doubt.
-
-Layers meet the mine's `min_grade` and `min_thickness_cm`. It may also set `max_waste_cm`, the most
-unbroken waste that it digs with a layer, and `min_parting_cm`, the least rock that it can strip from
-between two. Each layer shows its waste, and whether it's open, which means that the rock just above
-or below it has no grade. Each hole shows its ore, the rock to strip, and their ratio. NOTES.md has
-the exact rules.
+The laboratory sees only the codes on the bags, and uploads a grade for each. A control that reads
+out of its range fails, and the drill samples near it are *held*, which means that their results
+don't count. A senior geologist then accepts the batch, and gets a report of the layers, the samples
+to retest and the controls that failed.
 
 ## Running it
+
+Build the service, and start it with its first admin:
 
     stet build
     ADMIN_NAME=admin ADMIN_PASSWORD='a long password' tmp/main
 
 It listens on 127.0.0.1:8080, and saves its data in data/. `HOST`, `PORT` and `DATA` change those.
 
-If an admin's password is lost or stolen, start it with a new `ADMIN_NAME`. That adds another admin,
-who can disable the first.
-
-Changing your password doesn't end the session that you use for it. If that token may have been
-stolen, log out afterward.
-
-An admin is trusted. One can replace a laboratory's password, and so report in its name.
-
-There's no limit on the number of holes or batches, and neither can be removed.
-
-Earlier versions let a passing blank end a failed reference's hold. A batch that they accepted stays
-as it was decided, and every other goes by today's rule. Once this version has accepted a batch, they
-won't start on its data, so take a backup first if you may want to go back.
-
-A version from before the limits on waste and partings won't start while those are set. Clear them
-before you go back to one.
-
-A version from before materials could be retired won't start once one has been, or once an account has
-changed its own password with an `Idempotency-Key`.
-
 ## An example
 
-Depths are whole centimeters, and grades are percent P2O5 with up to two decimal places.
+Run this in another shell, against a service with no data yet. It takes one batch from the log to its
+report. Depths are whole centimeters, and grades are percent P2O5 with up to two decimal places.
 
 ```sh
 call() { curl -s -X "$2" "127.0.0.1:8080$3" -H "Authorization: Bearer $1" ${4:+--json "$4"}; echo; }
@@ -106,6 +72,35 @@ The blank failed, so the sample between it and the passing reference is held:
  "failed_controls":[{"code":"B1-0005","material":"SAND","measured":1.40}]}
 ```
 
+## How it works
+
+**Holds.** A failed blank holds the samples out to the nearest passing control on each side. A failed
+reference holds them out to the nearest passing reference, since a blank says nothing about
+calibration. A report lists every control that failed, even one that holds nothing.
+
+**Layers.** A layer meets the mine's `min_grade` and `min_thickness_cm`. The mine may also set
+`max_waste_cm`, the most unbroken waste that it digs with a layer, and `min_parting_cm`, the least rock
+that it can strip from between two. Each layer shows its waste, and whether it's open, which means
+that the rock just above or below it has no grade. Each hole shows its ore, the rock to strip, and
+their ratio.
+
+**Corrections.** A slip in a log is corrected in place, and a neighbor that touched the interval
+follows its end. Any rock can be renamed, but an interval that's sent or accepted keeps its depths,
+since its result is for just the rock that was in the bag. A correction that would move one, even as
+a neighbor, gets 409.
+
+**Retests.** A retest is sent in an ordinary batch. A correction can move its interval in the meantime,
+so the report keeps the depths that were sent, and has today's in `now`. Send those. If you give a
+drill sample's `to_cm` as well as its `from_cm`, the batch gets 409 `wrong_depths` unless the interval
+ends there.
+
+**Materials.** Each blank or reference is made of a material that a senior geologist has added. A new
+reference's tolerance has to be less than its grade. A material can't be edited, so retire a wrong
+one, and add the right one under a new name. A new batch that names a retired material gets 409
+`retired`.
+
+NOTES.md has the finer rules.
+
 ## Routes
 
 The roles are `laboratory`, `geologist`, `senior` and `admin`. A senior can do all that a geologist
@@ -132,22 +127,61 @@ can, and an admin all that a senior can. Only a laboratory can use `/lab`.
 | `GET /lab/batches`, `GET /lab/batches/:name` | laboratory | Its waiting batches; one batch's codes |
 | `POST /lab/batches/:name/results` | laboratory | Uploads a `grade` for every code, or null for none |
 
-A list is `{"items":[…],"next":…}`, and takes `?limit=` and `?from=`, which is the last page's `next`.
-An error has an `error` code and a `message`. A write gets 400 if it has a query parameter, or if it
-takes no body and is sent any but `{}`.
+A list is `{"items":[…],"next":…}`. It takes `?from=`, which is the last page's `next`, and `?limit=`,
+which is 1 to 200, or 50 if it's left out. An error has an `error` code and a `message`. A write gets
+400 if it has a query parameter, or if it takes no body and is sent any but `{}`.
 
 A write may be repeated safely with an `Idempotency-Key` header, for a day. The repeat gets the first
 reply, or 409 `already_done` if that wasn't kept, as for a request with a password or a report of over
-1 MiB. Requests with a password aren't compared, so give each a new key, or it gets `already_done`
-and isn't made. Adding to a log always replies with the whole log as it is now. A repeated login
-begins another session, and a repeated logout gets 401.
+1 MiB. Adding to a log always replies with the whole log as it is now. A repeated login begins another
+session, and a repeated logout gets 401.
+
+## Risks
+
+**These can leave a log or a grade wrong:**
+- A wrong depth or grade can't be mended once it's accepted, so read the preview first. Until then, a
+  senior geologist can cancel the batch and have it sent again.
+- A drill sample without `to_cm` takes whichever bed begins at `from_cm` today. After a correction,
+  one bed's grade could then be accepted for another.
+- Most slips in a material can't be recognized, such as 30 ± 5 for 30 ± 0.5 or a blank's limit of 10
+  for 0.10, and such a control passes results that it shouldn't. Retiring it doesn't change how the
+  batches already sent are judged, so cancel any that you doubt.
+- Of two corrections, the later wins, and neither leaves a record. So one that's made from an old
+  reading of the log can undo a colleague's.
+- An interval that awaits a retest can be removed, and nothing then shows that it's still owed.
+- After a backup is restored, the name of a batch that was sent since can be used again for other
+  rock. Its bags then have the same codes, and so can get the first bags' results.
+
+**These concern accounts:**
+- An admin is trusted. One can replace a laboratory's password, and so report in its name.
+- If an admin's password is lost or stolen, start the service with a new `ADMIN_NAME`. That adds
+  another admin, who can disable the first.
+- Changing your password doesn't end the session that you use for it. If that token may have been
+  stolen, log out afterward.
+- Requests with a password aren't compared, so give each a new `Idempotency-Key`. One that reuses a
+  key gets `already_done`, and isn't made.
+- After a backup is restored, an account that was disabled since the backup works again, with its old
+  token. Disable it again.
+- There's no limit on how many holes or batches an account adds, and neither can be removed.
+
+## Earlier versions
+
+This version opens the data of any earlier one. Take a backup first if you may want to go back.
+
+- The first versions let a passing blank end a failed reference's hold, which is called the *old
+  rule*. A batch that they accepted stays as it was decided, and every other goes by today's rule.
+  They won't start once this version has accepted a batch.
+- A version from before the limits on waste and partings won't start while those are set. Clear them
+  before you go back to one.
+- A version from before materials could be retired won't start once one has been, or once an account
+  has changed its own password with an `Idempotency-Key`.
 
 ## What's proved, and what isn't
 
-A batch is open until it's accepted or canceled. The old rule is that of earlier versions, in which a
-passing blank also ended a failed reference's hold.
+`stet prove --thorough` checks the proofs, and `stet test --thorough --scripts` runs the tests. In these
+lists, a batch is open until it's accepted or canceled.
 
-**Proved, for every input:**
+**These are proved for every input:**
 - A hole's intervals never overlap. Sending, accepting or canceling a batch leaves their depths and
   rock as they were, and removing one takes out just the one that was asked for.
 - A correction is made whole, or changes nothing. It gives the named interval its new depths and rock,
@@ -192,7 +226,7 @@ passing blank also ended a failed reference's hold.
 Those proofs are about the functions that the handlers call. That a handler passes them the right
 caller, rows and limits, and saves or sends what they return, is only tested, as is the JSON.
 
-**Proved, for every route that saves anything,** including any that's added later:
+**These are proved for every route that saves anything,** including any that's added later:
 - Only a geologist or above changes a log or sends a batch. Only a senior or an admin adds or retires
   a material, sets the limits, or accepts or cancels a batch. Only the account that a batch was sent
   to reports on it.
@@ -218,27 +252,25 @@ searched for a mismatch. The rules in src/state.stet also run on every change, w
 one is broken. The proofs trust Stet's store, and its sign-in to say who is calling. Except for the
 search for layers, they don't rule out a panic, which fails the request and saves nothing.
 
-**Only tested:**
-- That a fair request succeeds. The server is compared with a plain model, over generated series of
+**The rest is only tested:**
+- A fair request succeeds. The server is compared with a plain model, over generated series of
   logging, correcting, sending, uploading, accepting, canceling and crashing.
-- That a tie between two ways to draw layers goes to the upper one. The depths and grades are
-  compared with a model that tries every way.
-- That data from before the rule changed still opens, and that its batches are read as they should be.
-  test/old-holds has a folder that the last such version wrote.
-- That limits from before there were any on waste and partings still open, with those two unset.
-  test/old-limits has such a folder.
-- That a saved reference which zero would pass still opens, with its batch's checks and grades.
-  test/old-reference has one.
-- Which limits and materials are taken, and which limits are refused.
-- The reason that's given for refusing a correction or a batch.
-- Who may read each route, and the replies that aren't named above.
-- Who may add or disable an account, or replace its password, and that a batch can only be sent to a
+- A tie between two ways to draw layers goes to the upper one. The depths and grades are compared
+  with a model that tries every way.
+- Earlier versions' data still opens, and means what it did. test/old-holds has batches from the old
+  rule, test/old-limits has limits from before those on waste and partings, and test/old-reference
+  has a reference that zero would pass.
+- Fair limits and materials are taken, and limits that don't fit together are refused.
+- A correction or a batch that's refused is given the right reason.
+- Each route can be read by just the right roles, and the replies that aren't named above are right.
+- Only an admin adds or disables an account, or replaces its password. A batch can only be sent to a
   laboratory's account.
-- That any account can be shut out, and that changing a password ends the account's other sessions.
-- That a write is refused if a field is left out, or if it has a query or a body that it doesn't
-  take, and that every write can be repeated.
-- That nothing else gives a control or a decision away to a laboratory, such as its list of batches
-  or another route's refusal. Two servers whose bags or decisions differ have to send it the same
-  bytes. How long a reply takes isn't compared.
-- Requests that race, crashes and disk faults during acceptance, a correction or a password change,
-  and the largest batch, whose report has to take under a second.
+- Any account can be shut out, and changing a password ends the account's other sessions.
+- A write is refused if a field is left out, or if it has a query or a body that it doesn't take.
+  Every write can be repeated.
+- Nothing else gives a control or a decision away to a laboratory, such as its list of batches or
+  another route's refusal. Two servers whose bags or decisions differ have to send it the same bytes.
+  How long a reply takes isn't compared.
+- Requests that race are each made whole or not at all. So is an acceptance, a correction or a
+  password change that meets a crash or a disk fault.
+- The largest batch's report takes under a second.
